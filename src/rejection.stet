@@ -1,0 +1,14 @@
+// Why a request was rejected. The client gets "ERR", the reason's name and the detail.
+
+pub type Reason =
+  | unknown  // There's no such command.
+  | syntax   // An argument is missing, malformed or out of range.
+  | missing  // Nothing has that name.
+  | order    // Something would depend on what was described after it.
+  | full     // A quota is used up.
+
+pub data Rejection { reason: Reason, detail: Text }
+
+pub fn Rejection.new(reason: Reason, take detail: Text) -> Rejection {
+  Rejection { reason, detail }
+}

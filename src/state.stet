@@ -1,0 +1,21 @@
+// The stored data. Everything that a client is shown is worked out from it.
+import server/saved_state
+import server/store
+import ./catalog { Catalog }
+
+// Each field is saved whole, since quotas keep it small.
+pub type State {
+  pub revision: Int = 0,  // How many commands have been carried out.
+  pub catalog: Catalog = Catalog.new(),
+}
+
+pub State is store.Tables
+
+pub const database = saved_state.Database<State>.new()
+
+pub fn State.new() -> State { State {} }
+
+pub State is saved_state.Stored {
+  // The rules are claims on the fields' types.
+  fn rules(_before: State, _after: State, edit _tx: saved_state.Tx) {}
+}
