@@ -1,13 +1,26 @@
-// The slots that the car has.
+// The slots that the car has, and the parts that go in them.
 import server/store
-import ./builds { max_slots, SlotId }
+import ./builds { max_slots, PartId, SlotId }
 import ./rejection { Rejection }
-import ./terms { Name }
+import ./terms { Minutes, Name }
+
+const max_parts = 2_000
 
 // A slot with a mount is on another slot's part, as a flap is on a wing.
 pub data Slot { name: Name, mount: SlotId? }
 
-pub type Catalog { pub readonly slots: List<Slot> = [] }
+pub data Part {
+  name: Name,
+  slot: SlotId,
+  minutes: Minutes,           // How long it takes to fit, and also to remove.
+  needs: List<List<PartId>>,  // The car must have one part from each of these lists.
+  clashes: List<PartId>,      // The car must have none of these.
+}
+
+pub type Catalog {
+  pub readonly slots: List<Slot> = [],
+  pub readonly parts: Map<PartId, Part> = Map(),
+}
   claim @slots.size <= max_slots
   // A slot comes after its mount, so slots are in an order that a car can be built in.
   claim every id, slot in @slots {
@@ -17,6 +30,8 @@ pub type Catalog { pub readonly slots: List<Slot> = [] }
 pub Catalog is store.Row
 
 pub fn Catalog.new() -> Catalog { Catalog {} }
+
+// ## Slots
 
 pub fn Catalog.slot_named(self, name: Name) -> SlotId {
   @slots.find_where(slot => slot.name == name) else fail Rejection(:missing, "no slot {name}")
@@ -31,4 +46,54 @@ pub fn Catalog.put_slot(edit self, take slot: Slot) {
   }
 
   if id == @slots.size { @slots.push(slot) } else { @slots[id] = slot }
+}
+
+// ## Parts
+
+pub fn Catalog.part(self, id: PartId) -> read Part {
+  @parts.get(id) else panic("a part stays in the catalog while anything refers to it")
+}
+
+fn Catalog.find_part(self, name: Name) -> PartId? {
+  for id, part in @parts {
+    if part.name == name { return id }
+  }
+
+  none
+}
+
+pub fn Catalog.part_named(self, name: Name) -> PartId {
+  @find_part(name) else fail Rejection(:missing, "no part {name}")
+}
+
+pub fn Catalog.list_choices(self, choices: [PartId]) -> Text {
+  choices.map(id => @part(id).name[..]).join("|")
+}
+
+// Fails unless the part is made for that slot.
+pub fn Catalog.check_slot(self, id: PartId, slot: SlotId) {
+  part = @part(id)
+  if part.slot != slot {
+    fail Rejection(:slot, "{part.name} goes in {@slots[part.slot].name}")
+  }
+}
+
+// Adds a part, or replaces the one that has its name. A part can't move to another slot.
+pub fn Catalog.put_part(edit self, take part: Part) {
+  if @find_part(part.name) is some(id) {
+    @check_slot(id, part.slot)
+    @parts[id] = part
+    return
+  }
+
+  @parts[@unused_part_id()] = part
+}
+
+fn Catalog.unused_part_id(self) -> PartId {
+  for number in 0..max_parts {
+    id = PartId(u16(number))
+    if not @parts.has(id) { return id }
+  }
+
+  fail Rejection(:full, "the catalog has {max_parts} parts")
 }

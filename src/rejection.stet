@@ -5,6 +5,7 @@ pub type Reason =
   | syntax   // An argument is missing, malformed or out of range.
   | missing  // Nothing has that name.
   | order    // Something would depend on what was described after it.
+  | slot     // A part belongs in another slot.
   | full     // A quota is used up.
 
 pub data Rejection { reason: Reason, detail: Text }

@@ -2,6 +2,7 @@
 // checked once, where it's read from a request or from the disk.
 
 pub type Name = Text where is_name(it)
+pub type Minutes = Int where 0 <= it <= 24 * 60
 
 // A name has none of the protocol's punctuation, and can't be taken for "-", which means none.
 fn is_name(text: Str) -> Bool {

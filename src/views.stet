@@ -1,5 +1,5 @@
 // What clients are shown, as lines of text.
-import ./catalog { Catalog }
+import ./catalog { Catalog, Part, Slot }
 import ./protocol { Query }
 import ./state { State }
 
@@ -9,10 +9,21 @@ pub fn show(state: State, query: Query) -> List<Text> {
   }
 }
 
-// The commands that would describe this catalog.
+// ## The catalog, in the form of its commands
+
 fn catalog_lines(catalog: Catalog) -> List<Text> {
-  catalog.slots.map(slot => match slot.mount {
-    some(mount) => "SLOT {slot.name} ON {catalog.slots[mount].name}"
-    none => "SLOT {slot.name}"
-  })
+  catalog.slots.map(slot => slot_line(catalog, slot))
+    + catalog.parts.map((_, part) => part_line(catalog, part))
+}
+
+fn slot_line(catalog: Catalog, slot: Slot) -> Text {
+  mount = slot.mount else return "SLOT {slot.name}"
+  "SLOT {slot.name} ON {catalog.slots[mount].name}"
+}
+
+fn part_line(catalog: Catalog, part: Part) -> Text {
+  var line = "PART {part.name} {catalog.slots[part.slot].name} {part.minutes}"
+  for choices in part.needs { line.add(" needs:{catalog.list_choices(choices)}") }
+  for id in part.clashes { line.add(" clashes:{catalog.part(id).name}") }
+  line
 }

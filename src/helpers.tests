@@ -1,0 +1,49 @@
+// A small car, and a way to send it requests with no server.
+import ./commands
+import ./protocol
+import ./rejection { Rejection }
+import ./state { State }
+import ./views
+
+pub const car_parts: List<Text> = [
+  "SLOT wing",
+  "SLOT flap ON wing",
+  "SLOT floor",
+  "PART wing-a wing 5",
+  "PART wing-b wing 6",
+  "PART floor-a floor 20",
+  "PART floor-b floor 30 clashes:wing-b",
+  "PART flap-a flap 1",
+  "PART flap-b flap 2 needs:wing-a",
+]
+
+// Handles a request as talk.stet does, but without a disk. A rejected request's draft is discarded.
+pub fn send(edit state: State, line: Str) -> Text {
+  var draft = copy state
+  reply = respond(edit draft, line) catch Rejection { reason, detail } {
+    return "ERR {reason.name} {detail}"
+  }
+
+  state = draft
+  reply
+}
+
+fn respond(edit state: State, line: Str) -> Text {
+  match protocol.parse(line) {
+    :show(query) => views.show(state, query).join("\n")
+    :command(command) => commands.run(edit state, command)
+  }
+}
+
+// Sends commands that all have to be accepted.
+pub fn accept(edit state: State, lines: [Str]) {
+  for line in lines { expect send(edit state, line).starts_with("OK") }
+}
+
+// The small car's catalog, followed by these commands.
+pub fn state_after(lines: [Str]) -> State {
+  var state = State.new()
+  for line in car_parts { accept(edit state, [line]) }
+  accept(edit state, lines)
+  state
+}
