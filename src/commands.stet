@@ -1,24 +1,62 @@
 // The commands that write. Each one edits a draft of the State, which is discarded if the command
 // is rejected, so a command doesn't have to undo its earlier edits.
-import ./catalog { Part, Slot }
-import ./protocol { Command }
+import ./builds { no_changes }
+import ./catalog { Catalog, Part, Slot }
+import ./protocol { Command, FitRules, RunEdit }
+import ./runs { Description }
 import ./state { State }
+import ./terms { Minutes, Name }
 
 // Returns the reply.
 pub fn run(edit state: State, command: Command) -> Text {
+  state.revision += 1
+  var reply = "OK {state.revision}"
   match command {
-    :slot(name, mount) => {
-      state.catalog.put_slot(Slot { name, mount: mount.map(it => state.catalog.slot_named(it)) })
+    :slot(name, mount) => put_slot(edit state.catalog, name, mount)
+    :part(name, slot, minutes, rules) => put_part(edit state.catalog, name, slot, minutes, rules)
+    :add_run(name, minutes, edits) => {
+      blank = Description { minutes, base: none, changes: no_changes }
+      _ = state.runs.add(name, with_edits(state, blank, edits))
     }
-    :part(name, slot, minutes, rules) => state.catalog.put_part(Part {
-      name,
-      slot: state.catalog.slot_named(slot),
-      minutes,
-      needs: rules.needs.map(choices => choices.map(it => state.catalog.part_named(it))),
-      clashes: rules.clashes.map(it => state.catalog.part_named(it)),
-    })
+    :edit_run(name, edits) => {
+      id = state.runs.named(name)
+      altered = state.runs.revise(id, with_edits(state, state.runs.all[id].description, edits))
+      for each in altered { reply.add(" {state.runs.all[each].name}") }
+    }
   }
 
-  state.revision += 1
-  "OK {state.revision}"
+  reply
+}
+
+fn put_slot(edit catalog: Catalog, name: Name, mount: Name?) {
+  catalog.put_slot(Slot { name, mount: mount.map(it => catalog.slot_named(it)) })
+}
+
+fn put_part(edit catalog: Catalog, name: Name, slot: Name, minutes: Minutes, rules: FitRules) {
+  catalog.put_part(Part {
+    name,
+    slot: catalog.slot_named(slot),
+    minutes,
+    needs: rules.needs.map(choices => choices.map(it => catalog.part_named(it))),
+    clashes: rules.clashes.map(it => catalog.part_named(it)),
+  })
+}
+
+fn with_edits(state: State, original: Description, edits: [RunEdit]) -> Description {
+  var description = original
+  for each in edits {
+    match each {
+      :minutes(minutes) => description.minutes = minutes
+      :base(name) => description.base = name.map(it => state.runs.named(it))
+      :keep(slot) => description.changes[state.catalog.slot_named(slot)] = :keep
+      :empty(slot) => description.changes[state.catalog.slot_named(slot)] = :empty
+      :fit(slot_name, part_name) => {
+        (slot, part) = (state.catalog.slot_named(slot_name), state.catalog.part_named(part_name))
+        state.catalog.check_slot(part, slot)
+        description.changes[slot] = :fit(part)
+      }
+    }
+  }
+
+  description
 }

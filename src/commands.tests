@@ -1,4 +1,4 @@
-import ./helpers { accept, car_parts, send, state_after }
+import ./helpers { accept, base_run, car_parts, send, state_after }
 
 // ## The catalog
 
@@ -42,4 +42,53 @@ test "the catalog has quotas" {
   accept(edit state, ["SLOT s99 ON s98", "PART x wing 1{" clashes:floor-a".repeat(32)}"])
   expect send(edit state, "PART x wing 1{" clashes:floor-a".repeat(33)}")
     == "ERR full a part can name 32 others"
+}
+
+// ## Runs
+
+fn build_of(edit state: State, run: Str) -> Text {
+  send(edit state, "SHOW build {run}").replace("\n", " ")
+}
+
+test "a run is the run that it came from, with its changes" {
+  var state = state_after([base_run, "RUN x 10 from:base floor=floor-b", "RUN y 10 from:x flap=-"])
+  expect build_of(edit state, "base") == "wing=wing-a flap=flap-a floor=floor-a"
+  expect build_of(edit state, "x") == "wing=wing-a flap=flap-a floor=floor-b"
+  expect build_of(edit state, "y") == "wing=wing-a floor=floor-b"
+}
+
+test "an edit reaches every later build that keeps the slot, and the reply names them" {
+  var state = state_after([
+    base_run,
+    "RUN x 10 from:base floor=floor-b",
+    "RUN y 10 from:x flap=-",
+    "RUN z 10 from:x",
+  ])
+  expect send(edit state, "EDIT base flap=flap-b") == "OK 14 base x z"
+  expect build_of(edit state, "z") == "wing=wing-a flap=flap-b floor=floor-b"
+  expect send(edit state, "EDIT y flap=^ from:base") == "OK 15 y"
+  expect build_of(edit state, "y") == "wing=wing-a flap=flap-b floor=floor-a"
+  expect send(edit state, "EDIT x minutes:5") == "OK 16"
+  expect send(edit state, "EDIT x from:-") == "OK 17 x z"
+  expect build_of(edit state, "z") == "floor=floor-b"
+}
+
+test "a bad run or edit is told why" {
+  var state = state_after([base_run, "RUN x 10 from:base"])
+  for (line, reply) in [
+    ("RUN x 10", "ERR exists"),
+    ("RUN y 10 from:y", "ERR missing no run y"),
+    ("RUN y 10 wing=floor-a", "ERR slot floor-a goes in floor"),
+    ("RUN y 10 wing=wing-a wing=wing-b", "ERR syntax wing= is given twice"),
+    ("RUN y 10 wing", "ERR syntax write slot=part"),
+    ("RUN y 10 wing:wing-a", "ERR syntax write slot=part"),
+    ("RUN y 10 é=é", "ERR syntax a name is"),
+    ("EDIT x", "ERR syntax write EDIT"),
+    ("EDIT x tail=-", "ERR missing no slot tail"),
+    ("EDIT x from:x", "ERR order"),
+    ("EDIT base from:x", "ERR order"),
+    ("SHOW build y", "ERR missing no run y"),
+  ] {
+    expect send(edit state, line).starts_with(reply)
+  }
 }

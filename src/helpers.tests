@@ -17,6 +17,8 @@ pub const car_parts: List<Text> = [
   "PART flap-b flap 2 needs:wing-a",
 ]
 
+pub const base_run = "RUN base 10 wing=wing-a flap=flap-a floor=floor-a"
+
 // Handles a request as talk.stet does, but without a disk. A rejected request's draft is discarded.
 pub fn send(edit state: State, line: Str) -> Text {
   var draft = copy state

@@ -3,36 +3,52 @@ import ./rejection { Rejection }
 import ./terms { Minutes, Name }
 
 const max_parts_in_rules = 32  // How many other parts one part may name.
+const separators = ascii_set(":=")
 
 pub type Request = show(Query) | command(Command)
 
-pub type Query = parts
+pub type Query = parts | build(run: Name)
 
 pub type Command =
   | slot(name: Name, mount: Name?)
   | part(name: Name, slot: Name, minutes: Minutes, rules: FitRules)
+  | add_run(name: Name, minutes: Minutes, edits: List<RunEdit>)
+  | edit_run(name: Name, edits: List<RunEdit>)
 
 pub data FitRules { needs: List<List<Name>> = [], clashes: List<Name> = [] }
+
+pub type RunEdit =
+  | minutes(Minutes)
+  | base(run: Name?)
+  | keep(slot: Name)
+  | empty(slot: Name)
+  | fit(slot: Name, part: Name)
 
 pub fn parse(line: [u8]) -> Request {
   text = line.utf8() else fail unknown_command()
   words = text.words().list()
   match words[..] {
     ["SHOW", "parts"] => :show(:parts)
+    ["SHOW", "build", run] => :show(:build(parse_name(run)))
     ["SLOT", name] => :command(:slot(parse_name(name), none))
     ["SLOT", name, "ON", mount] => :command(:slot(parse_name(name), parse_name(mount)))
     ["PART", name, slot, minutes, ..] => :command(
       :part(parse_name(name), parse_name(slot), parse_minutes(minutes), parse_rules(words[4..]))
     )
+    ["RUN", name, minutes, ..] =>
+      :command(:add_run(parse_name(name), parse_minutes(minutes), parse_edits(words[3..])))
+    ["EDIT", name, _, ..] => :command(:edit_run(parse_name(name), parse_edits(words[2..])))
     [verb, ..] => fail Rejection(:syntax, "write {usage(verb) else fail unknown_command()}")
     [] => fail unknown_command()
   }
 }
 
 table usage(verb: Str) -> Str? {
-  "SHOW" => "SHOW parts"
+  "SHOW" => "SHOW parts, or SHOW build run"
   "SLOT" => "SLOT name [ON slot]"
   "PART" => "PART name slot minutes [needs:part|part]... [clashes:part]..."
+  "RUN"  => "RUN name minutes [from:run] [slot=part]..."
+  "EDIT" => "EDIT run [minutes:n] [from:run] [slot=part]..."
   else   => none
 }
 
@@ -66,3 +82,34 @@ fn parse_rules(words: [Str]) -> FitRules {
 
   rules
 }
+
+fn parse_edits(words: [Str]) -> List<RunEdit> {
+  var edits = List<RunEdit>(), subjects = Set<Text>()
+  for word in words {
+    at = word.find_in(separators) else fail not_an_edit()
+    (subject, value) = (word[..at + 1], word[at + 1..])
+    edits.push(parse_edit(subject, value))
+
+    // If the last one won, a slip would quietly test the wrong part.
+    if not subjects.add(subject) { fail Rejection(:syntax, "{subject} is given twice") }
+  }
+
+  edits
+}
+
+// The subject includes its separator, so that a slot can be called "from" or "minutes".
+fn parse_edit(subject: Str, value: Str) -> RunEdit {
+  if subject == "minutes:" { return :minutes(parse_minutes(value)) }
+  if subject == "from:" {
+    return :base(if value == "-" { none } else { parse_name(value) })
+  }
+
+  slot = parse_name(subject.strip_suffix("=") else fail not_an_edit())
+  match value {
+    "^" => :keep(slot)
+    "-" => :empty(slot)
+    else => :fit(slot, parse_name(value))
+  }
+}
+
+fn not_an_edit() -> Rejection { Rejection(:syntax, "write slot=part, from:run or minutes:n") }

@@ -4,6 +4,7 @@ pub type Reason =
   | unknown  // There's no such command.
   | syntax   // An argument is missing, malformed or out of range.
   | missing  // Nothing has that name.
+  | exists   // A run already has that name.
   | order    // Something would depend on what was described after it.
   | slot     // A part belongs in another slot.
   | full     // A quota is used up.

@@ -2,11 +2,13 @@
 import server/saved_state
 import server/store
 import ./catalog { Catalog }
+import ./runs { Runs }
 
 // Each field is saved whole, since quotas keep it small.
 pub type State {
   pub revision: Int = 0,  // How many commands have been carried out.
   pub catalog: Catalog = Catalog.new(),
+  pub runs: Runs = Runs.new(),
 }
 
 pub State is store.Tables

@@ -1,4 +1,5 @@
 // What clients are shown, as lines of text.
+import ./builds { Build }
 import ./catalog { Catalog, Part, Slot }
 import ./protocol { Query }
 import ./state { State }
@@ -6,7 +7,17 @@ import ./state { State }
 pub fn show(state: State, query: Query) -> List<Text> {
   match query {
     :parts => catalog_lines(state.catalog)
+    :build(name) => build_lines(state.catalog, state.runs.all[state.runs.named(name)].build)
   }
+}
+
+fn build_lines(catalog: Catalog, build: Build) -> List<Text> {
+  var lines = List<Text>()
+  for id, slot in catalog.slots {
+    if build[id] is some(part) { lines.push("{slot.name}={catalog.part(part).name}") }
+  }
+
+  lines
 }
 
 // ## The catalog, in the form of its commands

@@ -1,0 +1,63 @@
+// The day's runs in the order that they were described, and the full build of each. The order that
+// they're run in is kept elsewhere, so it can't affect a build.
+import server/store
+import ./builds { bare_car, Build, Changes, with_changes }
+import ./rejection { Rejection }
+import ./terms { Minutes, Name }
+
+pub const max_runs = 500
+
+pub type RunId = Int where 0 <= it < max_runs
+
+// A run with no base starts from a bare car.
+pub data Description { minutes: Minutes, base: RunId?, changes: Changes }
+
+pub data Run { name: Name, description: Description, build: Build }
+
+pub type Runs { pub readonly all: List<Run> = [] }
+  claim @all.size <= max_runs
+  // A run comes from an earlier one, so there are no cycles.
+  claim every id, run in @all { is_earlier(run.description.base, id) }
+  // No build is out of date.
+  claim every run in @all { run.build == resolve(@all, run.description) }
+
+pub Runs is store.Row
+
+pub fn Runs.new() -> Runs { Runs {} }
+
+fn is_earlier(base: RunId?, id: Int) -> Bool { base is not some(earlier) or earlier < id }
+
+fn resolve(runs: [Run], description: Description) -> Build {
+  base = if description.base is some(id) { runs[id].build } else { bare_car }
+  with_changes(base, description.changes)
+}
+
+pub fn Runs.named(self, name: Name) -> RunId {
+  @all.find_where(run => run.name == name) else fail Rejection(:missing, "no run {name}")
+}
+
+pub fn Runs.add(edit self, name: Name, description: Description) -> RunId {
+  require is_earlier(description.base, @all.size)
+
+  if @all.any(run => run.name == name) { fail Rejection(:exists, "there's already a run {name}") }
+  if @all.size == max_runs { fail Rejection(:full, "the day has {max_runs} runs") }
+  @all.push(Run { name, description, build: resolve(@all, description) })
+  @all.size - 1
+}
+
+// Gives a run a new description, and returns the runs whose builds that alters.
+pub fn Runs.revise(edit self, id: RunId, description: Description) -> List<RunId> {
+  if not is_earlier(description.base, id) {
+    fail Rejection(:order, "{@all[id].name} can only come from a run that was described before it")
+  }
+
+  @all[id].description = description
+  var altered = List<RunId>()
+  for later in id..@all.size {
+    build = resolve(@all, @all[later].description)
+    if build != @all[later].build { altered.push(later) }
+    @all[later].build = build
+  }
+
+  altered
+}
