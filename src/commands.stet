@@ -2,13 +2,17 @@
 // is rejected, so a command doesn't have to undo its earlier edits.
 import ./builds { no_changes }
 import ./catalog { Catalog, Part, Slot }
-import ./protocol { Command, FitRules, RunEdit }
+import ./protocol { Command, FitRules, Place, RunEdit }
+import ./rejection { Rejection }
 import ./runs { Description }
 import ./state { State }
 import ./terms { Minutes, Name }
 
 // Returns the reply.
 pub fn run(edit state: State, command: Command) -> Text {
+  // **Reordering.** It never changes what any run tests.
+  claim if command is :move(_, _) | :drop(_) { identical(state.runs, old state.runs) }
+
   state.revision += 1
   var reply = "OK {state.revision}"
   match command {
@@ -16,13 +20,16 @@ pub fn run(edit state: State, command: Command) -> Text {
     :part(name, slot, minutes, rules) => put_part(edit state.catalog, name, slot, minutes, rules)
     :add_run(name, minutes, edits) => {
       blank = Description { minutes, base: none, changes: no_changes }
-      _ = state.runs.add(name, with_edits(state, blank, edits))
+      id = state.runs.add(name, with_edits(state, blank, edits))
+      state.order.insert(state.order.waiting.size, id)
     }
     :edit_run(name, edits) => {
       id = state.runs.named(name)
       altered = state.runs.revise(id, with_edits(state, state.runs.all[id].description, edits))
       for each in altered { reply.add(" {state.runs.all[each].name}") }
     }
+    :move(name, place) => move(edit state, name, place)
+    :drop(name) => state.order.remove(state.runs.named(name))
   }
 
   reply
@@ -59,4 +66,23 @@ fn with_edits(state: State, original: Description, edits: [RunEdit]) -> Descript
   }
 
   description
+}
+
+// This also puts a dropped run back on the list.
+fn move(edit state: State, name: Name, place: Place) {
+  id = state.runs.named(name)
+  state.order.remove(id)
+  position = match place {
+    :first => 0
+    :last => state.order.waiting.size
+    :before(other) => position_of(state, other)
+    :after(other) => position_of(state, other) + 1
+  }
+
+  state.order.insert(position, id)
+}
+
+fn position_of(state: State, name: Name) -> Size {
+  state.order.waiting.find(state.runs.named(name))
+    else fail Rejection(:unlisted, "{name} isn't another waiting run")
 }

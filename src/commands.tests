@@ -92,3 +92,47 @@ test "a bad run or edit is told why" {
     expect send(edit state, line).starts_with(reply)
   }
 }
+
+// ## The order
+
+// The names of the sheet's rows that have this status.
+fn rows(edit state: State, status: Str) -> Text {
+  lines = send(edit state, "SHOW sheet").lines().map(line => copy line)
+  lines.filter_map(line => line.strip_prefix("{status} ")?.cut(' ').0).join(" ")
+}
+
+const three_runs: List<Str> = [base_run, "RUN x 12 from:base wing=wing-b", "RUN y 8 from:x flap=-"]
+
+test "the sheet lists each run with its description" {
+  var state = state_after(three_runs + ["DROP x"])
+  expect send(edit state, "SHOW sheet") == """
+    waiting base minutes:10 from:- wing=wing-a flap=flap-a floor=floor-a
+    waiting y minutes:8 from:x flap=-
+    dropped x minutes:12 from:base wing=wing-b
+    """
+}
+
+test "a run can be moved anywhere, even ahead of its base, and keeps its build" {
+  var state = state_after(three_runs)
+  for (line, order) in [
+    ("MOVE y FIRST", "y base x"),
+    ("MOVE y AFTER base", "base y x"),
+    ("MOVE x BEFORE y", "base x y"),
+    ("MOVE base LAST", "x y base"),
+    ("DROP x", "y base"),
+    ("DROP x", "y base"),
+    ("MOVE x AFTER base", "y base x"),
+  ] {
+    accept(edit state, [line])
+    expect rows(edit state, "waiting") == order
+    expect build_of(edit state, "y") == "wing=wing-b floor=floor-a"
+  }
+}
+
+test "a run can only be placed beside another that's waiting" {
+  var state = state_after(three_runs + ["DROP x"])
+  expect send(edit state, "MOVE y BEFORE x") == "ERR unlisted x isn't another waiting run"
+  expect send(edit state, "MOVE y AFTER y") == "ERR unlisted y isn't another waiting run"
+  expect send(edit state, "MOVE y AFTER z") == "ERR missing no run z"
+  expect rows(edit state, "waiting") == "base y"
+}

@@ -7,13 +7,17 @@ const separators = ascii_set(":=")
 
 pub type Request = show(Query) | command(Command)
 
-pub type Query = parts | build(run: Name)
+pub type Query = sheet | parts | build(run: Name)
 
 pub type Command =
   | slot(name: Name, mount: Name?)
   | part(name: Name, slot: Name, minutes: Minutes, rules: FitRules)
   | add_run(name: Name, minutes: Minutes, edits: List<RunEdit>)
   | edit_run(name: Name, edits: List<RunEdit>)
+  | move(run: Name, place: Place)
+  | drop(run: Name)
+
+pub type Place = first | last | before(run: Name) | after(run: Name)
 
 pub data FitRules { needs: List<List<Name>> = [], clashes: List<Name> = [] }
 
@@ -28,6 +32,7 @@ pub fn parse(line: [u8]) -> Request {
   text = line.utf8() else fail unknown_command()
   words = text.words().list()
   match words[..] {
+    ["SHOW", "sheet"] => :show(:sheet)
     ["SHOW", "parts"] => :show(:parts)
     ["SHOW", "build", run] => :show(:build(parse_name(run)))
     ["SLOT", name] => :command(:slot(parse_name(name), none))
@@ -38,17 +43,24 @@ pub fn parse(line: [u8]) -> Request {
     ["RUN", name, minutes, ..] =>
       :command(:add_run(parse_name(name), parse_minutes(minutes), parse_edits(words[3..])))
     ["EDIT", name, _, ..] => :command(:edit_run(parse_name(name), parse_edits(words[2..])))
+    ["MOVE", run, "FIRST"] => :command(:move(parse_name(run), :first))
+    ["MOVE", run, "LAST"] => :command(:move(parse_name(run), :last))
+    ["MOVE", run, "BEFORE", other] => :command(:move(parse_name(run), :before(parse_name(other))))
+    ["MOVE", run, "AFTER", other] => :command(:move(parse_name(run), :after(parse_name(other))))
+    ["DROP", run] => :command(:drop(parse_name(run)))
     [verb, ..] => fail Rejection(:syntax, "write {usage(verb) else fail unknown_command()}")
     [] => fail unknown_command()
   }
 }
 
 table usage(verb: Str) -> Str? {
-  "SHOW" => "SHOW parts, or SHOW build run"
+  "SHOW" => "SHOW sheet|parts, or SHOW build run"
   "SLOT" => "SLOT name [ON slot]"
   "PART" => "PART name slot minutes [needs:part|part]... [clashes:part]..."
   "RUN"  => "RUN name minutes [from:run] [slot=part]..."
   "EDIT" => "EDIT run [minutes:n] [from:run] [slot=part]..."
+  "MOVE" => "MOVE run FIRST|LAST, or MOVE run BEFORE|AFTER run"
+  "DROP" => "DROP run"
   else   => none
 }
 

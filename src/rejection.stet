@@ -1,13 +1,14 @@
 // Why a request was rejected. The client gets "ERR", the reason's name and the detail.
 
 pub type Reason =
-  | unknown  // There's no such command.
-  | syntax   // An argument is missing, malformed or out of range.
-  | missing  // Nothing has that name.
-  | exists   // A run already has that name.
-  | order    // Something would depend on what was described after it.
-  | slot     // A part belongs in another slot.
-  | full     // A quota is used up.
+  | unknown   // There's no such command.
+  | syntax    // An argument is missing, malformed or out of range.
+  | missing   // Nothing has that name.
+  | exists    // A run already has that name.
+  | unlisted  // The run isn't waiting on the list.
+  | order     // Something would depend on what was described after it.
+  | slot      // A part belongs in another slot.
+  | full      // A quota is used up.
 
 pub data Rejection { reason: Reason, detail: Text }
 

@@ -32,6 +32,8 @@ fn resolve(runs: [Run], description: Description) -> Build {
   with_changes(base, description.changes)
 }
 
+pub fn Runs.ids(self) -> List<RunId> { List.filled_by(@all.size, id => RunId(id)) }
+
 pub fn Runs.named(self, name: Name) -> RunId {
   @all.find_where(run => run.name == name) else fail Rejection(:missing, "no run {name}")
 }

@@ -2,6 +2,7 @@
 import server/saved_state
 import server/store
 import ./catalog { Catalog }
+import ./order { Order }
 import ./runs { Runs }
 
 // Each field is saved whole, since quotas keep it small.
@@ -9,6 +10,7 @@ pub type State {
   pub revision: Int = 0,  // How many commands have been carried out.
   pub catalog: Catalog = Catalog.new(),
   pub runs: Runs = Runs.new(),
+  pub order: Order = Order.new(),
 }
 
 pub State is store.Tables

@@ -2,10 +2,12 @@
 import ./builds { Build }
 import ./catalog { Catalog, Part, Slot }
 import ./protocol { Query }
+import ./runs { Description }
 import ./state { State }
 
 pub fn show(state: State, query: Query) -> List<Text> {
   match query {
+    :sheet => sheet_lines(state)
     :parts => catalog_lines(state.catalog)
     :build(name) => build_lines(state.catalog, state.runs.all[state.runs.named(name)].build)
   }
@@ -18,6 +20,36 @@ fn build_lines(catalog: Catalog, build: Build) -> List<Text> {
   }
 
   lines
+}
+
+// ## The engineers' sheet
+
+fn sheet_lines(state: State) -> List<Text> {
+  var lines = state.order.waiting.map(id => run_line(state, "waiting", id))
+  for id in state.runs.ids() {
+    if not state.order.waiting.has(id) { lines.push(run_line(state, "dropped", id)) }
+  }
+
+  lines
+}
+
+fn run_line(state: State, status: Str, id: runs.RunId) -> Text {
+  run = state.runs.all[id]
+  "{status} {run.name} minutes:{run.description.minutes} {describe(state, run.description)}"
+}
+
+// A run's base and changes, as RUN takes them.
+fn describe(state: State, description: Description) -> Text {
+  var text = "from:{description.base.map(id => state.runs.all[id].name[..]) else "-"}"
+  for id, slot in state.catalog.slots {
+    match description.changes[id] {
+      :keep => {}
+      :empty => text.add(" {slot.name}=-")
+      :fit(part) => text.add(" {slot.name}={state.catalog.part(part).name}")
+    }
+  }
+
+  text
 }
 
 // ## The catalog, in the form of its commands
