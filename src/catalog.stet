@@ -37,6 +37,12 @@ pub fn Catalog.slot_named(self, name: Name) -> SlotId {
   @slots.find_where(slot => slot.name == name) else fail Rejection(:missing, "no slot {name}")
 }
 
+pub fn Catalog.mount_of(self, slot: SlotId) -> SlotId? {
+  claim if result is some(mount) { mount < slot }
+
+  @slots.get(slot)?.mount
+}
+
 // Adds a slot, or replaces the one that has its name.
 pub fn Catalog.put_slot(edit self, take slot: Slot) {
   id = @slots.find_where(known => known.name == slot.name) else @slots.size

@@ -2,9 +2,10 @@
 // is rejected, so a command doesn't have to undo its earlier edits.
 import ./builds { no_changes }
 import ./catalog { Catalog, Part, Slot }
+import ./fitting { find_misfit, fits }
 import ./protocol { Command, FitRules, Place, RunEdit }
 import ./rejection { Rejection }
-import ./runs { Description }
+import ./runs { Description, RunId }
 import ./state { State }
 import ./terms { Minutes, Name }
 
@@ -12,6 +13,11 @@ import ./terms { Minutes, Name }
 pub fn run(edit state: State, command: Command) -> Text {
   // **Reordering.** It never changes what any run tests.
   claim if command is :move(_, _) | :drop(_) { identical(state.runs, old state.runs) }
+
+  // **Fit.** Every run on the list can be built.
+  claim if succeeds {
+    every id in state.order.waiting { fits(state.catalog, state.runs.all[id].build) }
+  }
 
   state.revision += 1
   var reply = "OK {state.revision}"
@@ -32,7 +38,16 @@ pub fn run(edit state: State, command: Command) -> Text {
     :drop(name) => state.order.remove(state.runs.named(name))
   }
 
+  // One edit can alter many builds. A dropped run is checked when it's put back.
+  for id in state.order.waiting { check_fit(state, id) }
   reply
+}
+
+fn check_fit(state: State, id: RunId) {
+  checked = state.runs.all[id]
+  if find_misfit(state.catalog, checked.build) is some(misfit) {
+    fail Rejection(:misfit, "in {checked.name}, {misfit.explain(state.catalog)}")
+  }
 }
 
 fn put_slot(edit catalog: Catalog, name: Name, mount: Name?) {

@@ -136,3 +136,36 @@ test "a run can only be placed beside another that's waiting" {
   expect send(edit state, "MOVE y AFTER z") == "ERR missing no run z"
   expect rows(edit state, "waiting") == "base y"
 }
+
+// ## Fit
+
+test "a run is refused if its parts don't fit together" {
+  var state = state_after([base_run, "PART flap-c flap 1 needs:floor-a|floor-b needs:wing-b"])
+  for (changes, why) in [
+    ("wing=-", "flap-a needs a part in wing"),
+    ("wing=wing-b flap=flap-b", "flap-b needs wing-a"),
+    ("wing=wing-b floor=floor-b", "floor-b clashes with wing-b"),
+    ("flap=flap-c", "flap-c needs wing-b"),
+    ("flap=flap-c wing=wing-b floor=-", "flap-c needs floor-a|floor-b"),
+  ] {
+    expect send(edit state, "RUN x 10 from:base {changes}") == "ERR misfit in x, {why}"
+  }
+
+  accept(edit state, ["RUN x 10 from:base flap=flap-c wing=wing-b"])
+}
+
+test "an edit to a run, a part or a slot is refused if it would spoil a later build" {
+  var state = state_after(three_runs)
+  expect send(edit state, "EDIT base floor=floor-b")
+    == "ERR misfit in x, floor-b clashes with wing-b"
+  expect build_of(edit state, "base") == "wing=wing-a flap=flap-a floor=floor-a"
+  expect send(edit state, "PART wing-b wing 6 needs:flap-a")
+    == "ERR misfit in y, wing-b needs flap-a"
+  expect send(edit state, "SLOT floor ON flap") == "ERR misfit in y, floor-a needs a part in flap"
+}
+
+test "a dropped run needn't fit until it's put back" {
+  var state = state_after(three_runs + ["DROP x", "DROP y", "EDIT base floor=floor-b"])
+  expect send(edit state, "MOVE x LAST") == "ERR misfit in x, floor-b clashes with wing-b"
+  accept(edit state, ["EDIT x floor=floor-a", "MOVE x LAST"])
+}

@@ -8,6 +8,7 @@ pub type Reason =
   | unlisted  // The run isn't waiting on the list.
   | order     // Something would depend on what was described after it.
   | slot      // A part belongs in another slot.
+  | misfit    // A run on the list would have parts that don't fit together.
   | full      // A quota is used up.
 
 pub data Rejection { reason: Reason, detail: Text }
