@@ -76,6 +76,10 @@ pub fn steps_between(catalog: Catalog, from: Build, to: Build) -> List<Step> {
   steps
 }
 
+pub fn minutes_for(catalog: Catalog, steps: [Step]) -> Int {
+  steps.sum(step => catalog.part(step.part).minutes)
+}
+
 fn disturbed_slots(catalog: Catalog, from: Build, to: Build) -> [Bool; max_slots] {
   claim every slot in 0..max_slots {
     result[slot]

@@ -2,6 +2,7 @@
 // is rejected, so a command doesn't have to undo its earlier edits.
 import ./builds { no_changes }
 import ./catalog { Catalog, Part, Slot }
+import ./change_list { Step }
 import ./fitting { find_misfit, fits }
 import ./protocol { Command, FitRules, Place, RunEdit }
 import ./rejection { Rejection }
@@ -36,6 +37,10 @@ pub fn run(edit state: State, command: Command) -> Text {
     }
     :move(name, place) => move(edit state, name, place)
     :drop(name) => state.order.remove(state.runs.named(name))
+    :report(action, name) => {
+      part = state.catalog.part_named(name)
+      state.tunnel.record(state.catalog, Step { action, slot: state.catalog.part(part).slot, part })
+    }
   }
 
   // One edit can alter many builds. A dropped run is checked when it's put back.

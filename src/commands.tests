@@ -1,4 +1,4 @@
-import ./helpers { accept, base_run, car_parts, send, state_after }
+import ./helpers { accept, base_run, build_base, car_parts, send, state_after }
 
 // ## The catalog
 
@@ -168,4 +168,39 @@ test "a dropped run needn't fit until it's put back" {
   var state = state_after(three_runs + ["DROP x", "DROP y", "EDIT base floor=floor-b"])
   expect send(edit state, "MOVE x LAST") == "ERR misfit in x, floor-b clashes with wing-b"
   accept(edit state, ["EDIT x floor=floor-a", "MOVE x LAST"])
+}
+
+// ## The mechanics
+
+fn garage(edit state: State) -> Text { send(edit state, "SHOW garage").replace("\n", ", ") }
+
+test "the change list shrinks as the mechanics report each step" {
+  var state = state_after([])
+  expect garage(edit state) == "next -"
+  accept(edit state, [base_run])
+  expect garage(edit state)
+    == "next base change:26, fit wing-a wing, fit flap-a flap, fit floor-a floor"
+  accept(edit state, ["FITTED floor-a", "FITTED wing-a"])
+  expect garage(edit state) == "next base change:1, fit flap-a flap"
+  expect send(edit state, "SHOW car") == "wing=wing-a\nfloor=floor-a"
+}
+
+test "a reorder halfway through a change starts from the car as it stands" {
+  var state = state_after(three_runs + build_base)
+  accept(edit state, ["MOVE x FIRST", "REMOVED flap-a", "REMOVED wing-a", "MOVE base FIRST"])
+  expect garage(edit state) == "next base change:6, fit wing-a wing, fit flap-a flap"
+
+  // A mechanic hadn't seen the new list yet.
+  accept(edit state, ["FITTED wing-b"])
+  expect garage(edit state)
+    == "next base change:12, remove wing-b wing, fit wing-a wing, fit flap-a flap"
+}
+
+test "a report of something impossible is refused" {
+  var state = state_after([])
+  expect send(edit state, "FITTED flap-a") == "ERR car flap-a needs a part in wing"
+  accept(edit state, build_base)
+  expect send(edit state, "FITTED wing-b") == "ERR car wing-a is in wing"
+  expect send(edit state, "REMOVED wing-b") == "ERR car wing-b isn't on the car"
+  expect send(edit state, "REMOVED wing-a") == "ERR car flap-a is mounted on wing-a"
 }

@@ -19,6 +19,8 @@ pub const car_parts: List<Text> = [
 
 pub const base_run = "RUN base 10 wing=wing-a flap=flap-a floor=floor-a"
 
+pub const build_base: List<Str> = ["FITTED wing-a", "FITTED flap-a", "FITTED floor-a"]
+
 // Handles a request as talk.stet does, but without a disk. A rejected request's draft is discarded.
 pub fn send(edit state: State, line: Str) -> Text {
   var draft = copy state

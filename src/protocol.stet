@@ -1,4 +1,5 @@
 // Parses a line into a request. README.md lists the commands.
+import ./change_list { Action }
 import ./rejection { Rejection }
 import ./terms { Minutes, Name }
 
@@ -7,7 +8,7 @@ const separators = ascii_set(":=")
 
 pub type Request = show(Query) | command(Command)
 
-pub type Query = sheet | parts | build(run: Name)
+pub type Query = sheet | garage | car | parts | build(run: Name)
 
 pub type Command =
   | slot(name: Name, mount: Name?)
@@ -16,6 +17,7 @@ pub type Command =
   | edit_run(name: Name, edits: List<RunEdit>)
   | move(run: Name, place: Place)
   | drop(run: Name)
+  | report(action: Action, part: Name)
 
 pub type Place = first | last | before(run: Name) | after(run: Name)
 
@@ -33,6 +35,8 @@ pub fn parse(line: [u8]) -> Request {
   words = text.words().list()
   match words[..] {
     ["SHOW", "sheet"] => :show(:sheet)
+    ["SHOW", "garage"] => :show(:garage)
+    ["SHOW", "car"] => :show(:car)
     ["SHOW", "parts"] => :show(:parts)
     ["SHOW", "build", run] => :show(:build(parse_name(run)))
     ["SLOT", name] => :command(:slot(parse_name(name), none))
@@ -48,20 +52,24 @@ pub fn parse(line: [u8]) -> Request {
     ["MOVE", run, "BEFORE", other] => :command(:move(parse_name(run), :before(parse_name(other))))
     ["MOVE", run, "AFTER", other] => :command(:move(parse_name(run), :after(parse_name(other))))
     ["DROP", run] => :command(:drop(parse_name(run)))
+    ["REMOVED", part] => :command(:report(:remove, parse_name(part)))
+    ["FITTED", part] => :command(:report(:fit, parse_name(part)))
     [verb, ..] => fail Rejection(:syntax, "write {usage(verb) else fail unknown_command()}")
     [] => fail unknown_command()
   }
 }
 
 table usage(verb: Str) -> Str? {
-  "SHOW" => "SHOW sheet|parts, or SHOW build run"
-  "SLOT" => "SLOT name [ON slot]"
-  "PART" => "PART name slot minutes [needs:part|part]... [clashes:part]..."
-  "RUN"  => "RUN name minutes [from:run] [slot=part]..."
-  "EDIT" => "EDIT run [minutes:n] [from:run] [slot=part]..."
-  "MOVE" => "MOVE run FIRST|LAST, or MOVE run BEFORE|AFTER run"
-  "DROP" => "DROP run"
-  else   => none
+  "SHOW"    => "SHOW sheet|garage|car|parts, or SHOW build run"
+  "SLOT"    => "SLOT name [ON slot]"
+  "PART"    => "PART name slot minutes [needs:part|part]... [clashes:part]..."
+  "RUN"     => "RUN name minutes [from:run] [slot=part]..."
+  "EDIT"    => "EDIT run [minutes:n] [from:run] [slot=part]..."
+  "MOVE"    => "MOVE run FIRST|LAST, or MOVE run BEFORE|AFTER run"
+  "DROP"    => "DROP run"
+  "REMOVED" => "REMOVED part"
+  "FITTED"  => "FITTED part"
+  else      => none
 }
 
 fn unknown_command() -> Rejection { Rejection(:unknown, "not a command") }

@@ -9,6 +9,7 @@ pub type Reason =
   | order     // Something would depend on what was described after it.
   | slot      // A part belongs in another slot.
   | misfit    // A run on the list would have parts that don't fit together.
+  | car       // That isn't possible on the car as it stands.
   | full      // A quota is used up.
 
 pub data Rejection { reason: Reason, detail: Text }

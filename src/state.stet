@@ -4,6 +4,7 @@ import server/store
 import ./catalog { Catalog }
 import ./order { Order }
 import ./runs { Runs }
+import ./tunnel { Tunnel }
 
 // Each field is saved whole, since quotas keep it small.
 pub type State {
@@ -11,6 +12,7 @@ pub type State {
   pub catalog: Catalog = Catalog.new(),
   pub runs: Runs = Runs.new(),
   pub order: Order = Order.new(),
+  pub tunnel: Tunnel = Tunnel.new(),
 }
 
 pub State is store.Tables

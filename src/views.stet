@@ -1,6 +1,7 @@
 // What clients are shown, as lines of text.
 import ./builds { Build }
 import ./catalog { Catalog, Part, Slot }
+import ./change_list { minutes_for, Step, steps_between }
 import ./protocol { Query }
 import ./runs { Description }
 import ./state { State }
@@ -8,6 +9,8 @@ import ./state { State }
 pub fn show(state: State, query: Query) -> List<Text> {
   match query {
     :sheet => sheet_lines(state)
+    :garage => garage_lines(state)
+    :car => build_lines(state.catalog, state.tunnel.car)
     :parts => catalog_lines(state.catalog)
     :build(name) => build_lines(state.catalog, state.runs.all[state.runs.named(name)].build)
   }
@@ -50,6 +53,20 @@ fn describe(state: State, description: Description) -> Text {
   }
 
   text
+}
+
+// ## The mechanics' change list
+
+fn garage_lines(state: State) -> List<Text> {
+  id = state.order.waiting.first() else return ["next -"]
+  next = state.runs.all[id]
+  steps = steps_between(state.catalog, state.tunnel.car, next.build)
+  ["next {next.name} change:{minutes_for(state.catalog, steps)}"]
+    + steps.map(step => step_line(state.catalog, step))
+}
+
+fn step_line(catalog: Catalog, step: Step) -> Text {
+  "{step.action.name} {catalog.part(step.part).name} {catalog.slots[step.slot].name}"
 }
 
 // ## The catalog, in the form of its commands
