@@ -2,58 +2,75 @@
 // is rejected, so a command doesn't have to undo its earlier edits.
 import ./builds { no_changes }
 import ./catalog { Catalog, Part, Slot }
-import ./change_list { Step }
+import ./change_list { Action, Step }
 import ./fitting { find_misfit, fits }
+import ./plan
 import ./protocol { Command, FitRules, Place, RunEdit }
 import ./rejection { Rejection }
-import ./runs { Description, RunId }
+import ./runs { Description, keeps_started, RunId }
 import ./state { State }
 import ./terms { Minutes, Name }
+import ./tunnel { keeps_record }
 
 // Returns the reply.
 pub fn run(edit state: State, command: Command) -> Text {
   // **Reordering.** It never changes what any run tests.
   claim if command is :move(_, _) | :drop(_) { identical(state.runs, old state.runs) }
 
+  // **Started runs.** No command changes one, or the record of it.
+  claim keeps_started(old state.runs, state.runs) and keeps_record(old state.tunnel, state.tunnel)
+
   // **Fit.** Every run on the list can be built.
-  claim if succeeds {
-    every id in state.order.waiting { fits(state.catalog, state.runs.all[id].build) }
-  }
+  claim if succeeds { all_fit(state) }
 
   state.revision += 1
   var reply = "OK {state.revision}"
   match command {
     :slot(name, mount) => put_slot(edit state.catalog, name, mount)
     :part(name, slot, minutes, rules) => put_part(edit state.catalog, name, slot, minutes, rules)
-    :add_run(name, minutes, edits) => {
-      blank = Description { minutes, base: none, changes: no_changes }
-      id = state.runs.add(name, with_edits(state, blank, edits))
-      state.order.insert(state.order.waiting.size, id)
-    }
+    :add_run(name, minutes, edits) => add_run(edit state, name, minutes, edits)
     :edit_run(name, edits) => {
-      id = state.runs.named(name)
-      altered = state.runs.revise(id, with_edits(state, state.runs.all[id].description, edits))
-      for each in altered { reply.add(" {state.runs.all[each].name}") }
+      for id in edit_run(edit state, name, edits) { reply.add(" {state.runs.all[id].name}") }
     }
     :move(name, place) => move(edit state, name, place)
-    :drop(name) => state.order.remove(state.runs.named(name))
-    :report(action, name) => {
-      part = state.catalog.part_named(name)
-      state.tunnel.record(state.catalog, Step { action, slot: state.catalog.part(part).slot, part })
-    }
+    :drop(name) => _ = unlist(edit state, name)
+    :report(action, part) => report(edit state, action, part)
+    :start(label) => start(edit state, label)
+    :finish(label) => finish(edit state, label)
   }
 
-  // One edit can alter many builds. A dropped run is checked when it's put back.
-  for id in state.order.waiting { check_fit(state, id) }
+  check_fits(state)
   reply
 }
 
+// ## Fit
+
+spec fn all_fit(state: State) -> Bool {
+  every id in state.order.waiting { run_fits(state, id) }
+}
+
+spec fn run_fits(state: State, id: RunId) -> Bool {
+  state.runs.all.get(id) is some(found) and fits(state.catalog, found.build)
+}
+
+// One edit can alter many builds, so this checks them all. A dropped run is checked when it's put
+// back.
+fn check_fits(state: State) {
+  claim succeeds == all_fit(state)
+
+  for id in state.order.waiting { check_fit(state, id) }
+}
+
 fn check_fit(state: State, id: RunId) {
+  claim succeeds == run_fits(state, id)
+
   checked = state.runs.all[id]
   if find_misfit(state.catalog, checked.build) is some(misfit) {
     fail Rejection(:misfit, "in {checked.name}, {misfit.explain(state.catalog)}")
   }
 }
+
+// ## The catalog
 
 fn put_slot(edit catalog: Catalog, name: Name, mount: Name?) {
   catalog.put_slot(Slot { name, mount: mount.map(it => catalog.slot_named(it)) })
@@ -67,6 +84,20 @@ fn put_part(edit catalog: Catalog, name: Name, slot: Name, minutes: Minutes, rul
     needs: rules.needs.map(choices => choices.map(it => catalog.part_named(it))),
     clashes: rules.clashes.map(it => catalog.part_named(it)),
   })
+}
+
+// ## Runs
+
+fn add_run(edit state: State, name: Name, minutes: Minutes, edits: [RunEdit]) {
+  blank = Description { minutes, base: none, changes: no_changes }
+  id = state.runs.add(name, with_edits(state, blank, edits))
+  state.order.insert(state.order.waiting.size, id)
+}
+
+// Returns the runs whose builds are altered.
+fn edit_run(edit state: State, name: Name, edits: [RunEdit]) -> List<RunId> {
+  id = state.runs.named(name)
+  state.runs.revise(id, with_edits(state, state.runs.all[id].description, edits))
 }
 
 fn with_edits(state: State, original: Description, edits: [RunEdit]) -> Description {
@@ -88,10 +119,18 @@ fn with_edits(state: State, original: Description, edits: [RunEdit]) -> Descript
   description
 }
 
+// ## The order
+
+fn unlist(edit state: State, name: Name) -> RunId {
+  id = state.runs.named(name)
+  state.runs.check_not_started(id)
+  state.order.remove(id)
+  id
+}
+
 // This also puts a dropped run back on the list.
 fn move(edit state: State, name: Name, place: Place) {
-  id = state.runs.named(name)
-  state.order.remove(id)
+  id = unlist(edit state, name)
   position = match place {
     :first => 0
     :last => state.order.waiting.size
@@ -105,4 +144,29 @@ fn move(edit state: State, name: Name, place: Place) {
 fn position_of(state: State, name: Name) -> Size {
   state.order.waiting.find(state.runs.named(name))
     else fail Rejection(:unlisted, "{name} isn't another waiting run")
+}
+
+// ## The tunnel
+
+fn report(edit state: State, action: Action, name: Name) {
+  part = state.catalog.part_named(name)
+  state.tunnel.record(state.catalog, Step { action, slot: state.catalog.part(part).slot, part })
+}
+
+// The client names the run, so that a reorder which it hasn't seen can't start a different one.
+fn start(edit state: State, label: Str) {
+  row = plan.next_row(state) else fail Rejection(:turn, "no run is waiting")
+  next = row.label(state.runs)
+  if label != next { fail Rejection(:turn, "{next} is next") }
+
+  state.tunnel.start(row)
+  state.runs.mark_started(row.run)
+  state.order.remove(row.run)
+}
+
+fn finish(edit state: State, label: Str) {
+  row = state.tunnel.running() else fail Rejection(:turn, "no run is in progress")
+  running = row.label(state.runs)
+  if label != running { fail Rejection(:turn, "{running} is in progress") }
+  state.tunnel.finish()
 }

@@ -172,7 +172,10 @@ test "a dropped run needn't fit until it's put back" {
 
 // ## The mechanics
 
-fn garage(edit state: State) -> Text { send(edit state, "SHOW garage").replace("\n", ", ") }
+// The change list for a tunnel that's idle.
+fn garage(edit state: State) -> Text {
+  send(edit state, "SHOW garage").trim_prefix("running -\n").replace("\n", ", ")
+}
 
 test "the change list shrinks as the mechanics report each step" {
   var state = state_after([])
@@ -203,4 +206,44 @@ test "a report of something impossible is refused" {
   expect send(edit state, "FITTED wing-b") == "ERR car wing-a is in wing"
   expect send(edit state, "REMOVED wing-b") == "ERR car wing-b isn't on the car"
   expect send(edit state, "REMOVED wing-a") == "ERR car flap-a is mounted on wing-a"
+}
+
+// ## Starting and finishing
+
+test "a run starts only in its turn, on its own build, and in an idle tunnel" {
+  var state = state_after([])
+  expect send(edit state, "START base") == "ERR turn no run is waiting"
+  accept(edit state, [base_run, "RUN same 5 from:base"])
+  expect send(edit state, "START base") == "ERR car the change list isn't finished"
+  accept(edit state, build_base)
+  expect send(edit state, "START same") == "ERR turn base is next"
+  expect send(edit state, "FINISH base") == "ERR turn no run is in progress"
+
+  accept(edit state, ["START base"])
+  expect garage(edit state) == "running base, next same change:0"
+  expect send(edit state, "START same") == "ERR busy a run is in progress"
+  expect send(edit state, "REMOVED flap-a") == "ERR busy a run is in progress"
+  expect send(edit state, "FINISH same") == "ERR turn base is in progress"
+
+  accept(edit state, ["FINISH base", "START same"])
+  expect rows(edit state, "done") == "base" and rows(edit state, "running") == "same"
+}
+
+test "a run that has started keeps its build, and so do the runs that come from it" {
+  var state = state_after(
+    build_base + [
+      base_run,
+      "RUN parent 5 from:base",
+      "RUN child 5 from:parent",
+      "RUN grandchild 5 from:child flap=-",
+      "MOVE child FIRST",
+      "START child",
+    ]
+  )
+  expect send(edit state, "EDIT base floor=floor-b") == "OK 19 base parent"
+  expect build_of(edit state, "child") == "wing=wing-a flap=flap-a floor=floor-a"
+  expect build_of(edit state, "grandchild") == "wing=wing-a floor=floor-a"
+  for line in ["EDIT child flap=-", "MOVE child LAST", "DROP child"] {
+    expect send(edit state, line) == "ERR started child has started"
+  }
 }

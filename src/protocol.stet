@@ -18,6 +18,8 @@ pub type Command =
   | move(run: Name, place: Place)
   | drop(run: Name)
   | report(action: Action, part: Name)
+  | start(label: Text)
+  | finish(label: Text)
 
 pub type Place = first | last | before(run: Name) | after(run: Name)
 
@@ -54,6 +56,8 @@ pub fn parse(line: [u8]) -> Request {
     ["DROP", run] => :command(:drop(parse_name(run)))
     ["REMOVED", part] => :command(:report(:remove, parse_name(part)))
     ["FITTED", part] => :command(:report(:fit, parse_name(part)))
+    ["START", label] => :command(:start(label))
+    ["FINISH", label] => :command(:finish(label))
     [verb, ..] => fail Rejection(:syntax, "write {usage(verb) else fail unknown_command()}")
     [] => fail unknown_command()
   }
@@ -69,6 +73,8 @@ table usage(verb: Str) -> Str? {
   "DROP"    => "DROP run"
   "REMOVED" => "REMOVED part"
   "FITTED"  => "FITTED part"
+  "START"   => "START run"
+  "FINISH"  => "FINISH run"
   else      => none
 }
 

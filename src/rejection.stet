@@ -10,6 +10,9 @@ pub type Reason =
   | slot      // A part belongs in another slot.
   | misfit    // A run on the list would have parts that don't fit together.
   | car       // That isn't possible on the car as it stands.
+  | started   // The run has started, so it can't be changed.
+  | turn      // It isn't that run's turn.
+  | busy      // A run is in progress.
   | full      // A quota is used up.
 
 pub data Rejection { reason: Reason, detail: Text }

@@ -12,18 +12,28 @@ pub type RunId = Int where 0 <= it < max_runs
 // A run with no base starts from a bare car.
 pub data Description { minutes: Minutes, base: RunId?, changes: Changes }
 
-pub data Run { name: Name, description: Description, build: Build }
+pub data Run { name: Name, description: Description, build: Build, has_started: Bool = false }
 
 pub type Runs { pub readonly all: List<Run> = [] }
   claim @all.size <= max_runs
   // A run comes from an earlier one, so there are no cycles.
   claim every id, run in @all { is_earlier(run.description.base, id) }
-  // No build is out of date.
-  claim every run in @all { run.build == resolve(@all, run.description) }
+  // Until a run starts, its build follows every edit.
+  claim every run in @all {
+    run.has_started or run.build == resolve(@all, run.description)
+  }
+  // **Started runs.** Nothing changes a run that has started.
+  claim every method { keeps_started(old self, self) }
 
 pub Runs is store.Row
 
 pub fn Runs.new() -> Runs { Runs {} }
+
+pub spec fn keeps_started(before: Runs, after: Runs) -> Bool {
+  after.all.size >= before.all.size and every id, run in before.all {
+    if run.has_started { after.all[id] == run }
+  }
+}
 
 fn is_earlier(base: RunId?, id: Int) -> Bool { base is not some(earlier) or earlier < id }
 
@@ -49,6 +59,7 @@ pub fn Runs.add(edit self, name: Name, description: Description) -> RunId {
 
 // Gives a run a new description, and returns the runs whose builds that alters.
 pub fn Runs.revise(edit self, id: RunId, description: Description) -> List<RunId> {
+  @check_not_started(id)
   if not is_earlier(description.base, id) {
     fail Rejection(:order, "{@all[id].name} can only come from a run that was described before it")
   }
@@ -56,6 +67,7 @@ pub fn Runs.revise(edit self, id: RunId, description: Description) -> List<RunId
   @all[id].description = description
   var altered = List<RunId>()
   for later in id..@all.size {
+    if @all[later].has_started { continue }
     build = resolve(@all, @all[later].description)
     if build != @all[later].build { altered.push(later) }
     @all[later].build = build
@@ -63,3 +75,9 @@ pub fn Runs.revise(edit self, id: RunId, description: Description) -> List<RunId
 
   altered
 }
+
+pub fn Runs.check_not_started(self, id: RunId) {
+  if @all[id].has_started { fail Rejection(:started, "{@all[id].name} has started") }
+}
+
+pub fn Runs.mark_started(edit self, id: RunId) { @all[id].has_started = true }

@@ -1,21 +1,59 @@
-// What has really happened: the car as it stands, which only the mechanics' reports change.
+// What has really happened: the car as it stands, and the runs that have started.
 import server/store
 import ./builds { bare_car, Build, max_slots }
 import ./catalog { Catalog }
 import ./change_list { after_step, is_possible, Step }
 import ./rejection { Rejection }
+import ./rows { Row }
 
-pub type Tunnel { pub readonly car: Build = bare_car }
+pub type Tunnel {
+  pub readonly car: Build = bare_car,
+  pub readonly started: List<Row> = [],
+  is_running: Bool = false,  // Whether the last of those is still in progress.
+}
+  // **The car that's tested.** Throughout a run, the car is exactly that run's build.
+  claim if @is_running { @started.last() is some(row) and row.build == @car }
+  // The record of what has started is only ever added to.
+  claim every method { keeps_record(old self, self) }
 
 pub Tunnel is store.Row
 
 pub fn Tunnel.new() -> Tunnel { Tunnel {} }
 
+pub spec fn keeps_record(before: Tunnel, after: Tunnel) -> Bool {
+  after.started.size >= before.started.size
+    and after.started[..before.started.size] == before.started
+}
+
+// ## Runs
+
+pub fn Tunnel.running(self) -> read Row? {
+  if @is_running { @started.last() } else { none }
+}
+
+fn Tunnel.check_idle(self) {
+  if @is_running { fail Rejection(:busy, "a run is in progress") }
+}
+
+pub fn Tunnel.start(edit self, row: Row) {
+  claim if succeeds { @started == old @started + [row] and @running() == row }
+
+  @check_idle()
+  if @car != row.build { fail Rejection(:car, "the change list isn't finished") }
+  @started.push(row)
+  @is_running = true
+}
+
+pub fn Tunnel.finish(edit self) { @is_running = false }
+
+// ## The car
+
 // The step needn't be on the change list, which may have been rewritten while it was being done.
 pub fn Tunnel.record(edit self, catalog: Catalog, step: Step) {
-  claim succeeds == is_possible(catalog, old @car, step)
+  claim succeeds == (not old @is_running and is_possible(catalog, old @car, step))
   claim if succeeds { @car == after_step(old @car, step) }
 
+  @check_idle()
   check_possible(catalog, @car, step)
   @car = after_step(@car, step)
 }

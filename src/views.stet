@@ -2,6 +2,7 @@
 import ./builds { Build }
 import ./catalog { Catalog, Part, Slot }
 import ./change_list { minutes_for, Step, steps_between }
+import ./plan
 import ./protocol { Query }
 import ./runs { Description }
 import ./state { State }
@@ -28,17 +29,29 @@ fn build_lines(catalog: Catalog, build: Build) -> List<Text> {
 // ## The engineers' sheet
 
 fn sheet_lines(state: State) -> List<Text> {
-  var lines = state.order.waiting.map(id => run_line(state, "waiting", id))
+  var lines = List<Text>()
+  for position, row in plan.day(state) {
+    lines.push(
+      "{status(state, position)} {row.label(state.runs)} minutes:{row.minutes} "
+        + describe(state, state.runs.all[row.run].description)
+    )
+  }
+
   for id in state.runs.ids() {
-    if not state.order.waiting.has(id) { lines.push(run_line(state, "dropped", id)) }
+    run = state.runs.all[id]
+    if run.has_started or state.order.waiting.has(id) { continue }
+    lines.push(
+      "dropped {run.name} minutes:{run.description.minutes} {describe(state, run.description)}"
+    )
   }
 
   lines
 }
 
-fn run_line(state: State, status: Str, id: runs.RunId) -> Text {
-  run = state.runs.all[id]
-  "{status} {run.name} minutes:{run.description.minutes} {describe(state, run.description)}"
+fn status(state: State, position: Size) -> Str {
+  started = state.tunnel.started.size
+  if position >= started { return "waiting" }
+  if position == started - 1 and state.tunnel.running() is not none { "running" } else { "done" }
 }
 
 // A run's base and changes, as RUN takes them.
@@ -58,10 +71,10 @@ fn describe(state: State, description: Description) -> Text {
 // ## The mechanics' change list
 
 fn garage_lines(state: State) -> List<Text> {
-  id = state.order.waiting.first() else return ["next -"]
-  next = state.runs.all[id]
+  running: Text = "running {state.tunnel.running()?.label(state.runs) else "-"}"
+  next = plan.next_row(state) else return [running, "next -"]
   steps = steps_between(state.catalog, state.tunnel.car, next.build)
-  ["next {next.name} change:{minutes_for(state.catalog, steps)}"]
+  [running, "next {next.label(state.runs)} change:{minutes_for(state.catalog, steps)}"]
     + steps.map(step => step_line(state.catalog, step))
 }
 

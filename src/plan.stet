@@ -1,0 +1,15 @@
+// Works out the day's rows: those that have started, and then those to come.
+import ./rows { Row }
+import ./runs { RunId }
+import ./state { State }
+
+pub fn day(state: State) -> List<Row> {
+  state.tunnel.started + state.order.waiting.map(id => row_for(state, id))
+}
+
+pub fn next_row(state: State) -> Row? { day(state).get(state.tunnel.started.size) }
+
+fn row_for(state: State, id: RunId) -> Row {
+  run = state.runs.all[id]
+  Row { run: id, minutes: run.description.minutes, build: run.build }
+}

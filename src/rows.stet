@@ -1,0 +1,10 @@
+// One turn in the tunnel, which is one row of the sheet.
+import ./builds { Build }
+import ./runs { RunId, Runs }
+import ./terms { Minutes }
+
+// A row holds its own copy of the build, so once it has started, no edit can reach it.
+pub data Row { run: RunId, minutes: Minutes, build: Build }
+
+// What clients call this row.
+pub fn Row.label(self, runs: Runs) -> Text { runs.all[@run].name }
