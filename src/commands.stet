@@ -8,7 +8,7 @@ import ./plan
 import ./protocol { Command, FitRules, Place, RunEdit }
 import ./rejection { Rejection }
 import ./runs { Description, keeps_started, RunId }
-import ./state { State }
+import ./state { Reference, State }
 import ./terms { Minutes, Name }
 import ./tunnel { keeps_record }
 
@@ -20,7 +20,7 @@ pub fn run(edit state: State, command: Command) -> Text {
   // **Started runs.** No command changes one, or the record of it.
   claim keeps_started(old state.runs, state.runs) and keeps_record(old state.tunnel, state.tunnel)
 
-  // **Fit.** Every run on the list can be built.
+  // **Fit.** Every run on the list can be built, and so can the reference car.
   claim if succeeds { all_fit(state) }
 
   state.revision += 1
@@ -34,6 +34,10 @@ pub fn run(edit state: State, command: Command) -> Text {
     }
     :move(name, place) => move(edit state, name, place)
     :drop(name) => _ = unlist(edit state, name)
+    :reference(name, interval) => state.reference = Reference {
+      run: state.runs.named(name),
+      interval,
+    }
     :report(action, part) => report(edit state, action, part)
     :start(label) => start(edit state, label)
     :finish(label) => finish(edit state, label)
@@ -46,7 +50,8 @@ pub fn run(edit state: State, command: Command) -> Text {
 // ## Fit
 
 spec fn all_fit(state: State) -> Bool {
-  every id in state.order.waiting { run_fits(state, id) }
+  (state.runs.all.is_empty() or run_fits(state, state.reference.run))
+    and every id in state.order.waiting { run_fits(state, id) }
 }
 
 spec fn run_fits(state: State, id: RunId) -> Bool {
@@ -58,6 +63,7 @@ spec fn run_fits(state: State, id: RunId) -> Bool {
 fn check_fits(state: State) {
   claim succeeds == all_fit(state)
 
+  if not state.runs.all.is_empty() { check_fit(state, state.reference.run) }
   for id in state.order.waiting { check_fit(state, id) }
 }
 
@@ -160,8 +166,10 @@ fn start(edit state: State, label: Str) {
   if label != next { fail Rejection(:turn, "{next} is next") }
 
   state.tunnel.start(row)
-  state.runs.mark_started(row.run)
-  state.order.remove(row.run)
+  if row.repeat is none {
+    state.runs.mark_started(row.run)
+    state.order.remove(row.run)
+  }
 }
 
 fn finish(edit state: State, label: Str) {

@@ -106,8 +106,10 @@ const three_runs: List<Str> = [base_run, "RUN x 12 from:base wing=wing-b", "RUN 
 test "the sheet lists each run with its description" {
   var state = state_after(three_runs + ["DROP x"])
   expect send(edit state, "SHOW sheet") == """
+    reference base every:4
     waiting base minutes:10 from:- wing=wing-a flap=flap-a floor=floor-a
     waiting y minutes:8 from:x flap=-
+    waiting base#1 minutes:10
     dropped x minutes:12 from:base wing=wing-b
     """
 }
@@ -115,13 +117,13 @@ test "the sheet lists each run with its description" {
 test "a run can be moved anywhere, even ahead of its base, and keeps its build" {
   var state = state_after(three_runs)
   for (line, order) in [
-    ("MOVE y FIRST", "y base x"),
-    ("MOVE y AFTER base", "base y x"),
-    ("MOVE x BEFORE y", "base x y"),
-    ("MOVE base LAST", "x y base"),
-    ("DROP x", "y base"),
-    ("DROP x", "y base"),
-    ("MOVE x AFTER base", "y base x"),
+    ("MOVE y FIRST", "base#1 y base x base#2"),
+    ("MOVE y AFTER base", "base y x base#1"),
+    ("MOVE x BEFORE y", "base x y base#1"),
+    ("MOVE base LAST", "base#1 x y base"),
+    ("DROP x", "base#1 y base"),
+    ("DROP x", "base#1 y base"),
+    ("MOVE x AFTER base", "base#1 y base x base#2"),
   ] {
     accept(edit state, [line])
     expect rows(edit state, "waiting") == order
@@ -134,7 +136,7 @@ test "a run can only be placed beside another that's waiting" {
   expect send(edit state, "MOVE y BEFORE x") == "ERR unlisted x isn't another waiting run"
   expect send(edit state, "MOVE y AFTER y") == "ERR unlisted y isn't another waiting run"
   expect send(edit state, "MOVE y AFTER z") == "ERR missing no run z"
-  expect rows(edit state, "waiting") == "base y"
+  expect rows(edit state, "waiting") == "base y base#1"
 }
 
 // ## Fit
@@ -246,4 +248,43 @@ test "a run that has started keeps its build, and so do the runs that come from 
   for line in ["EDIT child flap=-", "MOVE child LAST", "DROP child"] {
     expect send(edit state, line) == "ERR started child has started"
   }
+}
+
+// ## Repeats of the reference car
+
+fn numbered_runs(count: Int) -> List<Text> {
+  List.filled_by(count, i => "RUN r{i + 1} 10 from:base flap=-")
+}
+
+test "the reference car opens and closes the day, and comes round at its interval" {
+  var state = state_after([base_run])
+  expect rows(edit state, "waiting") == "base"
+  for line in numbered_runs(5) { accept(edit state, [line]) }
+  expect rows(edit state, "waiting") == "base r1 r2 r3 r4 base#1 r5 base#2"
+  accept(edit state, ["REFERENCE base EVERY 2", "DROP base", "DROP r5"])
+  expect rows(edit state, "waiting") == "base#1 r1 r2 base#2 r3 r4 base#3"
+
+  // A run with the same build does a repeat's job.
+  accept(edit state, ["EDIT r2 flap=^"])
+  expect rows(edit state, "waiting") == "base#1 r1 r2 r3 r4 base#2"
+  expect send(edit state, "REFERENCE base EVERY 0").starts_with("ERR syntax")
+}
+
+test "runs that have started count toward the next repeat" {
+  var state = state_after(build_base + [base_run, "REFERENCE base EVERY 2"])
+  for line in numbered_runs(3) { accept(edit state, [line]) }
+  accept(edit state, ["START base", "FINISH base", "REMOVED flap-a", "START r1", "MOVE r3 FIRST"])
+  expect rows(edit state, "waiting") == "r3 base#1 r2 base#2"
+  accept(edit state, ["FINISH r1", "START r3", "FINISH r3"])
+  expect send(edit state, "START r2") == "ERR turn base#1 is next"
+  accept(edit state, ["FITTED flap-a", "START base#1"])
+  expect rows(edit state, "waiting") == "r2 base#2"
+}
+
+test "an edit to the reference car has it measured afresh, and it has to fit even if it's dropped" {
+  var state = state_after(build_base + three_runs + ["DROP base", "START base#1"])
+  expect rows(edit state, "waiting") == "x y base#2"
+  accept(edit state, ["EDIT base floor=-"])
+  expect rows(edit state, "waiting") == "base#2 x y base#3"
+  expect send(edit state, "EDIT base wing=-") == "ERR misfit in base, flap-a needs a part in wing"
 }

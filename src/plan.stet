@@ -1,10 +1,17 @@
 // Works out the day's rows: those that have started, and then those to come.
+import ./repeats { with_repeats }
 import ./rows { Row }
 import ./runs { RunId }
 import ./state { State }
 
 pub fn day(state: State) -> List<Row> {
-  state.tunnel.started + state.order.waiting.map(id => row_for(state, id))
+  if state.runs.all.is_empty() { return [] }
+  with_repeats(
+    state.tunnel.started,
+    state.order.waiting.map(id => row_for(state, id)),
+    row_for(state, state.reference.run),
+    state.reference.interval,
+  )
 }
 
 pub fn next_row(state: State) -> Row? { day(state).get(state.tunnel.started.size) }

@@ -1,7 +1,7 @@
 // Parses a line into a request. README.md lists the commands.
 import ./change_list { Action }
 import ./rejection { Rejection }
-import ./terms { Minutes, Name }
+import ./terms { Interval, Minutes, Name }
 
 const max_parts_in_rules = 32  // How many other parts one part may name.
 const separators = ascii_set(":=")
@@ -17,6 +17,7 @@ pub type Command =
   | edit_run(name: Name, edits: List<RunEdit>)
   | move(run: Name, place: Place)
   | drop(run: Name)
+  | reference(run: Name, interval: Interval)
   | report(action: Action, part: Name)
   | start(label: Text)
   | finish(label: Text)
@@ -54,6 +55,8 @@ pub fn parse(line: [u8]) -> Request {
     ["MOVE", run, "BEFORE", other] => :command(:move(parse_name(run), :before(parse_name(other))))
     ["MOVE", run, "AFTER", other] => :command(:move(parse_name(run), :after(parse_name(other))))
     ["DROP", run] => :command(:drop(parse_name(run)))
+    ["REFERENCE", run, "EVERY", interval] =>
+      :command(:reference(parse_name(run), parse_interval(interval)))
     ["REMOVED", part] => :command(:report(:remove, parse_name(part)))
     ["FITTED", part] => :command(:report(:fit, parse_name(part)))
     ["START", label] => :command(:start(label))
@@ -64,18 +67,19 @@ pub fn parse(line: [u8]) -> Request {
 }
 
 table usage(verb: Str) -> Str? {
-  "SHOW"    => "SHOW sheet|garage|car|parts, or SHOW build run"
-  "SLOT"    => "SLOT name [ON slot]"
-  "PART"    => "PART name slot minutes [needs:part|part]... [clashes:part]..."
-  "RUN"     => "RUN name minutes [from:run] [slot=part]..."
-  "EDIT"    => "EDIT run [minutes:n] [from:run] [slot=part]..."
-  "MOVE"    => "MOVE run FIRST|LAST, or MOVE run BEFORE|AFTER run"
-  "DROP"    => "DROP run"
-  "REMOVED" => "REMOVED part"
-  "FITTED"  => "FITTED part"
-  "START"   => "START run"
-  "FINISH"  => "FINISH run"
-  else      => none
+  "SHOW"      => "SHOW sheet|garage|car|parts, or SHOW build run"
+  "SLOT"      => "SLOT name [ON slot]"
+  "PART"      => "PART name slot minutes [needs:part|part]... [clashes:part]..."
+  "RUN"       => "RUN name minutes [from:run] [slot=part]..."
+  "EDIT"      => "EDIT run [minutes:n] [from:run] [slot=part]..."
+  "MOVE"      => "MOVE run FIRST|LAST, or MOVE run BEFORE|AFTER run"
+  "DROP"      => "DROP run"
+  "REMOVED"   => "REMOVED part"
+  "FITTED"    => "FITTED part"
+  "START"     => "START run"
+  "FINISH"    => "FINISH run"
+  "REFERENCE" => "REFERENCE run EVERY n"
+  else        => none
 }
 
 fn unknown_command() -> Rejection { Rejection(:unknown, "not a command") }
@@ -90,6 +94,14 @@ fn parse_minutes(word: Str) -> Minutes {
   }
 
   fail Rejection(:syntax, "minutes are a whole number, up to a day")
+}
+
+fn parse_interval(word: Str) -> Interval {
+  if word.parse_digits(10) is some(number) and Interval.of(number) is some(interval) {
+    return interval
+  }
+
+  fail Rejection(:syntax, "a repeat comes every 1 to 500 runs")
 }
 
 fn parse_rules(words: [Str]) -> FitRules {

@@ -3,8 +3,12 @@ import server/saved_state
 import server/store
 import ./catalog { Catalog }
 import ./order { Order }
-import ./runs { Runs }
+import ./runs { RunId, Runs }
+import ./terms { Interval }
 import ./tunnel { Tunnel }
+
+// Until someone chooses, the reference is the day's first run.
+pub data Reference { run: RunId = 0, interval: Interval = 4 }
 
 // Each field is saved whole, since quotas keep it small.
 pub type State {
@@ -12,6 +16,7 @@ pub type State {
   pub catalog: Catalog = Catalog.new(),
   pub runs: Runs = Runs.new(),
   pub order: Order = Order.new(),
+  pub reference: Reference = Reference {},
   pub tunnel: Tunnel = Tunnel.new(),
 }
 

@@ -6,6 +6,8 @@ import ./change_list { after_step, is_possible, Step }
 import ./rejection { Rejection }
 import ./rows { Row }
 
+const max_started = 2_000  // Twice what the most runs and their repeats need.
+
 pub type Tunnel {
   pub readonly car: Build = bare_car,
   pub readonly started: List<Row> = [],
@@ -40,6 +42,7 @@ pub fn Tunnel.start(edit self, row: Row) {
 
   @check_idle()
   if @car != row.build { fail Rejection(:car, "the change list isn't finished") }
+  if @started.size >= max_started { fail Rejection(:full, "the day has {max_started} rows") }
   @started.push(row)
   @is_running = true
 }

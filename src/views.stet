@@ -29,12 +29,15 @@ fn build_lines(catalog: Catalog, build: Build) -> List<Text> {
 // ## The engineers' sheet
 
 fn sheet_lines(state: State) -> List<Text> {
-  var lines = List<Text>()
+  reference = state.runs.all.get(state.reference.run)?.name else "-"
+  var lines: List<Text> = ["reference {reference} every:{state.reference.interval}"]
   for position, row in plan.day(state) {
-    lines.push(
-      "{status(state, position)} {row.label(state.runs)} minutes:{row.minutes} "
-        + describe(state, state.runs.all[row.run].description)
-    )
+    var line = "{status(state, position)} {row.label(state.runs)} minutes:{row.minutes}"
+    if row.repeat is none {
+      line.add(" {describe(state, state.runs.all[row.run].description)}")
+    }
+
+    lines.push(line)
   }
 
   for id in state.runs.ids() {

@@ -1,0 +1,65 @@
+// Inserts repeats of the reference car, so that drift in the tunnel's measurements can be seen.
+import ./builds { Build }
+import ./rows { Row }
+import ./terms { Interval }
+
+// Whether the reference car is measured by this row, or by one of the `interval` rows before it.
+// Any row with its build counts, whatever that's called.
+spec fn is_covered(rows: [Row], at: Int, reference: Build, interval: Int) -> Bool {
+  any near in 0..rows.size {
+    at - interval <= near <= at and rows[near].build == reference
+  }
+}
+
+// A repeat is of the reference car, and doesn't directly follow another measurement of it.
+spec fn repeats_are_right(rows: [Row], from: Size, reference: Build) -> Bool {
+  every at in from..rows.size {
+    if rows[at].repeat is not none {
+      rows[at].build == reference and (at == 0 or rows[at - 1].build != reference)
+    }
+  }
+}
+
+// Returns the whole day: the rows that have started, and then the waiting ones with repeats.
+pub fn with_repeats(
+  started: [Row],
+  waiting: [Row],
+  reference: Row,
+  interval: Interval,
+) -> List<Row> {
+  require waiting.all(row => row.repeat is none)
+
+  // The past stays as it is, and the waiting runs are all there, unchanged and in their order.
+  claim result.size >= started.size and result[..started.size] == started
+  claim result[started.size..].filter(row => row.repeat is none) == waiting
+
+  // **Drift.** The reference car is measured shortly before each run to come, and ends the day.
+  claim every at in started.size..result.size { is_covered(result, at, reference.build, interval) }
+  claim if result.last() is some(last) { last.build == reference.build }
+  claim repeats_are_right(result, started.size, reference.build)
+
+  var rows = copy started
+  for done, row in waiting {
+    invariant rows.size >= started.size and rows[..started.size] == started
+    invariant rows[started.size..].filter(each => each.repeat is none) == waiting[..done]
+    invariant every at in started.size..rows.size {
+      is_covered(rows, at, reference.build, interval)
+    }
+
+    invariant repeats_are_right(rows, started.size, reference.build)
+
+    is_due = not rows.last_items(interval).any(each => each.build == reference.build)
+    if is_due and row.build != reference.build { rows.push(next_repeat(rows, reference)) }
+    rows.push(row)
+  }
+
+  if rows.last() is some(last) and last.build != reference.build {
+    rows.push(next_repeat(rows, reference))
+  }
+
+  rows
+}
+
+fn next_repeat(rows: [Row], reference: Row) -> Row {
+  Row { ..reference, repeat: rows.count(row => row.repeat is not none) + 1 }
+}
