@@ -107,9 +107,9 @@ test "the sheet lists each run with its description" {
   var state = state_after(three_runs + ["DROP x"])
   expect send(edit state, "SHOW sheet") == """
     reference base every:4
-    waiting base minutes:10 from:- wing=wing-a flap=flap-a floor=floor-a
-    waiting y minutes:8 from:x flap=-
-    waiting base#1 minutes:10
+    waiting base minutes:10 against:- drift:-,base#1 from:- wing=wing-a flap=flap-a floor=floor-a
+    waiting y minutes:8 against:- drift:base,base#1 from:x flap=-
+    waiting base#1 minutes:10 against:- drift:base,-
     dropped x minutes:12 from:base wing=wing-b
     """
 }
@@ -287,4 +287,49 @@ test "an edit to the reference car has it measured afresh, and it has to fit eve
   accept(edit state, ["EDIT base floor=-"])
   expect rows(edit state, "waiting") == "base#2 x y base#3"
   expect send(edit state, "EDIT base wing=-") == "ERR misfit in base, flap-a needs a part in wing"
+}
+
+// ## Comparison pairs
+
+fn pairs_of(edit state: State, label: Str) -> Text {
+  sheet = send(edit state, "SHOW sheet")
+  for line in sheet.lines()[1..] {
+    words = line.words().list()
+    if words.get(1) == label {
+      return words
+        .filter(word => word.starts_with("against:") or word.starts_with("drift:"))
+        .join(" ")
+    }
+  }
+
+  panic("the sheet has no such row")
+}
+
+test "a reorder rewrites the pairs" {
+  var state = state_after(three_runs)
+  expect rows(edit state, "waiting") == "base x y base#1"
+  expect pairs_of(edit state, "x") == "against:base drift:base,base#1"
+  expect pairs_of(edit state, "y") == "against:x drift:base,base#1"
+
+  accept(edit state, ["MOVE x LAST"])
+  expect pairs_of(edit state, "x") == "against:base#1 drift:base,base#1"
+
+  // In "base y base#1 x base#2", two measurements are as near to x.
+  accept(edit state, ["REFERENCE base EVERY 1"])
+  expect pairs_of(edit state, "x") == "against:base#1 drift:base#1,base#2"
+  expect pairs_of(edit state, "y") == "against:x drift:base,base#1"
+}
+
+test "a run that has started isn't compared with what its base has since become" {
+  var state = state_after(build_base + [base_run, "RUN x 5 from:base", "RUN y 5 from:x flap=-"])
+  accept(edit state, [
+    "MOVE y AFTER base", "START base", "FINISH base", "REMOVED flap-a", "START y",
+  ])
+  accept(edit state, ["EDIT x floor=floor-b"])
+  expect pairs_of(edit state, "y") == "against:base drift:base,base#1"
+
+  // Nor is its drift judged by a different car.
+  accept(edit state, ["REFERENCE x EVERY 4"])
+  expect rows(edit state, "waiting") == "x"
+  expect pairs_of(edit state, "y") == "against:base drift:base,-"
 }

@@ -18,5 +18,11 @@ pub fn next_row(state: State) -> Row? { day(state).get(state.tunnel.started.size
 
 fn row_for(state: State, id: RunId) -> Row {
   run = state.runs.all[id]
-  Row { run: id, minutes: run.description.minutes, build: run.build }
+  Row {
+    run: id,
+    minutes: run.description.minutes,
+    build: run.build,
+    baseline: run.description.base.map(base => state.runs.all[base].build),
+    reference: state.runs.all[state.reference.run].build,
+  }
 }

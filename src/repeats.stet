@@ -61,5 +61,5 @@ pub fn with_repeats(
 }
 
 fn next_repeat(rows: [Row], reference: Row) -> Row {
-  Row { ..reference, repeat: rows.count(row => row.repeat is not none) + 1 }
+  Row { ..reference, repeat: rows.count(row => row.repeat is not none) + 1, baseline: none }
 }

@@ -3,12 +3,14 @@ import ./builds { Build }
 import ./runs { RunId, Runs }
 import ./terms { Minutes }
 
-// A row holds its own copy of the build, so once it has started, no edit can reach it.
+// A row holds its own copies of builds, so once it has started, no edit can reach them.
 pub data Row {
   run: RunId,
   repeat: Int? = none,  // If the server inserted this row, which of the day's repeats it is.
   minutes: Minutes,
   build: Build,
+  baseline: Build?,  // The build that this one came from, if it came from a run.
+  reference: Build,  // The reference car's build.
 }
 
 // What clients call this row.

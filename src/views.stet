@@ -2,8 +2,10 @@
 import ./builds { Build }
 import ./catalog { Catalog, Part, Slot }
 import ./change_list { minutes_for, Step, steps_between }
+import ./pairs
 import ./plan
 import ./protocol { Query }
+import ./rows { Row }
 import ./runs { Description }
 import ./state { State }
 
@@ -31,8 +33,10 @@ fn build_lines(catalog: Catalog, build: Build) -> List<Text> {
 fn sheet_lines(state: State) -> List<Text> {
   reference = state.runs.all.get(state.reference.run)?.name else "-"
   var lines: List<Text> = ["reference {reference} every:{state.reference.interval}"]
-  for position, row in plan.day(state) {
+  day = plan.day(state)
+  for position, row in day {
     var line = "{status(state, position)} {row.label(state.runs)} minutes:{row.minutes}"
+    line.add(" {pairs_of(state, day, position)}")
     if row.repeat is none {
       line.add(" {describe(state, state.runs.all[row.run].description)}")
     }
@@ -55,6 +59,16 @@ fn status(state: State, position: Size) -> Str {
   started = state.tunnel.started.size
   if position >= started { return "waiting" }
   if position == started - 1 and state.tunnel.running() is not none { "running" } else { "done" }
+}
+
+fn pairs_of(state: State, day: [Row], position: Size) -> Text {
+  against = label_at(state, day, pairs.comparison(day, position))
+  (before, after) = pairs.drift_pair(day, position)
+  "against:{against} drift:{label_at(state, day, before)},{label_at(state, day, after)}"
+}
+
+fn label_at(state: State, day: [Row], position: Size?) -> Text {
+  day[position else return "-"].label(state.runs)
 }
 
 // A run's base and changes, as RUN takes them.

@@ -1,0 +1,49 @@
+// Which measurements each row is compared with. Rows are matched by build and not by name, since a
+// name can stand for different builds in the course of a day.
+import ./builds { Build }
+import ./rows { Row }
+
+// Returns the nearest other measurement of the build that this row came from, since that leaves the
+// least time for drift. Of two that are as near, it's the earlier, whose result is in first.
+pub fn comparison(rows: [Row], at: Size) -> Size? {
+  require at < rows.size
+
+  // **Pairs.** A run is only compared with the build that it came from, and never with itself.
+  claim if result is some(other) {
+    other < rows.size and other != at and rows[other].build == rows[at].baseline
+  }
+
+  // If that build is measured at all, the run has a pair, and none is nearer.
+  claim every other in 0..rows.size {
+    if other != at and rows[other].build == rows[at].baseline {
+      result is some(chosen) and (chosen - at).abs() <= (other - at).abs()
+    }
+  }
+
+  baseline = try rows[at].baseline
+  (before, after) = neighbors(rows, at, baseline)
+  earlier = before else return after
+  if after is some(later) and later - at < at - earlier { later } else { earlier }
+}
+
+// Returns the measurements of the reference car on either side of this row.
+pub fn drift_pair(rows: [Row], at: Size) -> (Size?, Size?) {
+  require at < rows.size
+
+  neighbors(rows, at, rows[at].reference)
+}
+
+// Returns the nearest rows before and after this one that have this build.
+fn neighbors(rows: [Row], at: Size, build: Build) -> (Size?, Size?) {
+  require at < rows.size
+
+  claim if result.0 is some(before) { before < at and rows[before].build == build }
+  claim if result.1 is some(after) { at < after < rows.size and rows[after].build == build }
+  claim every other in (result.0 else -1) + 1..(result.1 else rows.size) {
+    other == at or rows[other].build != build
+  }
+
+  before = rows[..at].find_last_where(row => row.build == build)
+  offset = rows[at + 1..].find_where(row => row.build == build) else return (before, none)
+  (before, at + 1 + offset)
+}
