@@ -13,7 +13,7 @@ import ./terms { Minutes, Name }
 import ./tunnel { keeps_record }
 
 // Returns the reply.
-pub fn run(edit state: State, command: Command) -> Text {
+pub fn run(edit state: State, command: Command, now: Moment) -> Text {
   // **Reordering.** It never changes what any run tests.
   claim if command is :move(_, _) | :drop(_) { identical(state.runs, old state.runs) }
 
@@ -39,7 +39,7 @@ pub fn run(edit state: State, command: Command) -> Text {
       interval,
     }
     :report(action, part) => report(edit state, action, part)
-    :start(label) => start(edit state, label)
+    :start(label) => start(edit state, label, now)
     :finish(label) => finish(edit state, label)
   }
 
@@ -160,12 +160,12 @@ fn report(edit state: State, action: Action, name: Name) {
 }
 
 // The client names the run, so that a reorder which it hasn't seen can't start a different one.
-fn start(edit state: State, label: Str) {
+fn start(edit state: State, label: Str, now: Moment) {
   row = plan.next_row(state) else fail Rejection(:turn, "no run is waiting")
   next = row.label(state.runs)
   if label != next { fail Rejection(:turn, "{next} is next") }
 
-  state.tunnel.start(row)
+  state.tunnel.start(row, now)
   if row.repeat is none {
     state.runs.mark_started(row.run)
     state.order.remove(row.run)

@@ -1,3 +1,4 @@
+import tasks
 import ./helpers { accept, base_run, build_base, car_parts, send, state_after }
 
 // ## The catalog
@@ -106,10 +107,11 @@ const three_runs: List<Str> = [base_run, "RUN x 12 from:base wing=wing-b", "RUN 
 test "the sheet lists each run with its description" {
   var state = state_after(three_runs + ["DROP x"])
   expect send(edit state, "SHOW sheet") == """
+    left 78
     reference base every:4
-    waiting base minutes:10 against:- drift:-,base#1 from:- wing=wing-a flap=flap-a floor=floor-a
-    waiting y minutes:8 against:- drift:base,base#1 from:x flap=-
-    waiting base#1 minutes:10 against:- drift:base,-
+    waiting base change:26 minutes:10 against:- drift:-,base#1 from:- wing=wing-a flap=flap-a floor=floor-a
+    waiting y change:12 minutes:8 against:- drift:base,base#1 from:x flap=-
+    waiting base#1 change:12 minutes:10 against:- drift:base,-
     dropped x minutes:12 from:base wing=wing-b
     """
 }
@@ -293,9 +295,9 @@ test "an edit to the reference car has it measured afresh, and it has to fit eve
 
 fn pairs_of(edit state: State, label: Str) -> Text {
   sheet = send(edit state, "SHOW sheet")
-  for line in sheet.lines()[1..] {
+  for line in sheet.lines() {
     words = line.words().list()
-    if words.get(1) == label {
+    if words.get(1) == label and words[0] != "reference" {
       return words
         .filter(word => word.starts_with("against:") or word.starts_with("drift:"))
         .join(" ")
@@ -332,4 +334,29 @@ test "a run that has started isn't compared with what its base has since become"
   accept(edit state, ["REFERENCE x EVERY 4"])
   expect rows(edit state, "waiting") == "x"
   expect pairs_of(edit state, "y") == "against:base drift:base,-"
+}
+
+// ## Time
+
+fn time_left(edit state: State) -> Text { send(edit state, "SHOW sheet").cut('\n').0 }
+
+test "the time left counts the runs, the repeats and the changes, and so depends on the order" {
+  var state = state_after(three_runs + build_base)
+  expect time_left(edit state) == "left 66"  // 10 + (13 + 12) + (1 + 8) + (12 + 10)
+  expect send(edit state, "SHOW changes y") == "remove flap-a flap"
+  accept(edit state, ["REFERENCE base EVERY 1"])
+  expect time_left(edit state) == "left 100"  // 10 + (13 + 12) + (13 + 10) + (12 + 8) + (12 + 10)
+  expect send(edit state, "SHOW changes y")
+    == "remove flap-a flap\nremove wing-a wing\nfit wing-b wing"
+  expect send(edit state, "SHOW changes base#3") == "ERR missing the list has no such run"
+}
+
+test "a run in progress counts down, and one that overruns takes nothing from the rest" {
+  var state = state_after(build_base + [base_run, "RUN same 5 from:base", "START base"])
+  for (pause, expected) in [(59s, "left 15"), (1s, "left 14"), (9m, "left 5"), (3h, "left 5")] {
+    _ = tasks.sleep(pause)
+    expect time_left(edit state) == expected
+  }
+
+  expect state.tunnel.minutes_left(Clock.now() - 24h) == 10
 }

@@ -34,8 +34,8 @@ pub fn send(edit state: State, line: Str) -> Text {
 
 fn respond(edit state: State, line: Str) -> Text {
   match protocol.parse(line) {
-    :show(query) => views.show(state, query).join("\n")
-    :command(command) => commands.run(edit state, command)
+    :show(query) => views.show(state, query, Clock.now()).join("\n")
+    :command(command) => commands.run(edit state, command, Clock.now())
   }
 }
 

@@ -8,7 +8,7 @@ const separators = ascii_set(":=")
 
 pub type Request = show(Query) | command(Command)
 
-pub type Query = sheet | garage | car | parts | build(run: Name)
+pub type Query = sheet | garage | car | parts | build(run: Name) | changes(label: Text)
 
 pub type Command =
   | slot(name: Name, mount: Name?)
@@ -42,6 +42,7 @@ pub fn parse(line: [u8]) -> Request {
     ["SHOW", "car"] => :show(:car)
     ["SHOW", "parts"] => :show(:parts)
     ["SHOW", "build", run] => :show(:build(parse_name(run)))
+    ["SHOW", "changes", label] => :show(:changes(label))
     ["SLOT", name] => :command(:slot(parse_name(name), none))
     ["SLOT", name, "ON", mount] => :command(:slot(parse_name(name), parse_name(mount)))
     ["PART", name, slot, minutes, ..] => :command(
@@ -67,7 +68,7 @@ pub fn parse(line: [u8]) -> Request {
 }
 
 table usage(verb: Str) -> Str? {
-  "SHOW"      => "SHOW sheet|garage|car|parts, or SHOW build run"
+  "SHOW"      => "SHOW sheet|garage|car|parts, or SHOW build|changes run"
   "SLOT"      => "SLOT name [ON slot]"
   "PART"      => "PART name slot minutes [needs:part|part]... [clashes:part]..."
   "RUN"       => "RUN name minutes [from:run] [slot=part]..."

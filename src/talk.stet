@@ -45,9 +45,9 @@ pub fn handle_connection(edit connection: listener.Connection) {
 
 fn respond(line: [u8]) -> Text {
   match protocol.parse(line) {
-    :show(query) => listing(views.show(database.state(), query))
+    :show(query) => listing(views.show(database.state(), query, Clock.now()))
     :command(command) => {
-      database.change(rules.no_caller(), (state, _) => commands.run(edit state, command))
+      database.change(rules.no_caller(), (state, tx) => commands.run(edit state, command, tx.now))
     }
   }
 }

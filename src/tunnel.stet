@@ -11,10 +11,10 @@ const max_started = 2_000  // Twice what the most runs and their repeats need.
 pub type Tunnel {
   pub readonly car: Build = bare_car,
   pub readonly started: List<Row> = [],
-  is_running: Bool = false,  // Whether the last of those is still in progress.
+  running_since: Moment? = none,  // When the last of those started, if it's still in progress.
 }
   // **The car that's tested.** Throughout a run, the car is exactly that run's build.
-  claim if @is_running { @started.last() is some(row) and row.build == @car }
+  claim if @running_since is not none { @started.last() is some(row) and row.build == @car }
   // The record of what has started is only ever added to.
   claim every method { keeps_record(old self, self) }
 
@@ -30,30 +30,38 @@ pub spec fn keeps_record(before: Tunnel, after: Tunnel) -> Bool {
 // ## Runs
 
 pub fn Tunnel.running(self) -> read Row? {
-  if @is_running { @started.last() } else { none }
+  if @running_since is not none { @started.last() } else { none }
 }
 
 fn Tunnel.check_idle(self) {
-  if @is_running { fail Rejection(:busy, "a run is in progress") }
+  if @running_since is not none { fail Rejection(:busy, "a run is in progress") }
 }
 
-pub fn Tunnel.start(edit self, row: Row) {
+pub fn Tunnel.start(edit self, row: Row, now: Moment) {
   claim if succeeds { @started == old @started + [row] and @running() == row }
 
   @check_idle()
   if @car != row.build { fail Rejection(:car, "the change list isn't finished") }
   if @started.size >= max_started { fail Rejection(:full, "the day has {max_started} rows") }
   @started.push(row)
-  @is_running = true
+  @running_since = now
 }
 
-pub fn Tunnel.finish(edit self) { @is_running = false }
+pub fn Tunnel.finish(edit self) { @running_since = none }
+
+// The minutes that the run in progress still needs, rounded up. One that overruns needs none, and a
+// clock that's set back can't make it longer than it was planned to be.
+pub fn Tunnel.minutes_left(self, now: Moment) -> Int {
+  (some(since), some(row)) = (@running_since, @started.last()) else return 0
+  elapsed = (now - since) / 1m
+  row.minutes - elapsed.clamp(0, row.minutes)
+}
 
 // ## The car
 
 // The step needn't be on the change list, which may have been rewritten while it was being done.
 pub fn Tunnel.record(edit self, catalog: Catalog, step: Step) {
-  claim succeeds == (not old @is_running and is_possible(catalog, old @car, step))
+  claim succeeds == (old @running_since is none and is_possible(catalog, old @car, step))
   claim if succeeds { @car == after_step(old @car, step) }
 
   @check_idle()

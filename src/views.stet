@@ -1,21 +1,23 @@
 // What clients are shown, as lines of text.
 import ./builds { Build }
 import ./catalog { Catalog, Part, Slot }
-import ./change_list { minutes_for, Step, steps_between }
+import ./change_list { minutes_for, Step }
 import ./pairs
 import ./plan
 import ./protocol { Query }
+import ./rejection { Rejection }
 import ./rows { Row }
 import ./runs { Description }
 import ./state { State }
 
-pub fn show(state: State, query: Query) -> List<Text> {
+pub fn show(state: State, query: Query, now: Moment) -> List<Text> {
   match query {
-    :sheet => sheet_lines(state)
+    :sheet => sheet_lines(state, now)
     :garage => garage_lines(state)
     :car => build_lines(state.catalog, state.tunnel.car)
     :parts => catalog_lines(state.catalog)
     :build(name) => build_lines(state.catalog, state.runs.all[state.runs.named(name)].build)
+    :changes(label) => change_lines(state, label)
   }
 }
 
@@ -30,13 +32,15 @@ fn build_lines(catalog: Catalog, build: Build) -> List<Text> {
 
 // ## The engineers' sheet
 
-fn sheet_lines(state: State) -> List<Text> {
-  reference = state.runs.all.get(state.reference.run)?.name else "-"
-  var lines: List<Text> = ["reference {reference} every:{state.reference.interval}"]
+fn sheet_lines(state: State, now: Moment) -> List<Text> {
   day = plan.day(state)
+  var lines = List<Text>(), minutes_left = state.tunnel.minutes_left(now)
   for position, row in day {
-    var line = "{status(state, position)} {row.label(state.runs)} minutes:{row.minutes}"
-    line.add(" {pairs_of(state, day, position)}")
+    change_minutes = minutes_for(state.catalog, plan.steps_before(state, day, position))
+    if position >= state.tunnel.started.size { minutes_left += change_minutes + row.minutes }
+
+    var line = "{status(state, position)} {row.label(state.runs)}"
+    line.add(" change:{change_minutes} minutes:{row.minutes} {pairs_of(state, day, position)}")
     if row.repeat is none {
       line.add(" {describe(state, state.runs.all[row.run].description)}")
     }
@@ -44,6 +48,16 @@ fn sheet_lines(state: State) -> List<Text> {
     lines.push(line)
   }
 
+  ["left {minutes_left}", reference_line(state)] + lines + dropped_lines(state)
+}
+
+fn reference_line(state: State) -> Text {
+  name = state.runs.all.get(state.reference.run)?.name else "-"
+  "reference {name} every:{state.reference.interval}"
+}
+
+fn dropped_lines(state: State) -> List<Text> {
+  var lines = List<Text>()
   for id in state.runs.ids() {
     run = state.runs.all[id]
     if run.has_started or state.order.waiting.has(id) { continue }
@@ -89,10 +103,19 @@ fn describe(state: State, description: Description) -> Text {
 
 fn garage_lines(state: State) -> List<Text> {
   running: Text = "running {state.tunnel.running()?.label(state.runs) else "-"}"
-  next = plan.next_row(state) else return [running, "next -"]
-  steps = steps_between(state.catalog, state.tunnel.car, next.build)
+  (day, position) = (plan.day(state), state.tunnel.started.size)
+  next = day.get(position) else return [running, "next -"]
+  steps = plan.steps_before(state, day, position)
   [running, "next {next.label(state.runs)} change:{minutes_for(state.catalog, steps)}"]
     + steps.map(step => step_line(state.catalog, step))
+}
+
+// A later row's change list, so that the mechanics can get its parts ready.
+fn change_lines(state: State, label: Str) -> List<Text> {
+  day = plan.day(state)
+  position = day.find_where(row => row.label(state.runs) == label)
+    else fail Rejection(:missing, "the list has no such run")
+  plan.steps_before(state, day, position).map(step => step_line(state.catalog, step))
 }
 
 fn step_line(catalog: Catalog, step: Step) -> Text {
