@@ -35,6 +35,7 @@ pub fn send(edit state: State, line: Str) -> Text {
 fn respond(edit state: State, line: Str) -> Text {
   match protocol.parse(line) {
     :show(query) => views.show(state, query, Clock.now()).join("\n")
+    :watch(_) => panic("only a connection can watch")
     :command(command) => commands.run(edit state, command, Clock.now())
   }
 }

@@ -8,6 +8,7 @@ import system
 import tasks
 import server/listener
 import server/saved_state
+import ./board { Board }
 import ./state { database }
 import ./talk
 
@@ -24,6 +25,7 @@ fn run_listener(address: net.Address) {
     port => Console.line("listening on {address.line_with_port(port)}"),
     connection => talk.handle_connection(edit connection),
     talk.send_goodbye,
+    background: board.tick,
   )
   if not has_listened { tasks.quit(1) }
 }
@@ -32,7 +34,7 @@ fn main() {
   system.private_file_modes()  // so that this machine's other users can't read what it saves
   options = cli.read<Options>("runsheet")
   folder: Path = options.data?.path() else "data"
-  with saved_state.Store = database.open_in(folder) {
+  with saved_state.Store = database.open_in(folder), Board = board.Cache.new() {
     database.upkeep().run(() => run_listener(options.listen))
   }
 }

@@ -1,5 +1,9 @@
 // These tests run the real main on a simulated network, disk and clock.
-import server/scenarios { checkpoint, power_loss, send_sigterm, set_disk_fault, start, write_bytes }
+import tasks
+import server/scenarios {
+  checkpoint, power_loss, send_sigterm, set_disk_fault, start, wait, write_bytes,
+}
+import ./helpers { base_run, build_base, car_parts }
 
 with scenarios
 
@@ -54,5 +58,102 @@ test "a shutdown doesn't wait for an idle client" {
     expect since.exit_codes() == [0]
     elapsed_ms = checkpoint().at - since.at
     expect elapsed_ms < 1000
+  })
+}
+
+// ## Mirrors
+
+fn receive(connection: Str) -> Text { write_bytes(connection, "", 2s).bytes().utf8_lossy() }
+
+// Describes the small car, builds it, and lists the runs base, x and y. That's revision 15.
+fn set_up_day() {
+  var lines = car_parts + [base_run, "RUN x 12 from:base wing=wing-b", "RUN y 8 from:base flap=-"]
+  for line in build_base { lines.push(line) }
+  expect send("setup", lines.join("\n")).ends_with("OK 15")
+}
+
+// Applies updates to a copy of a view, as README.md tells a client to.
+fn apply_updates(edit mirrored: List<Text>, updates: Str) {
+  var lines_to_come = 0
+  for line in updates.lines() {
+    if lines_to_come > 0 {
+      (number, text) = line.cut(' ')
+      mirrored[(number.to_int() else panic("no line number")) - 1] = text else panic("no text")
+      lines_to_come -= 1
+    } else if line.words().list() is ["UPDATE", _, _, size_word, count] {
+      size = size_word.to_int() else panic("no size")
+      mirrored.truncate(size)
+      mirrored.grow_to(size, "")
+      lines_to_come = count.to_int() else panic("no count")
+    }
+  }
+
+  expect lines_to_come == 0
+}
+
+fn expect_mirrors(view: Str, updates: Str) {
+  var mirrored = List<Text>()
+  apply_updates(edit mirrored, updates)
+  expect send("checker", "SHOW {view}") == "LINES {mirrored.size}\n{mirrored.join("\n")}"
+}
+
+test "a reorder rewrites a mechanic's mirror, and the mechanic reports on the same connection" {
+  with_server(() => {
+    set_up_day()
+    expect send("mechanic", "WATCH garage")
+      == "OK 15\nUPDATE garage 15 2 2\n1 running -\n2 next base change:0"
+    expect send("aero", "DROP base\nSTART base#1\nMOVE y FIRST") == "OK 16\nOK 17\nOK 18"
+    expect receive("mechanic").ends_with("UPDATE garage 18 3 1\n2 next y change:1\n")
+
+    expect send("aero", "FINISH base#1") == "OK 19"
+    expect receive("mechanic") == "UPDATE garage 19 3 1\n1 running -\n"
+    expect send("mechanic", "REMOVED flap-a") == "OK 20\nUPDATE garage 20 2 1\n2 next y change:0"
+  })
+}
+
+test "an engineer's time left counts down with no commands, and goes on after a restart" {
+  with_server(() => {
+    set_up_day()
+    expect send("operator", "START base") == "OK 16"
+
+    // 10 + (13 + 12) + (12 + 8) + (1 + 10)
+    expect send("engineer", "WATCH sheet").contains("\n1 left 66\n")
+    wait(61s)
+    expect receive("engineer") == "UPDATE sheet 16 6 1\n1 left 65\n"
+
+    power_loss()
+    wait(2m)
+    start([])
+    expect send("engineer-again", "WATCH sheet").contains("\n1 left 63\n")
+  })
+}
+
+test "mirrors end up showing what the server has, whatever order clients' edits arrive in" {
+  with_server(() => {
+    set_up_day()
+    (sheet, garage) = (send("engineer", "WATCH sheet"), send("mechanic", "WATCH garage"))
+    edits = ["MOVE y FIRST", "MOVE x FIRST", "EDIT y floor=floor-b", "DROP base", "REMOVED flap-a"]
+    replies = simulate(only: [], () => tasks.map(edits, line => send(line, line)))
+    expect replies.map(reply => reply.first_bytes(5)).sorted()
+      == ["OK 16", "OK 17", "OK 18", "OK 19", "OK 20"]
+
+    expect_mirrors("sheet", "{sheet}\n{receive("engineer")}")
+    expect_mirrors("garage", "{garage}\n{receive("mechanic")}")
+  })
+}
+
+test "a mirror that stops reading holds nobody up, and catches up when it reads again" {
+  with_server(() => {
+    set_up_day()
+    runs = List.filled_by(100, i => "RUN a-run-with-a-long-name-{i} 1 from:x")
+    expect send("aero", runs.join("\n")).ends_with("OK 115")
+    first = send("engineer", "WATCH sheet")
+    for round in 0..12 {
+      expect send("aero", "MOVE a-run-with-a-long-name-{round} LAST") == "OK {116 + round}"
+    }
+
+    updates = receive("engineer")
+    expect updates.count("UPDATE") < 12
+    expect_mirrors("sheet", "{first}\n{updates}")
   })
 }

@@ -6,7 +6,9 @@ import ./terms { Interval, Minutes, Name }
 const max_parts_in_rules = 32  // How many other parts one part may name.
 const separators = ascii_set(":=")
 
-pub type Request = show(Query) | command(Command)
+pub type Request = show(Query) | watch(View) | command(Command)
+
+pub type View = sheet | garage
 
 pub type Query = sheet | garage | car | parts | build(run: Name) | changes(label: Text)
 
@@ -43,6 +45,8 @@ pub fn parse(line: [u8]) -> Request {
     ["SHOW", "parts"] => :show(:parts)
     ["SHOW", "build", run] => :show(:build(parse_name(run)))
     ["SHOW", "changes", label] => :show(:changes(label))
+    ["WATCH", "sheet"] => :watch(:sheet)
+    ["WATCH", "garage"] => :watch(:garage)
     ["SLOT", name] => :command(:slot(parse_name(name), none))
     ["SLOT", name, "ON", mount] => :command(:slot(parse_name(name), parse_name(mount)))
     ["PART", name, slot, minutes, ..] => :command(
@@ -80,6 +84,7 @@ table usage(verb: Str) -> Str? {
   "START"     => "START run"
   "FINISH"    => "FINISH run"
   "REFERENCE" => "REFERENCE run EVERY n"
+  "WATCH"     => "WATCH sheet|garage"
   else        => none
 }
 

@@ -4,7 +4,9 @@ import error
 import net
 import server/listener
 import server/rules
+import ./board
 import ./commands
+import ./mirror { Mirror }
 import ./protocol
 import ./rejection { Rejection }
 import ./state { database }
@@ -19,18 +21,18 @@ pub const options: listener.Options = listener.Options {
 }
 
 pub fn handle_connection(edit connection: listener.Connection) {
+  var mirror: Mirror? = none
   loop {
-    connection.mark_idle()  // A shutdown doesn't wait for a connection that is between requests.
-    line = connection.read_line(max_line_size)
+    line = next_line(edit connection, edit mirror)
     if line.trim().is_empty() { continue }
 
-    reply = respond(line) catch e {
+    reply = respond(line, edit mirror) catch e {
       match e {
         // The client may be speaking another protocol, so its later lines mustn't run as commands.
         Rejection(Rejection { reason: :unknown, detail }) => {
           return connection.send("ERR unknown {detail}\n")
         }
-        Rejection(Rejection { reason, detail }) => "ERR {reason.name} {detail}"
+        Rejection(Rejection { reason, detail }) => ["ERR {reason.name} {detail}"]
         error.Error(failure) => {
           Log.line("can't save a change: {failure}")
           outcome = if failure.had_no_effect() { "nothing was" } else { "it may have been" }
@@ -39,23 +41,49 @@ pub fn handle_connection(edit connection: listener.Connection) {
       }
     }
 
-    connection.send("{reply}\n")
+    send_lines(edit connection, reply)
   }
 }
 
-fn respond(line: [u8]) -> Text {
+// Waits for a request, and meanwhile sends the updates for the client's mirror if it has one.
+fn next_line(edit connection: listener.Connection, edit watching: Mirror?) -> List<u8> {
+  edit mirror = watching else {
+    connection.mark_idle()  // A shutdown doesn't wait for a connection that is between requests.
+    return connection.read_line(max_line_size)
+  }
+
+  connection.idle_timeout = forever  // A mirror may only listen. TCP keepalive drops a dead one.
+  loop {
+    if mirror.is_behind() { send_lines(edit connection, mirror.catch_up()) }
+    connection.mark_idle()
+    return connection.read_line_or(max_line_size, board.changed, () => mirror.is_behind())
+      else continue
+  }
+}
+
+// Returns the lines of the reply.
+fn respond(line: [u8], edit mirror: Mirror?) -> List<Text> {
   match protocol.parse(line) {
-    :show(query) => listing(views.show(database.state(), query, Clock.now()))
+    :show(query) => {
+      lines = views.show(database.state(), query, Clock.now())
+      ["LINES {lines.size}"] + lines
+    }
+    :watch(view) => {
+      mirror = Mirror(view)
+      ["OK {database.state().revision}"]
+    }
     :command(command) => {
-      database.change(rules.no_caller(), (state, tx) => commands.run(edit state, command, tx.now))
+      reply =
+        database.change(rules.no_caller(), (state, tx) => commands.run(edit state, command, tx.now))
+      board.changed.wake_all()
+      [reply]
     }
   }
 }
 
-fn listing(lines: [Text]) -> Text {
-  var reply = "LINES {lines.size}"
-  for line in lines { reply.add("\n{line}") }
-  reply
+fn send_lines(edit connection: listener.Connection, lines: [Text]) {
+  connection.reserve_memory(lines.sum(line => line.size + 1))
+  connection.send(lines.join("\n") + "\n")
 }
 
 pub fn send_goodbye(socket: net.Conn, reason: listener.EndReason) {

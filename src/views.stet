@@ -32,7 +32,7 @@ fn build_lines(catalog: Catalog, build: Build) -> List<Text> {
 
 // ## The engineers' sheet
 
-fn sheet_lines(state: State, now: Moment) -> List<Text> {
+pub fn sheet_lines(state: State, now: Moment) -> List<Text> {
   day = plan.day(state)
   var lines = List<Text>(), minutes_left = state.tunnel.minutes_left(now)
   for position, row in day {
@@ -101,7 +101,7 @@ fn describe(state: State, description: Description) -> Text {
 
 // ## The mechanics' change list
 
-fn garage_lines(state: State) -> List<Text> {
+pub fn garage_lines(state: State) -> List<Text> {
   running: Text = "running {state.tunnel.running()?.label(state.runs) else "-"}"
   (day, position) = (plan.day(state), state.tunnel.started.size)
   next = day.get(position) else return [running, "next -"]
