@@ -95,6 +95,17 @@ pub fn Catalog.put_part(edit self, take part: Part) {
   @parts[@unused_part_id()] = part
 }
 
+// The caller has to make sure that no build has the part.
+pub fn Catalog.remove_part(edit self, id: PartId) {
+  for other, part in @parts {
+    if other != id and (part.clashes.has(id) or part.needs.any(choices => choices.has(id))) {
+      fail Rejection(:used, "{part.name} names {@part(id).name}")
+    }
+  }
+
+  @parts.retain((other, _) => other != id)
+}
+
 fn Catalog.unused_part_id(self) -> PartId {
   for number in 0..max_parts {
     id = PartId(u16(number))

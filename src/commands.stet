@@ -7,7 +7,7 @@ import ./fitting { find_misfit, fits }
 import ./plan
 import ./protocol { Command, FitRules, Place, RunEdit }
 import ./rejection { Rejection }
-import ./runs { Description, keeps_started, RunId }
+import ./runs { Description, keeps_started, RunId, Runs }
 import ./state { Reference, State }
 import ./terms { Minutes, Name }
 import ./tunnel { keeps_record }
@@ -17,8 +17,10 @@ pub fn run(edit state: State, command: Command, now: Moment) -> Text {
   // **Reordering.** It never changes what any run tests.
   claim if command is :move(_, _) | :drop(_) { identical(state.runs, old state.runs) }
 
-  // **Started runs.** No command changes one, or the record of it.
-  claim keeps_started(old state.runs, state.runs) and keeps_record(old state.tunnel, state.tunnel)
+  // **Started runs.** No command changes one, or the record of it, until a new day clears both.
+  claim if command is not :new_day {
+    keeps_started(old state.runs, state.runs) and keeps_record(old state.tunnel, state.tunnel)
+  }
 
   // **Fit.** Every run on the list can be built, and so can the reference car.
   claim if succeeds { all_fit(state) }
@@ -28,6 +30,7 @@ pub fn run(edit state: State, command: Command, now: Moment) -> Text {
   match command {
     :slot(name, mount) => put_slot(edit state.catalog, name, mount)
     :part(name, slot, minutes, rules) => put_part(edit state.catalog, name, slot, minutes, rules)
+    :scrap(name) => scrap(edit state, name)
     :add_run(name, minutes, edits) => add_run(edit state, name, minutes, edits)
     :edit_run(name, edits) => {
       for id in edit_run(edit state, name, edits) { reply.add(" {state.runs.all[id].name}") }
@@ -41,6 +44,7 @@ pub fn run(edit state: State, command: Command, now: Moment) -> Text {
     :report(action, part) => report(edit state, action, part)
     :start(label) => start(edit state, label, now)
     :finish(label) => finish(edit state, label)
+    :new_day => new_day(edit state)
   }
 
   check_fits(state)
@@ -90,6 +94,20 @@ fn put_part(edit catalog: Catalog, name: Name, slot: Name, minutes: Minutes, rul
     needs: rules.needs.map(choices => choices.map(it => catalog.part_named(it))),
     clashes: rules.clashes.map(it => catalog.part_named(it)),
   })
+}
+
+fn scrap(edit state: State, name: Name) {
+  id = state.catalog.part_named(name)
+
+  // A row's builds can be older than any run's, if a run was edited after the row started.
+  is_in_a_build = state.tunnel.car.has(id)
+    or state.runs.all.any(each => each.build.has(id))
+    or state.tunnel.started.any(row => row.has_part(id))
+  if is_in_a_build {
+    fail Rejection(:used, "{name} is on the car or in one of the day's builds")
+  }
+
+  state.catalog.remove_part(id)
 }
 
 // ## Runs
@@ -177,4 +195,15 @@ fn finish(edit state: State, label: Str) {
   running = row.label(state.runs)
   if label != running { fail Rejection(:turn, "{running} is in progress") }
   state.tunnel.finish()
+}
+
+// Forgets the day's runs. The catalog, the car and the interval between repeats stay.
+fn new_day(edit state: State) {
+  state.tunnel = state.tunnel.for_new_day()
+  if state.order.waiting.first() is some(id) {
+    fail Rejection(:used, "{state.runs.all[id].name} is still waiting")
+  }
+
+  state.runs = Runs.new()
+  state.reference = Reference { interval: state.reference.interval }
 }

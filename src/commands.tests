@@ -360,3 +360,35 @@ test "a run in progress counts down, and one that overruns takes nothing from th
 
   expect state.tunnel.minutes_left(Clock.now() - 24h) == 10
 }
+
+// ## Clearing up
+
+test "a new day waits for the list to end, and begins from the car that was left" {
+  var state = state_after(three_runs + build_base + ["START base", "REFERENCE y EVERY 2", "DROP x"])
+  expect send(edit state, "NEWDAY") == "ERR busy a run is in progress"
+  accept(edit state, ["FINISH base"])
+  expect send(edit state, "NEWDAY") == "ERR used y is still waiting"
+  accept(edit state, ["DROP y", "NEWDAY"])
+  expect send(edit state, "SHOW sheet") == "left 0\nreference - every:2"
+
+  accept(edit state, ["RUN base 10 wing=wing-a floor=floor-a"])
+  expect garage(edit state) == "next base change:1, remove flap-a flap"
+}
+
+test "a part can be scrapped once nothing refers to it" {
+  var state = state_after(build_base + ["RUN base 10 wing=wing-b", "DROP base"])
+  for part in ["floor-a", "wing-b"] {
+    expect send(edit state, "SCRAP {part}").ends_with("on the car or in one of the day's builds")
+  }
+
+  accept(edit state, ["NEWDAY"])
+  expect send(edit state, "SCRAP wing-b") == "ERR used floor-b names wing-b"
+  accept(edit state, ["SCRAP floor-b", "SCRAP wing-b"])
+  expect send(edit state, "FITTED wing-b") == "ERR missing no part wing-b"
+}
+
+test "a part that only a finished repeat had can't be scrapped" {
+  var state = state_after(build_base + three_runs + ["DROP base", "START base#1", "FINISH base#1"])
+  accept(edit state, ["EDIT base floor=-", "REMOVED floor-a"])
+  expect send(edit state, "SCRAP floor-a").starts_with("ERR used")
+}

@@ -15,6 +15,7 @@ pub type Query = sheet | garage | car | parts | build(run: Name) | changes(label
 pub type Command =
   | slot(name: Name, mount: Name?)
   | part(name: Name, slot: Name, minutes: Minutes, rules: FitRules)
+  | scrap(part: Name)
   | add_run(name: Name, minutes: Minutes, edits: List<RunEdit>)
   | edit_run(name: Name, edits: List<RunEdit>)
   | move(run: Name, place: Place)
@@ -23,6 +24,7 @@ pub type Command =
   | report(action: Action, part: Name)
   | start(label: Text)
   | finish(label: Text)
+  | new_day
 
 pub type Place = first | last | before(run: Name) | after(run: Name)
 
@@ -52,6 +54,7 @@ pub fn parse(line: [u8]) -> Request {
     ["PART", name, slot, minutes, ..] => :command(
       :part(parse_name(name), parse_name(slot), parse_minutes(minutes), parse_rules(words[4..]))
     )
+    ["SCRAP", part] => :command(:scrap(parse_name(part)))
     ["RUN", name, minutes, ..] =>
       :command(:add_run(parse_name(name), parse_minutes(minutes), parse_edits(words[3..])))
     ["EDIT", name, _, ..] => :command(:edit_run(parse_name(name), parse_edits(words[2..])))
@@ -66,6 +69,7 @@ pub fn parse(line: [u8]) -> Request {
     ["FITTED", part] => :command(:report(:fit, parse_name(part)))
     ["START", label] => :command(:start(label))
     ["FINISH", label] => :command(:finish(label))
+    ["NEWDAY"] => :command(:new_day)
     [verb, ..] => fail Rejection(:syntax, "write {usage(verb) else fail unknown_command()}")
     [] => fail unknown_command()
   }
@@ -85,6 +89,8 @@ table usage(verb: Str) -> Str? {
   "FINISH"    => "FINISH run"
   "REFERENCE" => "REFERENCE run EVERY n"
   "WATCH"     => "WATCH sheet|garage"
+  "SCRAP"     => "SCRAP part"
+  "NEWDAY"    => "NEWDAY"
   else        => none
 }
 

@@ -13,6 +13,7 @@ pub type Reason =
   | started   // The run has started, so it can't be changed.
   | turn      // It isn't that run's turn.
   | busy      // A run is in progress.
+  | used      // It can't be removed, because it's still needed.
   | full      // A quota is used up.
 
 pub data Rejection { reason: Reason, detail: Text }

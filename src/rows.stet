@@ -1,5 +1,5 @@
 // One turn in the tunnel, which is one row of the sheet.
-import ./builds { Build }
+import ./builds { Build, PartId }
 import ./runs { RunId, Runs }
 import ./terms { Minutes }
 
@@ -17,4 +17,8 @@ pub data Row {
 pub fn Row.label(self, runs: Runs) -> Text {
   name = runs.all[@run].name
   if @repeat is some(number) { "{name}#{number}" } else { name }
+}
+
+pub fn Row.has_part(self, part: PartId) -> Bool {
+  @build.has(part) or @reference.has(part) or (@baseline is some(build) and build.has(part))
 }

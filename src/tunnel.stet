@@ -57,6 +57,12 @@ pub fn Tunnel.minutes_left(self, now: Moment) -> Int {
   row.minutes - elapsed.clamp(0, row.minutes)
 }
 
+// Returns the tunnel with the same car, and no record of runs.
+pub fn Tunnel.for_new_day(self) -> Tunnel {
+  @check_idle()
+  Tunnel { car: @car }
+}
+
 // ## The car
 
 // The step needn't be on the change list, which may have been rewritten while it was being done.
