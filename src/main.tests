@@ -157,3 +157,45 @@ test "a mirror that stops reading holds nobody up, and catches up when it reads 
     expect_mirrors("sheet", "{first}\n{updates}")
   })
 }
+
+// ## Races and failures
+
+test "when a start races a reorder and an edit, the run that starts is the car that's there" {
+  with_server(() => {
+    set_up_day()
+    lines = ["START base", "MOVE x FIRST", "EDIT base flap=-"]
+    replies = simulate(only: [], () => tasks.map(lines, line => send(line, line)))
+    if replies[0].starts_with("OK") {
+      expect replies[2] == "ERR started base has started"
+      expect send("checker", "SHOW build base") == send("checker", "SHOW car")
+    } else {
+      expect replies[0] is "ERR turn base#1 is next" | "ERR car the change list isn't finished"
+      expect replies[2].starts_with("OK")
+    }
+  })
+}
+
+test "when two edits each fit but not together, only one is accepted" {
+  with_server(() => {
+    set_up_day()
+    lines = ["EDIT y wing=wing-b", "EDIT y floor=floor-b"]
+    replies = simulate(only: [], () => tasks.map(lines, line => send(line, line)))
+    expect replies.sorted() == ["ERR misfit in y, floor-b clashes with wing-b", "OK 16 y"]
+  })
+}
+
+test "whatever fails, an edit reaches all of its builds or none, and a confirmed one is kept" {
+  with_server(() => {
+    set_up_day()
+    reply = simulate(() => send("aero", "EDIT base floor=-"))
+
+    have_floors = ["base", "x", "y"].map(run => {
+      build = send("checker", "SHOW build {run}")
+      expect build.starts_with("LINES")
+      build.contains("floor=")
+    })
+
+    expect have_floors == [false, false, false]
+      or (have_floors == [true, true, true] and not reply.starts_with("OK"))
+  })
+}
