@@ -36,28 +36,34 @@ pub spec fn fits(catalog: Catalog, build: Build) -> Bool {
 pub fn find_misfit(catalog: Catalog, build: Build) -> Misfit? {
   claim (result is none) == fits(catalog, build)
 
+  fitted = parts_in(build)
   for slot in 0..max_slots {
     id = build[slot] else continue
     if catalog.mount_of(slot) is some(mount) and build[mount] is none {
       return :unmounted(id, mount)
     }
 
-    if broken_rule(catalog, build, id) is some(misfit) { return misfit }
+    if broken_rule(catalog, fitted, id) is some(misfit) { return misfit }
   }
 
   none
 }
 
-fn broken_rule(catalog: Catalog, build: Build, id: PartId) -> Misfit? {
-  claim (result is none) == part_follows_rules(catalog, build, id)
+// A Set is much quicker to search for each rule than the build is.
+fn parts_in(build: Build) -> Set<PartId> {
+  claim every id: PartId { result.has(id) == build.has(id) }
 
+  Set.of(build.filter_map(part => part))
+}
+
+fn broken_rule(catalog: Catalog, fitted: Set<PartId>, id: PartId) -> Misfit? {
   part = catalog.part(id)
-  if part.needs.first_where(choices => not choices.any(other => build.has(other)))
+  if part.needs.first_where(choices => not choices.any(other => fitted.has(other)))
       is some(choices) {
     return :lacks(id, choices)
   }
 
-  :clash(id, try part.clashes.first_where(other => build.has(other)))
+  :clash(id, try part.clashes.first_where(other => fitted.has(other)))
 }
 
 pub fn Misfit.explain(self, catalog: Catalog) -> Text {
