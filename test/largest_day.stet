@@ -1,0 +1,111 @@
+// Fills every quota of the built server, with the longest names and the most rules, and then
+// reorders the day while many mirrors watch. It prints how long each stage takes.
+import exec
+import net
+import settings
+import server/listener
+
+const slot_count = 100
+const parts_per_slot = 20
+const run_count = 500
+const mirror_count = 50
+
+fn padded(name: Str) -> Text { name.pad_end(32, '_') }
+fn slot_name(slot: Int) -> Text { padded("slot-{slot}") }
+fn part_name(slot: Int, version: Int) -> Text { padded("part-{slot}-{version}") }
+fn run_name(run: Int) -> Text { padded("run-{run}") }
+
+// Runs differ only in their last three slots, which is the slowest case for comparing builds. None
+// has the last version of a part, so that's safe to clash with.
+fn version_in(run: Int, slot: Int) -> Int {
+  if slot < slot_count - 3 { 0 } else { run / 19.pow(slot_count - 1 - slot) % 19 }
+}
+
+fn read_line(edit client: listener.Connection) -> Text { client.read_line(1 << 16).utf8_lossy() }
+
+fn ask(edit client: listener.Connection, line: Str, expected: Str) {
+  client.send("{line}\n")
+  reply = read_line(edit client)
+  if not reply.starts_with(expected) { panic("expected {expected}, but got {reply}") }
+}
+
+fn describe_car(edit client: listener.Connection) {
+  for slot in 0..slot_count {
+    mount: Text = if slot == 0 { "" } else { " ON {slot_name(slot - 1)}" }
+    ask(edit client, "SLOT {slot_name(slot)}{mount}", "OK")
+    rules: Text = if slot == 0 { "" } else { " clashes:{part_name(0, 19)}".repeat(32) }
+    for version in 0..parts_per_slot {
+      ask(edit client, "PART {part_name(slot, version)} {slot_name(slot)} 1440{rules}", "OK")
+    }
+  }
+
+  ask(edit client, "SLOT extra", "ERR full")
+  ask(edit client, "PART extra {slot_name(0)} 1", "ERR full")
+}
+
+fn describe_runs(edit client: listener.Connection) {
+  for run in 0..run_count {
+    var line =
+      "RUN {run_name(run)} 1440 from:{if run == 0 { Text("-") } else { run_name(run - 1) }}"
+    for slot in 0..slot_count {
+      line.add(" {slot_name(slot)}={part_name(slot, version_in(run, slot))}")
+    }
+
+    ask(edit client, line, "OK")
+  }
+
+  ask(edit client, "RUN extra 1", "ERR full")
+  ask(edit client, "REFERENCE {run_name(0)} EVERY 1", "OK")
+}
+
+// Reads an update, and returns the number of lines that the view now has.
+fn read_update(edit mirror: listener.Connection) -> Int {
+  header = read_line(edit mirror)
+  ["UPDATE", _, _, size, count] = header.words().list() else panic("not an update: {header}")
+  for _ in 0..(count.to_int() else panic("no count")) { _ = read_line(edit mirror) }
+  size.to_int() else panic("no size")
+}
+
+fn reorder_under_mirrors(edit client: listener.Connection, port: net.Port) {
+  var sockets = List<net.Conn>(), mirrors = List<listener.Connection>()
+  for _ in 0..mirror_count {
+    socket = net.connect("127.0.0.1", port)
+    var mirror = listener.wrap_outgoing(socket.id(), 60s)
+    ask(edit mirror, "WATCH sheet", "OK")
+
+    // Two headings, the reference run, and each other run with a repeat after it.
+    if read_update(edit mirror) != 2 * run_count + 1 { panic("the sheet has the wrong size") }
+    sockets.push(socket)
+    mirrors.push(mirror)
+  }
+
+  ask(edit client, "MOVE {run_name(run_count - 1)} FIRST", "OK")
+  for edit mirror in mirrors {
+    if read_update(edit mirror) != 2 * run_count + 1 { panic("the reorder lost or added a row") }
+  }
+
+  sockets.clear()
+}
+
+fn timed<E>(stage: Str, work: fn() fails E) {
+  began = Clock.monotonic()
+  work()
+  Console.print("{stage}: {Clock.monotonic() - began}")
+}
+
+fn main() {
+  program = Env.get("PROGRAM") else panic("PROGRAM isn't set")
+  port = settings.port("PORT") else panic("PORT isn't set")
+  command = exec.any_program(program, ["--listen", "127.0.0.1:{port}"])
+  :started(server) = exec.start(command, exec.Start { output: :pipe, error: :inherit })
+    else panic("the server didn't start")
+  if Exec.stream(server, :output)?.next() is none { panic("the server didn't start") }
+
+  socket = net.connect("127.0.0.1", port)
+  var client = listener.wrap_outgoing(socket.id(), 60s)
+  timed("2,000 parts", () => describe_car(edit client))
+  timed("500 runs", () => describe_runs(edit client))
+  timed("a reorder, with 50 mirrors", () => reorder_under_mirrors(edit client, port))
+
+  if exec.stop(server, :term, 10s) is not :exited(0) { panic("the server didn't stop cleanly") }
+}
