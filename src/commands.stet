@@ -14,8 +14,10 @@ import ./tunnel { keeps_record }
 
 // Returns the reply.
 pub fn run(edit state: State, command: Command, now: Moment) -> Text {
-  // **Reordering.** It never changes what any run tests.
-  claim if command is :move(_, _) | :drop(_) { identical(state.runs, old state.runs) }
+  // **Reordering.** It changes nothing but the order, and so not what any run tests.
+  claim if command is :move(_, _) | :drop(_) {
+    identical(state, State { ..old state, revision: state.revision, order: state.order })
+  }
 
   // **Started runs.** No command changes one, or the record of it, until a new day clears both.
   claim if command is not :new_day {
@@ -115,6 +117,8 @@ fn scrap(edit state: State, name: Name) {
 fn add_run(edit state: State, name: Name, minutes: Minutes, edits: [RunEdit]) {
   blank = Description { minutes, base: none, changes: no_changes }
   id = state.runs.add(name, with_edits(state, blank, edits))
+
+  // allow(slow-guard): A day has at most 500 runs.
   state.order.insert(state.order.waiting.size, id)
 }
 
@@ -162,6 +166,7 @@ fn move(edit state: State, name: Name, place: Place) {
     :after(other) => position_of(state, other) + 1
   }
 
+  // allow(slow-guard): A day has at most 500 runs.
   state.order.insert(position, id)
 }
 

@@ -29,6 +29,8 @@ pub fn comparison(rows: [Row], at: Size) -> Size? {
 // Returns the measurements of the reference car on either side of this row.
 pub fn drift_pair(rows: [Row], at: Size) -> (Size?, Size?) {
   require at < rows.size
+  claim if result.0 is some(before) { before < at and rows[before].build == rows[at].reference }
+  claim if result.1 is some(after) { after > at and rows[after].build == rows[at].reference }
 
   neighbors(rows, at, rows[at].reference)
 }

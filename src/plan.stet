@@ -1,11 +1,23 @@
 // Works out the day's rows: those that have started, and then those to come.
-import ./change_list { Step, steps_between }
+import ./change_list { follow, Step, steps_between }
+import ./fitting { holds_together }
 import ./repeats { with_repeats }
 import ./rows { Row }
 import ./runs { RunId }
 import ./state { State }
 
+spec fn is_true_to_its_run(state: State, row: Row) -> Bool {
+  run = state.runs.all.get(row.run) else return false
+  if row.build != run.build { return false }
+  if row.repeat is not none { return row.run == state.reference.run }
+  base = run.description.base else return row.baseline is none
+  state.runs.all.get(base) is some(earlier) and row.baseline == earlier.build
+}
+
 pub fn day(state: State) -> List<Row> {
+  // Wherever a row is in the order, it tests its run's build and is compared with its base's.
+  claim every at in state.tunnel.started.size..result.size { is_true_to_its_run(state, result[at]) }
+
   if state.runs.all.is_empty() { return [] }
   with_repeats(
     state.tunnel.started,
@@ -31,6 +43,11 @@ fn row_for(state: State, id: RunId) -> Row {
 // The steps that are still to be done before a row of the day. The next row's steps begin from the
 // car as it stands, and a later one's from the row before it.
 pub fn steps_before(state: State, rows: [Row], position: Size) -> List<Step> {
+  claim if position == state.tunnel.started.size
+      and holds_together(state.catalog, rows[position].build) {
+    follow(state.catalog, state.tunnel.car, result) == rows[position].build
+  }
+
   next = state.tunnel.started.size
   if position < next { return [] }
   from = if position == next { state.tunnel.car } else { rows[position - 1].build }

@@ -11,12 +11,19 @@ spec fn is_covered(rows: [Row], at: Int, reference: Build, interval: Int) -> Boo
   }
 }
 
-// A repeat is of the reference car, and doesn't directly follow another measurement of it.
-spec fn repeats_are_right(rows: [Row], from: Size, reference: Build) -> Bool {
-  every at in from..rows.size {
-    if rows[at].repeat is not none {
-      rows[at].build == reference and (at == 0 or rows[at - 1].build != reference)
-    }
+// Each row is one of the waiting ones, or else a repeat of the reference car.
+spec fn comes_from(row: Row, waiting: [Row], reference: Row) -> Bool {
+  if row.repeat is none {
+    waiting.has(row)
+  } else {
+    row.run == reference.run and row.build == reference.build
+  }
+}
+
+// No repeat directly follows another measurement of the same build.
+spec fn wastes_no_repeat(rows: [Row], from: Size) -> Bool {
+  every at in max(from, 1)..rows.size {
+    rows[at].repeat is none or rows[at - 1].build != rows[at].build
   }
 }
 
@@ -32,11 +39,12 @@ pub fn with_repeats(
   // The past stays as it is, and the waiting runs are all there, unchanged and in their order.
   claim result.size >= started.size and result[..started.size] == started
   claim result[started.size..].filter(row => row.repeat is none) == waiting
+  claim every at in started.size..result.size { comes_from(result[at], waiting, reference) }
 
   // **Drift.** The reference car is measured shortly before each run to come, and ends the day.
   claim every at in started.size..result.size { is_covered(result, at, reference.build, interval) }
   claim if result.last() is some(last) { last.build == reference.build }
-  claim repeats_are_right(result, started.size, reference.build)
+  claim wastes_no_repeat(result, started.size)
 
   var rows = copy started
   for done, row in waiting {
@@ -46,7 +54,8 @@ pub fn with_repeats(
       is_covered(rows, at, reference.build, interval)
     }
 
-    invariant repeats_are_right(rows, started.size, reference.build)
+    invariant every at in started.size..rows.size { comes_from(rows[at], waiting, reference) }
+    invariant wastes_no_repeat(rows, started.size)
 
     is_due = not rows.last_items(interval).any(each => each.build == reference.build)
     if is_due and row.build != reference.build { rows.push(next_repeat(rows, reference)) }

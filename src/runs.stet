@@ -19,9 +19,7 @@ pub type Runs { pub readonly all: List<Run> = [] }
   // A run comes from an earlier one, so there are no cycles.
   claim every id, run in @all { is_earlier(run.description.base, id) }
   // Until a run starts, its build follows every edit.
-  claim every run in @all {
-    run.has_started or run.build == resolve(@all, run.description)
-  }
+  claim every run in @all { run.has_started or is_up_to_date(@all, run) }
   // **Started runs.** Nothing changes a run that has started.
   claim every method { keeps_started(old self, self) }
 
@@ -37,6 +35,12 @@ pub spec fn keeps_started(before: Runs, after: Runs) -> Bool {
 
 fn is_earlier(base: RunId?, id: Int) -> Bool { base is not some(earlier) or earlier < id }
 
+fn is_up_to_date(runs: [Run], run: Run) -> Bool {
+  Description { base, changes, .. } = run.description
+  id = base else return run.build == with_changes(bare_car, changes)
+  runs.get(id) is some(earlier) and run.build == with_changes(earlier.build, changes)
+}
+
 fn resolve(runs: [Run], description: Description) -> Build {
   base = if description.base is some(id) { runs[id].build } else { bare_car }
   with_changes(base, description.changes)
@@ -50,6 +54,9 @@ pub fn Runs.named(self, name: Name) -> RunId {
 
 pub fn Runs.add(edit self, name: Name, description: Description) -> RunId {
   require is_earlier(description.base, @all.size)
+  claim if succeeds {
+    @all[..result] == old @all and @all[result].description == description
+  }
 
   if @all.any(run => run.name == name) { fail Rejection(:exists, "there's already a run {name}") }
   if @all.size == max_runs { fail Rejection(:full, "the day has {max_runs} runs") }
@@ -59,6 +66,14 @@ pub fn Runs.add(edit self, name: Name, description: Description) -> RunId {
 
 // Gives a run a new description, and returns the runs whose builds that alters.
 pub fn Runs.revise(edit self, id: RunId, description: Description) -> List<RunId> {
+  // An edit to one run never rewrites another's own changes.
+  claim @all.size == old @all.size
+  claim if succeeds {
+    every each, run in @all {
+      run.description == if each == id { description } else { (old @all)[each].description }
+    }
+  }
+
   @check_not_started(id)
   if not is_earlier(description.base, id) {
     fail Rejection(:order, "{@all[id].name} can only come from a run that was described before it")
