@@ -18,6 +18,7 @@ pub const options: listener.Options = listener.Options {
   idle_timeout: 1h,
   read_timeout: 1m,
   shutdown_timeout: 4s,
+  memory_per_connection: 64 << 10,
 }
 
 pub fn handle_connection(edit connection: listener.Connection) {
@@ -54,7 +55,7 @@ fn next_line(edit connection: listener.Connection, edit watching: Mirror?) -> Li
 
   connection.idle_timeout = forever  // A mirror may only listen. TCP keepalive drops a dead one.
   loop {
-    if mirror.is_behind() { send_lines(edit connection, mirror.catch_up()) }
+    if mirror.is_behind() { mirror.catch_up(edit connection) }
     connection.mark_idle()
     return connection.read_line_or(max_line_size, board.changed, () => mirror.is_behind())
       else continue
@@ -83,7 +84,9 @@ fn respond(line: [u8], edit mirror: Mirror?) -> List<Text> {
 
 fn send_lines(edit connection: listener.Connection, lines: [Text]) {
   connection.reserve_memory(lines.sum(line => line.size + 1))
-  connection.send(lines.join("\n") + "\n")
+  var reply = lines.join("\n")
+  reply.push('\n')
+  connection.send(reply)
 }
 
 pub fn send_goodbye(socket: net.Conn, reason: listener.EndReason) {
