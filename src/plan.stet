@@ -1,14 +1,15 @@
 // Works out the day's rows: those that have started, and then those to come.
 import ./change_list { follow, Step, steps_between }
 import ./fitting { holds_together }
-import ./repeats { with_repeats }
+import ./repeats { is_covered, with_repeats }
 import ./rows { Row }
 import ./runs { RunId }
 import ./state { State }
 
 spec fn is_true_to_its_run(state: State, row: Row) -> Bool {
   run = state.runs.all.get(row.run) else return false
-  if row.build != run.build { return false }
+  reference = state.runs.all.get(state.reference.run) else return false
+  if row.build != run.build or row.reference != reference.build { return false }
   if row.repeat is not none { return row.run == state.reference.run }
   base = run.description.base else return row.baseline is none
   state.runs.all.get(base) is some(earlier) and row.baseline == earlier.build
@@ -17,6 +18,16 @@ spec fn is_true_to_its_run(state: State, row: Row) -> Bool {
 pub fn day(state: State) -> List<Row> {
   // Wherever a row is in the order, it tests its run's build and is compared with its base's.
   claim every at in state.tunnel.started.size..result.size { is_true_to_its_run(state, result[at]) }
+
+  // The runs come in the chosen order, and repeats at the chosen interval.
+  claim if not state.runs.all.is_empty() {
+    to_come = result[state.tunnel.started.size..]
+    to_come.filter(row => row.repeat is none).map(row => row.run) == state.order.waiting
+  }
+
+  claim every at in state.tunnel.started.size..result.size {
+    is_covered(result, at, result[at].reference, state.reference.interval)
+  }
 
   if state.runs.all.is_empty() { return [] }
   with_repeats(

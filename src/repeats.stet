@@ -5,7 +5,7 @@ import ./terms { Interval }
 
 // Whether the reference car is measured by this row, or by one of the `interval` rows before it.
 // Any row with its build counts, whatever that's called.
-spec fn is_covered(rows: [Row], at: Int, reference: Build, interval: Int) -> Bool {
+pub spec fn is_covered(rows: [Row], at: Int, reference: Build, interval: Int) -> Bool {
   any near in 0..rows.size {
     at - interval <= near <= at and rows[near].build == reference
   }
@@ -16,7 +16,7 @@ spec fn comes_from(row: Row, waiting: [Row], reference: Row) -> Bool {
   if row.repeat is none {
     waiting.has(row)
   } else {
-    row.run == reference.run and row.build == reference.build
+    row == Row { ..reference, repeat: row.repeat, baseline: none }
   }
 }
 
