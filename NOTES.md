@@ -7,6 +7,7 @@ SPEC.md is a brief, so these were decided without its owner.
 - **May a run that has started be edited?** No. The run that it came from may be, if that hasn't started too.
 - **What is a comparison pair?** A run and the nearest measurement of the build that it came from. Each run also has a drift pair: the measurements of the reference car on either side of it.
 - **How often is the reference car repeated?** After a number of runs, and not of minutes, so that a slow change can't rewrite the list under the mechanics.
+- **Should the old reference car be measured once more when the reference changes, or before NEWDAY?** It isn't forced, since its parts may be broken. Runs since its last measurement then show `-` for the second half of their drift pair.
 - **Who may do what?** Anyone who can reach the port may send any command. There's no sign-in.
 
 ## Rules that must always hold
@@ -17,3 +18,15 @@ SPEC.md is a brief, so these were decided without its owner.
 5. Every planned run has the reference car measured shortly before it, and again after it.
 6. A run is only compared with the build that it came from.
 7. A mirror ends up showing what the server has, and an edit that was confirmed is never lost.
+
+## Other rules
+- Until REFERENCE is sent, the reference is the day's first run, repeated after every 4 runs. It stays the reference if it's dropped. The interval carries over to a new day.
+- Any run with the reference's build counts as a measurement of it, and saves a repeat.
+- A run that comes from one that has started builds on that frozen build.
+- Of two measurements that are equally near, a run is paired with the earlier. If its base's build isn't on the list, it has no pair, and none is inserted.
+- A dropped run needn't fit until it's put back.
+- Describing a slot or a part again replaces it. A part can't move to another slot, and a slot can't be removed.
+- A mechanic may report any step that's physically possible, even one that's off the change list or makes parts clash. The car can't be changed during a run.
+- The time left rounds the run in progress up to a minute. A run that overruns counts as 0, and a part change counts in full until it's reported.
+- A run can't be aborted. Finish it, and add a run from it with no changes.
+- A blank line is ignored. A connection that isn't watching is closed after an hour of silence.

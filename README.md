@@ -1,6 +1,94 @@
 # Wind Tunnel Run Sheet
 
-A TCP server for a shared list of wind tunnel runs.
+A TCP server for a shared list of wind tunnel runs. Each run is an earlier run with a few parts changed. The server works out every full build, checks that its parts fit, and inserts repeats of the reference car. Whenever someone edits or reorders the list, it rewrites the mechanics' change list, the comparison pairs and the time left, and pushes them to everyone who is watching.
 
     stet build
     tmp/main --listen 127.0.0.1:7000 --data data
+
+There's no sign-in, so listen only where everyone may edit the list.
+
+## An example
+Connect with `nc 127.0.0.1 7000`, or any line client. Describe the car and three runs. Each line gets `OK` and a revision number.
+
+    SLOT wing
+    SLOT flap ON wing
+    PART wing-a wing 5
+    PART wing-b wing 6
+    PART flap-a flap 1
+    PART flap-b flap 2 needs:wing-a
+    RUN base 10 wing=wing-a flap=flap-a
+    RUN big-flap 8 from:base flap=flap-b
+    RUN new-wing 12 from:base wing=wing-b
+
+The mechanics build the car and the first run starts. Meanwhile, someone changes their mind. Here `>` marks what's sent.
+
+    > FITTED wing-a
+    OK 10
+    > FITTED flap-a
+    OK 11
+    > START base
+    OK 12
+    > WATCH garage
+    OK 12
+    UPDATE garage 12 4 4
+    1 running base
+    2 next big-flap change:3
+    3 remove flap-a flap
+    4 fit flap-b flap
+    > MOVE new-wing FIRST
+    OK 13
+    UPDATE garage 13 6 4
+    2 next new-wing change:13
+    4 remove wing-a wing
+    5 fit wing-b wing
+    6 fit flap-a flap
+    > EDIT big-flap wing=wing-b
+    ERR misfit in big-flap, flap-b needs wing-a
+    > SHOW sheet
+    LINES 6
+    left 70
+    reference base every:4
+    running base change:0 minutes:10 against:- drift:-,base#1 from:- wing=wing-a flap=flap-a
+    waiting new-wing change:13 minutes:12 against:base drift:base,base#1 from:base wing=wing-b
+    waiting big-flap change:14 minutes:8 against:base#1 drift:base,base#1 from:base flap=flap-b
+    waiting base#1 change:3 minutes:10 against:- drift:base,-
+
+## The protocol
+A request is one line of words. A name is up to 32 letters, digits, `.`, `_` or `-`, and doesn't begin with `-`.
+
+| Command | What it does |
+|-|-|
+| `SLOT name [ON slot]` | Describes a place on the car, which may be mounted on the part in an earlier slot. |
+| `PART name slot minutes [needs:a\|b]... [clashes:c]...` | Describes a part, which takes that long to fit or to remove. The car must have one part from each `needs`. |
+| `SCRAP part` | Forgets a part that nothing refers to. |
+| `RUN name minutes [from:run] [slot=part]...` | Adds a run to the end of the list. `slot=-` leaves a slot empty. With no `from`, it starts from a bare car. |
+| `EDIT run [minutes:n] [from:run] [slot=part]...` | Revises a run. `slot=^` goes back to what its base has, and `from:-` to a bare car. The reply names each run whose build is altered. |
+| `MOVE run FIRST\|LAST`, `MOVE run BEFORE\|AFTER run` | Reorders the list, or puts a dropped run back on it. |
+| `DROP run` | Takes a run off the list. Other runs can still come from it. |
+| `REFERENCE run EVERY n` | Chooses the reference car, and how many runs may pass between its measurements. |
+| `REMOVED part`, `FITTED part` | Reports what a mechanic has done. |
+| `START row`, `FINISH row` | Starts the next row, once the car is its build, and ends it. A repeat has a name like `base#1`. |
+| `NEWDAY` | Forgets the runs, once none is waiting or running. The parts and the car stay. |
+| `SHOW sheet\|garage\|car\|parts` | Shows the list, the next change list, the car as it stands, or the catalog. |
+| `SHOW build run`, `SHOW changes row` | Shows a run's full build, or the change list that leads to a row. |
+| `WATCH sheet\|garage` | Mirrors that view on this connection, in place of any other. Commands still work. |
+
+A command gets `OK revision` once it's on disk, and SHOW gets `LINES n` followed by n lines. A refusal is `ERR reason detail` and changes nothing ([the reasons](src/rejection.stet)). After `ERR down` or no reply, a command may have been saved, so look before you send it again. The server closes the connection after `ERR down`, a line that's too long, or one that isn't a command.
+
+**The sheet** begins with the minutes left and the reference. Then each row is `done`, `running` or `waiting`, and dropped runs come last. `change` is the minutes of part changes still to do before the row. `against` is the nearest measurement of the build that it came from, and `drift` is the reference car's measurements on either side of it. `-` means that there's none.
+
+**A mirror** gets `UPDATE view revision size count`, followed by `count` lines of `number text`. Cut or extend your copy to `size` lines, and replace those lines, which count from 1. The first update has them all. An update never comes in the middle of a reply.
+
+**Quotas:** 100 slots, 2,000 parts that each name up to 32 others, 500 runs and 2,000 started rows a day, 1,440 minutes for a run or a part, and 8,192 bytes in a line.
+
+## What's proved
+- Following the change list turns the car as it stands into exactly the next build. Each step is possible in its turn, and no part is touched unless it or something under it has to change.
+- MOVE and DROP change nothing but the order. Wherever a waiting row is, it has its run's build, which is its base's build with its own changes.
+- No command but NEWDAY changes a run that has started, or the record of it. Throughout a run, the car is exactly that row's build.
+- Every row to come has the reference car measured within the interval before it, and the list ends with the reference car. Repeats don't disturb the order of the runs.
+- A run is paired with the nearest other row that has the build it came from, if there is one. A drift pair has only measurements of the reference car.
+- The lines picked for an update are exactly those that differ between the old view and the new.
+
+**Checked on every command:** the parts of every waiting run and of the reference car fit together, or the command is refused. The check itself is proved to pass exactly the builds that fit.
+
+**Only tested:** parsing, turning names into parts, the text that's sent, where MOVE puts a run, that START freezes the right run, the times, what SCRAP refuses, that updates reach every mirror, and that confirmed commands survive a crash. The tests include random days against a plain model, races, disk faults, and a day with the most slots, parts and runs on the built server.
