@@ -19,6 +19,10 @@ pub fn run(edit state: State, command: Command, now: Moment) -> Text {
     identical(state, State { ..old state, revision: state.revision, order: state.order })
   }
 
+  // The run goes just where it's told to, and the others stay in their order.
+  claim if succeeds and command is :move(name, place) { is_moved(old state, state, name, place) }
+  claim if succeeds and command is :drop(name) { is_dropped(old state, state, name) }
+
   // **Started runs.** No command changes one, or the record of it, until a new day clears both.
   claim if command is not :new_day {
     keeps_started(old state.runs, state.runs) and keeps_record(old state.tunnel, state.tunnel)
@@ -149,6 +153,24 @@ fn with_edits(state: State, original: Description, edits: [RunEdit]) -> Descript
 
 // ## The order
 
+spec fn is_dropped(before: State, after: State, name: Name) -> Bool {
+  id = before.runs.id_of(name) else return false
+  after.order.waiting == before.order.waiting.filter(each => each != id)
+}
+
+spec fn is_moved(before: State, after: State, name: Name, place: Place) -> Bool {
+  id = before.runs.id_of(name) else return false
+  waiting = after.order.waiting
+  at = waiting.find_where(each => each == id) else return false
+  waiting[..at] + waiting[at + 1..] == before.order.waiting.filter(each => each != id)
+    and match place {
+      :first => at == 0
+      :last => at == waiting.size - 1
+      :before(other) => at + 1 < waiting.size and before.runs.id_of(other) == waiting[at + 1]
+      :after(other) => at > 0 and before.runs.id_of(other) == waiting[at - 1]
+    }
+}
+
 fn unlist(edit state: State, name: Name) -> RunId {
   id = state.runs.named(name)
   state.runs.check_not_started(id)
@@ -158,6 +180,8 @@ fn unlist(edit state: State, name: Name) -> RunId {
 
 // This also puts a dropped run back on the list.
 fn move(edit state: State, name: Name, place: Place) {
+  claim if succeeds { is_moved(old state, state, name, place) }
+
   id = unlist(edit state, name)
   position = match place {
     :first => 0

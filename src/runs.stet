@@ -48,7 +48,11 @@ fn resolve(runs: [Run], description: Description) -> Build {
 
 pub fn Runs.ids(self) -> List<RunId> { List.filled_by(@all.size, id => RunId(id)) }
 
+pub spec fn Runs.id_of(self, name: Name) -> Int? { @all.find_where(run => run.name == name) }
+
 pub fn Runs.named(self, name: Name) -> RunId {
+  claim if succeeds { @id_of(name) == result } else { @id_of(name) is none }
+
   @all.find_where(run => run.name == name) else fail Rejection(:missing, "no run {name}")
 }
 
