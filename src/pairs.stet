@@ -20,6 +20,11 @@ pub fn comparison(rows: [Row], at: Size) -> Size? {
     }
   }
 
+  // A tie goes to the earlier.
+  claim if result is some(chosen) and chosen > at and chosen - at <= at {
+    rows[at - (chosen - at)].build != rows[at].baseline
+  }
+
   baseline = try rows[at].baseline
   (before, after) = neighbors(rows, at, baseline)
   earlier = before else return after
@@ -31,6 +36,14 @@ pub fn drift_pair(rows: [Row], at: Size) -> (Size?, Size?) {
   require at < rows.size
   claim if result.0 is some(before) { before < at and rows[before].build == rows[at].reference }
   claim if result.1 is some(after) { after > at and rows[after].build == rows[at].reference }
+
+  // If the reference car is measured on a side, the pair has that side, and none is nearer.
+  claim every other in 0..rows.size {
+    if rows[other].build == rows[at].reference {
+      (other >= at or (result.0 is some(before) and before >= other))
+        and (other <= at or (result.1 is some(after) and after <= other))
+    }
+  }
 
   neighbors(rows, at, rows[at].reference)
 }

@@ -1,6 +1,7 @@
 // Works out the day's rows: those that have started, and then those to come.
 import ./change_list { follow, Step, steps_between }
 import ./fitting { holds_together }
+import ./pairs { drift_pair }
 import ./repeats { is_covered, with_repeats }
 import ./rows { Row }
 import ./runs { RunId }
@@ -10,12 +11,16 @@ spec fn is_true_to_its_run(state: State, row: Row) -> Bool {
   run = state.runs.all.get(row.run) else return false
   reference = state.runs.all.get(state.reference.run) else return false
   if row.build != run.build or row.reference != reference.build { return false }
+  if row.minutes != run.description.minutes { return false }
   if row.repeat is not none { return row.run == state.reference.run }
   base = run.description.base else return row.baseline is none
   state.runs.all.get(base) is some(earlier) and row.baseline == earlier.build
 }
 
 pub fn day(state: State) -> List<Row> {
+  // The rows that have started come first, just as they were recorded.
+  claim if not state.runs.all.is_empty() { state.tunnel.started.is_prefix_of(result) }
+
   // Wherever a row is in the order, it tests its run's build and is compared with its base's.
   claim every at in state.tunnel.started.size..result.size { is_true_to_its_run(state, result[at]) }
 
@@ -29,6 +34,9 @@ pub fn day(state: State) -> List<Row> {
     is_covered(result, at, result[at].reference, state.reference.interval)
   }
 
+  // The reference car ends the list.
+  claim if result.last() is some(last) { last.build == state.runs.all[state.reference.run].build }
+
   if state.runs.all.is_empty() { return [] }
   with_repeats(
     state.tunnel.started,
@@ -36,6 +44,16 @@ pub fn day(state: State) -> List<Row> {
     row_for(state, state.reference.run),
     state.reference.interval,
   )
+}
+
+// **Drift.** A row to come either measures the reference car, or has both halves of its drift pair,
+// with the first no more than the interval before it.
+pub proof fn no_drift_goes_unseen(state: State, at: Size) {
+  claim if day(state) returns rows
+      and state.tunnel.started.size <= at < rows.size
+      and rows[at].build != rows[at].reference {
+    drift_pair(rows, at) is (some(before), some(_)) and at - before <= state.reference.interval
+  }
 }
 
 pub fn next_row(state: State) -> Row? { day(state).get(state.tunnel.started.size) }
