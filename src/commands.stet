@@ -3,11 +3,12 @@
 import ./builds { no_changes }
 import ./catalog { Catalog, Part, Slot }
 import ./change_list { Action, Step }
-import ./fitting { find_misfit, fits }
+import ./fitting { find_misfit }
 import ./plan
 import ./protocol { Command, FitRules, Place, RunEdit }
 import ./rejection { Rejection }
-import ./runs { Description, keeps_started, RunId, Runs }
+import ./runs { Description, keeps_started, Run, RunId, Runs }
+import ./soundness { all_fit, is_sound, lists_agree, run_fits }
 import ./state { Reference, State }
 import ./terms { Minutes, Name }
 import ./tunnel { keeps_record }
@@ -28,8 +29,14 @@ pub fn run(edit state: State, command: Command, now: Moment) -> Text {
     keeps_started(old state.runs, state.runs) and keeps_record(old state.tunnel, state.tunnel)
   }
 
+  // START records the next row and freezes that very run, and no other command starts anything.
+  claim if succeeds and command is :start(label) { is_next_started(old state, state, label) }
+  claim if command is not :start(_) | :new_day { state.tunnel.started == old state.tunnel.started }
+
   // **Fit.** Every run on the list can be built, and so can the reference car.
   claim if succeeds { all_fit(state) }
+
+  claim if succeeds and is_sound(old state) { is_sound(state) }
 
   state.revision += 1
   var reply = "OK {state.revision}"
@@ -58,15 +65,6 @@ pub fn run(edit state: State, command: Command, now: Moment) -> Text {
 }
 
 // ## Fit
-
-spec fn all_fit(state: State) -> Bool {
-  (state.runs.all.is_empty() or run_fits(state, state.reference.run))
-    and every id in state.order.waiting { run_fits(state, id) }
-}
-
-spec fn run_fits(state: State, id: RunId) -> Bool {
-  state.runs.all.get(id) is some(found) and fits(state.catalog, found.build)
-}
 
 // One edit can alter many builds, so this checks them all. A dropped run is checked when it's put
 // back.
@@ -206,8 +204,30 @@ fn report(edit state: State, action: Action, name: Name) {
   state.tunnel.record(state.catalog, Step { action, slot: state.catalog.part(part).slot, part })
 }
 
+// One row is added to the record, with the car's build. It's either a repeat of the reference car,
+// or the first waiting run, which is then frozen and leaves the order.
+spec fn is_next_started(before: State, after: State, label: Str) -> Bool {
+  row = after.tunnel.running() else return false
+  started = before.runs.all.get(row.run) else return false
+  after.tunnel.started == before.tunnel.started + [row]
+    and row.label(before.runs) == label
+    and row.build == before.tunnel.car
+    and row.build == started.build
+    and if row.repeat is none {
+      before.order.waiting == [row.run] + after.order.waiting
+        and after.runs.all
+          == before.runs.all.with_item_at(row.run, Run { ..started, has_started: true })
+    } else {
+      row.run == before.reference.run and after.runs == before.runs and after.order == before.order
+    }
+}
+
 // The client names the run, so that a reorder which it hasn't seen can't start a different one.
 fn start(edit state: State, label: Str, now: Moment) {
+  claim if succeeds { is_next_started(old state, state, label) }
+  claim if succeeds { state.tunnel.running() == plan.next_row(old state) }
+  claim if succeeds and lists_agree(old state) { lists_agree(state) }
+
   row = plan.next_row(state) else fail Rejection(:turn, "no run is waiting")
   next = row.label(state.runs)
   if label != next { fail Rejection(:turn, "{next} is next") }

@@ -56,7 +56,12 @@ pub proof fn no_drift_goes_unseen(state: State, at: Size) {
   }
 }
 
-pub fn next_row(state: State) -> Row? { day(state).get(state.tunnel.started.size) }
+pub fn next_row(state: State) -> Row? {
+  claim if result is some(row) { is_true_to_its_run(state, row) }
+  claim if result is some(row) and row.repeat is none { state.order.waiting.first() == row.run }
+
+  day(state).get(state.tunnel.started.size)
+}
 
 fn row_for(state: State, id: RunId) -> Row {
   run = state.runs.all[id]

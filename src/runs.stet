@@ -99,4 +99,8 @@ pub fn Runs.check_not_started(self, id: RunId) {
   if @all[id].has_started { fail Rejection(:started, "{@all[id].name} has started") }
 }
 
-pub fn Runs.mark_started(edit self, id: RunId) { @all[id].has_started = true }
+pub fn Runs.mark_started(edit self, id: RunId) {
+  claim @all == (old @all).with_item_at(id, Run { ..(old @all)[id], has_started: true })
+
+  @all[id].has_started = true
+}

@@ -4,6 +4,7 @@ import server/store
 import ./catalog { Catalog }
 import ./order { Order }
 import ./runs { RunId, Runs }
+import ./soundness { is_sound }
 import ./terms { Interval }
 import ./tunnel { Tunnel }
 
@@ -27,6 +28,9 @@ pub const database = saved_state.Database<State>.new()
 pub fn State.new() -> State { State {} }
 
 pub State is saved_state.Stored {
-  // The rules are claims on the fields' types.
-  fn rules(_before: State, _after: State, edit _tx: saved_state.Tx) {}
+  // These are proved of every change that's saved, and never run. The other rules are claims on the
+  // fields' types.
+  fn rules(before: State, after: State, edit _tx: saved_state.Tx) {
+    proved require if is_sound(before) { is_sound(after) }
+  }
 }
