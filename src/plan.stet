@@ -1,10 +1,12 @@
 // Works out the day's rows: those that have started, and then those to come.
+import ./builds { Build }
 import ./change_list { follow, Step, steps_between }
-import ./fitting { holds_together }
+import ./fitting { fits, holds_together }
 import ./pairs { drift_pair }
 import ./repeats { is_covered, with_repeats }
 import ./rows { Row }
 import ./runs { RunId }
+import ./soundness { all_fit, is_sound }
 import ./state { State }
 
 spec fn is_true_to_its_run(state: State, row: Row) -> Bool {
@@ -23,6 +25,11 @@ pub fn day(state: State) -> List<Row> {
 
   // Wherever a row is in the order, it tests its run's build and is compared with its base's.
   claim every at in state.tunnel.started.size..result.size { is_true_to_its_run(state, result[at]) }
+
+  // The fit check reaches every row to come, including the repeats.
+  claim if all_fit(state) {
+    every at in state.tunnel.started.size..result.size { fits(state.catalog, result[at].build) }
+  }
 
   // The runs come in the chosen order, and repeats at the chosen interval.
   claim if not state.runs.all.is_empty() {
@@ -74,16 +81,35 @@ fn row_for(state: State, id: RunId) -> Row {
   }
 }
 
+// What the mechanics will have in front of them when a row's turn comes.
+spec fn car_before(state: State, rows: [Row], position: Size) -> Build {
+  rows[state.tunnel.started.size..position].last()?.build else state.tunnel.car
+}
+
 // The steps that are still to be done before a row of the day. The next row's steps begin from the
 // car as it stands, and a later one's from the row before it.
 pub fn steps_before(state: State, rows: [Row], position: Size) -> List<Step> {
-  claim if position == state.tunnel.started.size
-      and holds_together(state.catalog, rows[position].build) {
-    follow(state.catalog, state.tunnel.car, result) == rows[position].build
+  claim if position < state.tunnel.started.size {
+    result.is_empty()
+  } else if holds_together(state.catalog, rows[position].build) {
+    follow(state.catalog, car_before(state, rows, position), result) == rows[position].build
   }
 
   next = state.tunnel.started.size
   if position < next { return [] }
   from = if position == next { state.tunnel.car } else { rows[position - 1].build }
   steps_between(state.catalog, from, rows[position].build)
+}
+
+// **The change lists.** Whatever commands came before, the list for each row to come can be
+// followed, and leaves exactly the build of that row's run.
+pub proof fn every_change_list_works(state: State, position: Size) {
+  require is_sound(state)
+
+  claim if day(state) returns rows
+      and state.tunnel.started.size <= position < rows.size
+      and steps_before(state, rows, position) returns steps {
+    follow(state.catalog, car_before(state, rows, position), steps)
+      == state.runs.all[rows[position].run].build
+  }
 }
