@@ -1,6 +1,6 @@
 // The slots that the car has, and the parts that go in them.
 import server/store
-import ./builds { max_slots, PartId, SlotId }
+import ./builds { Build, max_slots, PartId, SlotId }
 import ./rejection { Rejection }
 import ./terms { Minutes, Name }
 
@@ -31,6 +31,39 @@ pub Catalog is store.Row
 
 pub fn Catalog.new() -> Catalog { Catalog {} }
 
+// ## What refers to the catalog
+
+pub spec fn Catalog.has_in_slot(self, id: PartId, slot: Int) -> Bool {
+  @parts.get(id) is some(part) and part.slot == slot
+}
+
+pub spec fn Catalog.has_parts_of(self, build: Build) -> Bool {
+  every slot in 0..max_slots {
+    if build[slot] is some(id) { @has_in_slot(id, slot) }
+  }
+}
+
+// The part's slot is in the catalog, and so is every part that its rules name.
+pub spec fn Catalog.has_all_named_by(self, part: Part) -> Bool {
+  part.slot < @slots.size
+    and (every id in part.clashes { @parts.has(id) })
+    and every choices in part.needs {
+      every id in choices { @parts.has(id) }
+    }
+}
+
+pub spec fn Catalog.is_complete(self) -> Bool {
+  every _, part in @parts { @has_all_named_by(part) }
+}
+
+// Builds hold only numbers, so each has to go on meaning the same slot or part.
+pub spec fn keeps_meanings(before: Catalog, after: Catalog) -> Bool {
+  (every id, slot in before.slots { after.slots.get(id) is some(now) and now.name == slot.name })
+    and every id, part in before.parts {
+      after.parts.get(id) is some(now) and now.name == part.name and now.slot == part.slot
+    }
+}
+
 // ## Slots
 
 pub fn Catalog.slot_named(self, name: Name) -> SlotId {
@@ -45,6 +78,9 @@ pub fn Catalog.mount_of(self, slot: SlotId) -> SlotId? {
 
 // Adds a slot, or replaces the one that has its name.
 pub fn Catalog.put_slot(edit self, take slot: Slot) {
+  claim keeps_meanings(old self, self)
+  claim if (old self).is_complete() { @is_complete() }
+
   id = @slots.find_where(known => known.name == slot.name) else @slots.size
   if id == max_slots { fail Rejection(:full, "the car has {max_slots} slots") }
   if slot.mount is some(mount) and mount >= id {
@@ -69,6 +105,8 @@ fn Catalog.find_part(self, name: Name) -> PartId? {
 }
 
 pub fn Catalog.part_named(self, name: Name) -> PartId {
+  claim if succeeds { @parts.get(result) is some(part) and part.name == name }
+
   @find_part(name) else fail Rejection(:missing, "no part {name}")
 }
 
@@ -78,6 +116,8 @@ pub fn Catalog.list_choices(self, choices: [PartId]) -> Text {
 
 // Fails unless the part is made for that slot.
 pub fn Catalog.check_slot(self, id: PartId, slot: SlotId) {
+  claim succeeds == @has_in_slot(id, slot)
+
   part = @part(id)
   if part.slot != slot {
     fail Rejection(:slot, "{part.name} goes in {@slots[part.slot].name}")
@@ -86,6 +126,9 @@ pub fn Catalog.check_slot(self, id: PartId, slot: SlotId) {
 
 // Adds a part, or replaces the one that has its name. A part can't move to another slot.
 pub fn Catalog.put_part(edit self, take part: Part) {
+  claim keeps_meanings(old self, self)
+  claim if (old self).is_complete() and (old self).has_all_named_by(part) { @is_complete() }
+
   if @find_part(part.name) is some(id) {
     @check_slot(id, part.slot)
     @parts[id] = part
@@ -97,6 +140,11 @@ pub fn Catalog.put_part(edit self, take part: Part) {
 
 // The caller has to make sure that no build has the part.
 pub fn Catalog.remove_part(edit self, id: PartId) {
+  claim @slots == old @slots
+  claim if succeeds { not @parts.has(id) }
+  claim every other: PartId { other == id or @parts.get(other) == (old @parts).get(other) }
+  claim if (old self).is_complete() { @is_complete() }
+
   for other, part in @parts {
     if other != id and (part.clashes.has(id) or part.needs.any(choices => choices.has(id))) {
       fail Rejection(:used, "{part.name} names {@part(id).name}")

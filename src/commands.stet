@@ -1,14 +1,17 @@
 // The commands that write. Each one edits a draft of the State, which is discarded if the command
 // is rejected, so a command doesn't have to undo its earlier edits.
-import ./builds { no_changes }
-import ./catalog { Catalog, Part, Slot }
+import ./builds { no_changes, PartId }
+import ./catalog { Catalog, keeps_meanings, Part, Slot }
 import ./change_list { Action, Step }
 import ./fitting { find_misfit }
 import ./plan
 import ./protocol { Command, FitRules, Place, RunEdit }
 import ./rejection { Rejection }
 import ./runs { Description, keeps_started, Run, RunId, Runs }
-import ./soundness { all_fit, is_sound, lists_agree, run_fits }
+import ./soundness {
+  all_fit, changes_are_known, is_sound, lists_agree, parts_are_known, resolving_adds_no_part,
+  run_fits,
+}
 import ./state { Reference, State }
 import ./terms { Minutes, Name }
 import ./tunnel { keeps_record }
@@ -35,6 +38,13 @@ pub fn run(edit state: State, command: Command, now: Moment) -> Text {
 
   // **Fit.** Every run on the list can be built, and so can the reference car.
   claim if succeeds { all_fit(state) }
+
+  // **Parts.** A part keeps its name and its slot until it's scrapped, and no build has it by then.
+  claim if succeeds and command is :scrap(name) {
+    is_scrapped(old state.catalog, state.catalog, name)
+  } else if succeeds {
+    keeps_meanings(old state.catalog, state.catalog)
+  }
 
   claim if succeeds and is_sound(old state) { is_sound(state) }
 
@@ -91,6 +101,9 @@ fn put_slot(edit catalog: Catalog, name: Name, mount: Name?) {
 }
 
 fn put_part(edit catalog: Catalog, name: Name, slot: Name, minutes: Minutes, rules: FitRules) {
+  claim keeps_meanings(old catalog, catalog)
+  claim if (old catalog).is_complete() { catalog.is_complete() }
+
   catalog.put_part(Part {
     name,
     slot: catalog.slot_named(slot),
@@ -100,7 +113,18 @@ fn put_part(edit catalog: Catalog, name: Name, slot: Name, minutes: Minutes, rul
   })
 }
 
+spec fn is_scrapped(before: Catalog, after: Catalog, name: Name) -> Bool {
+  after.slots == before.slots and any id, part in before.parts {
+    part.name == name and not after.parts.has(id) and every other: PartId {
+      other == id or after.parts.get(other) == before.parts.get(other)
+    }
+  }
+}
+
 fn scrap(edit state: State, name: Name) {
+  claim if succeeds { is_scrapped(old state.catalog, state.catalog, name) }
+  claim if succeeds and parts_are_known(old state) { parts_are_known(state) }
+
   id = state.catalog.part_named(name)
 
   // A row's builds can be older than any run's, if a run was edited after the row started.
@@ -117,6 +141,8 @@ fn scrap(edit state: State, name: Name) {
 // ## Runs
 
 fn add_run(edit state: State, name: Name, minutes: Minutes, edits: [RunEdit]) {
+  claim if succeeds and parts_are_known(old state) { parts_are_known(state) }
+
   blank = Description { minutes, base: none, changes: no_changes }
   id = state.runs.add(name, with_edits(state, blank, edits))
 
@@ -126,11 +152,24 @@ fn add_run(edit state: State, name: Name, minutes: Minutes, edits: [RunEdit]) {
 
 // Returns the runs whose builds are altered.
 fn edit_run(edit state: State, name: Name, edits: [RunEdit]) -> List<RunId> {
+  claim if succeeds and parts_are_known(old state) { parts_are_known(state) }
+
   id = state.runs.named(name)
-  state.runs.revise(id, with_edits(state, state.runs.all[id].description, edits))
+  altered = state.runs.revise(id, with_edits(state, state.runs.all[id].description, edits))
+  prove if parts_are_known(old state) {
+    every each in state.runs.all { state.catalog.has_parts_of(each.build) }
+  } by {
+    resolving_adds_no_part(state.catalog, state.runs, state.runs.all.size)
+  }
+
+  altered
 }
 
 fn with_edits(state: State, original: Description, edits: [RunEdit]) -> Description {
+  claim if succeeds and changes_are_known(state.catalog, original.changes) {
+    changes_are_known(state.catalog, result.changes)
+  }
+
   var description = original
   for each in edits {
     match each {
@@ -200,6 +239,8 @@ fn position_of(state: State, name: Name) -> Size {
 // ## The tunnel
 
 fn report(edit state: State, action: Action, name: Name) {
+  claim if succeeds and parts_are_known(old state) { parts_are_known(state) }
+
   part = state.catalog.part_named(name)
   state.tunnel.record(state.catalog, Step { action, slot: state.catalog.part(part).slot, part })
 }
@@ -227,6 +268,7 @@ fn start(edit state: State, label: Str, now: Moment) {
   claim if succeeds { is_next_started(old state, state, label) }
   claim if succeeds { state.tunnel.running() == plan.next_row(old state) }
   claim if succeeds and lists_agree(old state) { lists_agree(state) }
+  claim if succeeds and parts_are_known(old state) { parts_are_known(state) }
 
   row = plan.next_row(state) else fail Rejection(:turn, "no run is waiting")
   next = row.label(state.runs)
