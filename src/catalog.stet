@@ -52,9 +52,15 @@ pub spec fn Catalog.has_all_named_by(self, part: Part) -> Bool {
     }
 }
 
-pub spec fn Catalog.is_complete(self) -> Bool {
-  every _, part in @parts { @has_all_named_by(part) }
+// The rules name only what's here, and no two parts share a name.
+pub spec fn Catalog.is_consistent(self) -> Bool {
+  every id, part in @parts {
+    @has_all_named_by(part)
+      and every other, twin in @parts { other == id or twin.name != part.name }
+  }
 }
+
+pub spec fn Catalog.name_of(self, id: PartId) -> read Name? { @parts.get(id)?.name }
 
 // Builds hold only numbers, so each has to go on meaning the same slot or part.
 pub spec fn keeps_meanings(before: Catalog, after: Catalog) -> Bool {
@@ -79,7 +85,7 @@ pub fn Catalog.mount_of(self, slot: SlotId) -> SlotId? {
 // Adds a slot, or replaces the one that has its name.
 pub fn Catalog.put_slot(edit self, take slot: Slot) {
   claim keeps_meanings(old self, self)
-  claim if (old self).is_complete() { @is_complete() }
+  claim if (old self).is_consistent() { @is_consistent() }
 
   id = @slots.find_where(known => known.name == slot.name) else @slots.size
   if id == max_slots { fail Rejection(:full, "the car has {max_slots} slots") }
@@ -97,6 +103,9 @@ pub fn Catalog.part(self, id: PartId) -> read Part {
 }
 
 fn Catalog.find_part(self, name: Name) -> PartId? {
+  claim if result is some(id) { @name_of(id) == name }
+  claim (result is none) == every _, part in @parts { part.name != name }
+
   for id, part in @parts {
     if part.name == name { return id }
   }
@@ -105,7 +114,8 @@ fn Catalog.find_part(self, name: Name) -> PartId? {
 }
 
 pub fn Catalog.part_named(self, name: Name) -> PartId {
-  claim if succeeds { @parts.get(result) is some(part) and part.name == name }
+  claim if succeeds { @name_of(result) == name }
+  claim fails == every _, part in @parts { part.name != name }
 
   @find_part(name) else fail Rejection(:missing, "no part {name}")
 }
@@ -127,7 +137,7 @@ pub fn Catalog.check_slot(self, id: PartId, slot: SlotId) {
 // Adds a part, or replaces the one that has its name. A part can't move to another slot.
 pub fn Catalog.put_part(edit self, take part: Part) {
   claim keeps_meanings(old self, self)
-  claim if (old self).is_complete() and (old self).has_all_named_by(part) { @is_complete() }
+  claim if (old self).is_consistent() and (old self).has_all_named_by(part) { @is_consistent() }
 
   if @find_part(part.name) is some(id) {
     @check_slot(id, part.slot)
@@ -143,7 +153,7 @@ pub fn Catalog.remove_part(edit self, id: PartId) {
   claim @slots == old @slots
   claim if succeeds { not @parts.has(id) }
   claim every other: PartId { other == id or @parts.get(other) == (old @parts).get(other) }
-  claim if (old self).is_complete() { @is_complete() }
+  claim if (old self).is_consistent() { @is_consistent() }
 
   for other, part in @parts {
     if other != id and (part.clashes.has(id) or part.needs.any(choices => choices.has(id))) {

@@ -39,6 +39,10 @@ pub fn steps_between(catalog: Catalog, from: Build, to: Build) -> List<Step> {
   claim if holds_together(catalog, to) { follow(catalog, from, result) == to }
   claim result.is_empty() == (from == to)
 
+  claim every step in result {
+    (if step.action is :fit { to[step.slot] } else { from[step.slot] }) == step.part
+  }
+
   // Nothing is touched unless it, or something that it's mounted on, has to change.
   claim every step in result { disturbed_slots(catalog, from, to)[step.slot] }
 

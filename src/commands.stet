@@ -2,7 +2,7 @@
 // is rejected, so a command doesn't have to undo its earlier edits.
 import ./builds { no_changes, PartId }
 import ./catalog { Catalog, keeps_meanings, Part, Slot }
-import ./change_list { Action, Step }
+import ./change_list { Action, after_step, is_possible, Step }
 import ./fitting { find_misfit }
 import ./plan
 import ./protocol { Command, FitRules, Place, RunEdit }
@@ -45,6 +45,17 @@ pub fn run(edit state: State, command: Command, now: Moment) -> Text {
   } else if succeeds {
     keeps_meanings(old state.catalog, state.catalog)
   }
+
+  // **Mechanics.** Any step that's possible is accepted by its part's name, and is done to the car.
+  claim if is_sound(old state) and command is :report(action, name) {
+    every step: Step {
+      if can_report(old state, step, action, name) {
+        succeeds and state.tunnel.car == after_step(old state.tunnel.car, step)
+      }
+    }
+  }
+
+  claim if command is not :report(_, _) { state.tunnel.car == old state.tunnel.car }
 
   claim if succeeds and is_sound(old state) { is_sound(state) }
 
@@ -102,7 +113,7 @@ fn put_slot(edit catalog: Catalog, name: Name, mount: Name?) {
 
 fn put_part(edit catalog: Catalog, name: Name, slot: Name, minutes: Minutes, rules: FitRules) {
   claim keeps_meanings(old catalog, catalog)
-  claim if (old catalog).is_complete() { catalog.is_complete() }
+  claim if (old catalog).is_consistent() { catalog.is_consistent() }
 
   catalog.put_part(Part {
     name,
@@ -238,7 +249,21 @@ fn position_of(state: State, name: Name) -> Size {
 
 // ## The tunnel
 
+spec fn can_report(state: State, step: Step, action: Action, name: Name) -> Bool {
+  step.action == action
+    and state.catalog.name_of(step.part) == name
+    and state.catalog.has_in_slot(step.part, step.slot)
+    and state.tunnel.running() is none
+    and is_possible(state.catalog, state.tunnel.car, step)
+}
+
 fn report(edit state: State, action: Action, name: Name) {
+  claim every step: Step {
+    if state.catalog.is_consistent() and can_report(old state, step, action, name) {
+      succeeds and state.tunnel.car == after_step(old state.tunnel.car, step)
+    }
+  }
+
   claim if succeeds and parts_are_known(old state) { parts_are_known(state) }
 
   part = state.catalog.part_named(name)

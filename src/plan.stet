@@ -6,7 +6,7 @@ import ./pairs { drift_pair }
 import ./repeats { is_covered, with_repeats }
 import ./rows { Row }
 import ./runs { RunId }
-import ./soundness { all_fit, is_sound }
+import ./soundness { all_fit, is_sound, parts_are_known }
 import ./state { State }
 
 spec fn is_true_to_its_run(state: State, row: Row) -> Bool {
@@ -29,6 +29,10 @@ pub fn day(state: State) -> List<Row> {
   // The fit check reaches every row to come, including the repeats.
   claim if all_fit(state) {
     every at in state.tunnel.started.size..result.size { fits(state.catalog, result[at].build) }
+  }
+
+  claim if parts_are_known(state) {
+    every row in result { state.catalog.has_parts_of(row.build) }
   }
 
   // The runs come in the chosen order, and repeats at the chosen interval.
@@ -110,6 +114,7 @@ pub proof fn every_change_list_works(state: State, position: Size) {
       and state.tunnel.started.size <= position < rows.size
       and steps_before(state, rows, position) returns steps {
     follow(state.catalog, car_before(state, rows, position), steps)
-      == state.runs.all[rows[position].run].build
+        == state.runs.all[rows[position].run].build
+      and every step in steps { state.catalog.has_in_slot(step.part, step.slot) }
   }
 }

@@ -54,7 +54,7 @@ spec fn is_record_of(runs: Runs, started: [Row]) -> Bool {
 // Every part in a rule, a build or the car is in the catalog, and each fitted one is in its own
 // slot.
 pub spec fn parts_are_known(state: State) -> Bool {
-  state.catalog.is_complete()
+  state.catalog.is_consistent()
     and state.catalog.has_parts_of(state.tunnel.car)
     and runs_are_known(state.catalog, state.runs)
     and every row in state.tunnel.started { row_is_known(state.catalog, row) }
