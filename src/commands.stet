@@ -7,6 +7,7 @@ import ./fitting { find_misfit }
 import ./plan
 import ./protocol { Command, FitRules, Place, RunEdit }
 import ./rejection { Rejection }
+import ./rows { Row }
 import ./runs { Description, keeps_started, Run, RunId, Runs }
 import ./soundness {
   all_fit, changes_are_known, is_sound, lists_agree, parts_are_known, resolving_adds_no_part,
@@ -27,6 +28,9 @@ pub fn run(edit state: State, command: Command, now: Moment) -> Text {
   claim if succeeds and command is :move(name, place) { is_moved(old state, state, name, place) }
   claim if succeeds and command is :drop(name) { is_dropped(old state, state, name) }
 
+  // Any run that's waiting can be dropped, or moved to any place among the others.
+  claim if is_sound(old state) and is_plain_reorder(old state, command) { succeeds }
+
   // **Started runs.** No command changes one, or the record of it, until a new day clears both.
   claim if command is not :new_day {
     keeps_started(old state.runs, state.runs) and keeps_record(old state.tunnel, state.tunnel)
@@ -35,6 +39,11 @@ pub fn run(edit state: State, command: Command, now: Moment) -> Text {
   // START records the next row and freezes that very run, and no other command starts anything.
   claim if succeeds and command is :start(label) { is_next_started(old state, state, label) }
   claim if command is not :start(_) | :new_day { state.tunnel.started == old state.tunnel.started }
+
+  // START is accepted just when it names the day's next row, and the tunnel is ready for that.
+  claim if is_sound(old state) and command is :start(label) and plan.day(old state) returns rows {
+    succeeds == is_startable(old state, rows, label)
+  }
 
   // **Fit.** Every run on the list can be built, and so can the reference car.
   claim if succeeds { all_fit(state) }
@@ -201,6 +210,19 @@ fn with_edits(state: State, original: Description, edits: [RunEdit]) -> Descript
 
 // ## The order
 
+spec fn is_waiting(state: State, name: Name) -> Bool {
+  state.runs.id_of(name) is some(id) and state.order.waiting.any(each => each == id)
+}
+
+spec fn is_plain_reorder(state: State, command: Command) -> Bool {
+  match command {
+    :drop(name) | :move(name, :first | :last) => is_waiting(state, name)
+    :move(name, :before(other) | :after(other)) =>
+      is_waiting(state, name) and is_waiting(state, other) and other != name
+    else => false
+  }
+}
+
 spec fn is_dropped(before: State, after: State, name: Name) -> Bool {
   id = before.runs.id_of(name) else return false
   after.order.waiting == before.order.waiting.filter(each => each != id)
@@ -270,6 +292,12 @@ fn report(edit state: State, action: Action, name: Name) {
   state.tunnel.record(state.catalog, Step { action, slot: state.catalog.part(part).slot, part })
 }
 
+spec fn is_startable(state: State, rows: [Row], label: Str) -> Bool {
+  rows.get(state.tunnel.started.size) is some(row)
+    and row.label(state.runs) == label
+    and state.tunnel.can_start(row)
+}
+
 // One row is added to the record, with the car's build. It's either a repeat of the reference car,
 // or the first waiting run, which is then frozen and leaves the order.
 spec fn is_next_started(before: State, after: State, label: Str) -> Bool {
@@ -291,7 +319,12 @@ spec fn is_next_started(before: State, after: State, label: Str) -> Bool {
 // The client names the run, so that a reorder which it hasn't seen can't start a different one.
 fn start(edit state: State, label: Str, now: Moment) {
   claim if succeeds { is_next_started(old state, state, label) }
-  claim if succeeds { state.tunnel.running() == plan.next_row(old state) }
+  claim if plan.day(old state) returns rows {
+    succeeds == is_startable(old state, rows, label)
+      and (fails or state.tunnel.running() == rows[old state.tunnel.started.size])
+  }
+
+  claim if succeeds and all_fit(old state) { all_fit(state) }
   claim if succeeds and lists_agree(old state) { lists_agree(state) }
   claim if succeeds and parts_are_known(old state) { parts_are_known(state) }
 

@@ -37,7 +37,12 @@ fn Tunnel.check_idle(self) {
   if @running_since is not none { fail Rejection(:busy, "a run is in progress") }
 }
 
+pub spec fn Tunnel.can_start(self, row: Row) -> Bool {
+  @running() is none and @car == row.build and @started.size < max_started
+}
+
 pub fn Tunnel.start(edit self, row: Row, now: Moment) {
+  claim succeeds == (old self).can_start(row)
   claim if succeeds { @started == old @started + [row] and @running() == row }
 
   @check_idle()
