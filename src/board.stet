@@ -2,6 +2,7 @@
 // there are, and only when one asks.
 import tasks
 import ./protocol { View }
+import ./soundness { is_sound }
 import ./state { database, State }
 import ./views
 
@@ -32,6 +33,15 @@ pub fn Snapshot.lines(self, view: View) -> [Text] {
 
 fn stamp_of(state: State, now: Moment) -> Stamp {
   Stamp { revision: state.revision, running_minutes_left: state.tunnel.minutes_left(now) }
+}
+
+// Time alone can't change the sheet without changing its stamp.
+pub proof fn stamp_covers_the_clock(state: State, earlier: Moment, later: Moment) {
+  require is_sound(state)
+
+  claim if stamp_of(state, earlier) == stamp_of(state, later) {
+    views.sheet_lines(state, earlier) == views.sheet_lines(state, later)
+  }
 }
 
 pub fn current_stamp() -> Stamp { stamp_of(database.state(), Clock.now()) }

@@ -32,5 +32,8 @@ pub State is saved_state.Stored {
   // fields' types.
   fn rules(before: State, after: State, edit _tx: saved_state.Tx) {
     proved require if is_sound(before) { is_sound(after) }
+
+    // The mirrors and their cache tell that something has changed only by the revision.
+    proved require after.revision > before.revision
   }
 }
