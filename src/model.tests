@@ -1,176 +1,313 @@
-// Plays random days against a slow, plain model, which knows only names and calls none of the code.
-import sim
-import ./helpers { accept, base_run, send, state_after }
-import ./state { State }
+// A slow, plain model of the server, written from README.md and NOTES.md. It knows only names and
+// calls none of the code. It expects well-formed lines, and has no quotas.
 
-const names: List<Str> = ["base", "a", "b", "c", "d"]
-const slots: List<Str> = ["wing", "flap", "floor"]
+// The part in each slot that has one.
+pub type Parts = Map<Text, Text>
 
-// The part in each slot, or "-". In a run's changes, "^" keeps what its base has.
-type Parts = List<Text>
+data ModelPart { slot: Text, minutes: Int, needs: List<List<Text>>, clashes: List<Text> }
 
-data ModelRun { base: Text, changes: Parts, frozen: Parts? = none }
+// A change is a part, "-" for an empty slot, or "^" for what the base has.
+data ModelRun {
+  minutes: Int,
+  base: Text = "-",
+  changes: Map<Text, Text> = Map(),
+  frozen: Parts? = none,
+}
 
-type Model {
-  runs: Map<Text, ModelRun>,
-  waiting: List<Text>,
-  measured: List<Parts> = [],
-  reference: Text = "base",
+pub data ModelRow { label: Text, minutes: Int, build: Parts, baseline: Parts?, reference: Parts }
+
+data ModelStep { action: Text, part: Text }
+
+pub data Model {
+  revision: Int = 0,
+  mounts: Map<Text, Text> = Map(),  // Each slot, and the one that it's on, or "-".
+  parts: Map<Text, ModelPart> = Map(),
+  runs: Map<Text, ModelRun> = Map(),
+  waiting: List<Text> = [],
+  reference: Text = "-",
   interval: Int = 4,
+  car: Parts = Map(),
+  started: List<ModelRow> = [],
+  running_since: Moment? = none,
 }
 
-fn Model.build(self, name: Str) -> Parts {
-  run = @runs.get(name) else return ["-", "-", "-"]
-  if run.frozen is some(parts) { return parts }
-  base = @build(run.base)
-  List.filled_by(3, i => if run.changes[i] == "^" { copy base[i] } else { copy run.changes[i] })
+type Refused {}
+
+fn insist(condition: Bool) {
+  if not condition { fail Refused {} }
 }
 
-fn fit_together(parts: Parts) -> Bool {
-  match (parts[0][..], parts[1][..], parts[2][..]) {
-    ("-", "flap-a", _) | ("-" | "wing-b", "flap-b", _) | ("wing-b", _, "floor-b") => false
-    else => true
+fn number(word: Str) -> Int { word.to_int() else panic("not a number") }
+
+// ## Commands
+
+// Returns the reply, or none if the command has to be refused.
+pub fn Model.send(edit self, line: Str) -> Text? {
+  var draft = copy self
+  draft.carry_out(line.words().list()) catch Refused {} { return none }
+  if not (draft.waiting + [draft.reference]).all(name => draft.fits(draft.build(name))) {
+    return none
+  }
+
+  draft.revision += 1
+  var reply = "OK {draft.revision}"
+  for name in @runs.keys() {
+    if line.starts_with("EDIT") and draft.build(name) != @build(name) { reply.add(" {name}") }
+  }
+
+  self = draft
+  reply
+}
+
+fn Model.carry_out(edit self, words: [Str]) {
+  match words {
+    ["SLOT", name] => @mounts[name] = "-"
+    ["SLOT", name, "ON", mount] => @mounts[name] = mount
+    ["PART", name, slot, minutes, ..] => @put_part(name, slot, number(minutes), words[4..])
+    ["RUN", name, minutes, ..] => {
+      insist(not @runs.has(name))
+      @runs[name] = ModelRun { minutes: number(minutes) }
+      @revise(name, words[3..])
+      @waiting.push(name)
+      if @reference == "-" { @reference = name }
+    }
+    ["EDIT", name, ..] => @revise(name, words[2..])
+    ["MOVE", name, ..] => @move(name, words[2..])
+    ["DROP", name] => @unlist(name)
+    ["REFERENCE", name, "EVERY", interval] => {
+      insist(@runs.has(name))
+      @reference = name
+      @interval = number(interval)
+    }
+    ["FITTED", part] => @fit(part)
+    ["REMOVED", part] => @remove(part)
+    ["START", label] => @start(label)
+    ["FINISH", label] => {
+      insist(@running() == label)
+      @running_since = none
+    }
+    else => panic("the model has no such command")
   }
 }
 
-fn Model.can_change(self, name: Str) -> Bool { @runs.get(name) is some(run) and run.frozen is none }
+fn Model.put_part(edit self, name: Str, slot: Str, minutes: Int, rules: [Str]) {
+  needs = rules.filter_map(rule => rule.strip_prefix("needs:")?.split('|').map(it => Text(it)))
+  clashes = rules.filter_map(rule => rule.strip_prefix("clashes:").map(it => Text(it)))
+  @parts[name] = ModelPart { slot, minutes, needs, clashes }
+}
 
-// The rows to come, with "#" for a repeat.
-fn Model.rows(self) -> List<Text> {
+fn Model.insist_open(self, name: Str) {
+  insist(@runs.get(name) is some(run) and run.frozen is none)
+}
+
+fn is_before(positions: (Int?, Int?)) -> Bool { positions is (some(a), some(b)) and a < b }
+
+fn Model.revise(edit self, name: Str, edits: [Str]) {
+  @insist_open(name)
+  for word in edits {
+    if word.strip_prefix("minutes:") is some(minutes) {
+      @runs[name].minutes = number(minutes)
+    } else if word.strip_prefix("from:") is some(base) {
+      insist(base == "-" or is_before((@runs.position(base), @runs.position(name))))
+      @runs[name].base = base
+    } else if word.cut('=') is (slot, some(part)) {
+      insist(@mounts.has(slot) and (part is "-" | "^" or @parts.get(part)?.slot == slot))
+      @runs[name].changes[slot] = part
+    }
+  }
+}
+
+fn Model.unlist(edit self, name: Str) {
+  @insist_open(name)
+  @waiting.retain(each => each != name)
+}
+
+fn Model.move(edit self, name: Str, place: [Str]) {
+  @unlist(name)
+  position = match place {
+    ["FIRST"] => 0
+    ["BEFORE", other] => @waiting.find(other) else fail Refused {}
+    ["AFTER", other] => (@waiting.find(other) else fail Refused {}) + 1
+    else => @waiting.size
+  }
+
+  @waiting.insert(position, name)
+}
+
+fn Model.fit(edit self, part: Str) {
+  slot = @parts.get(part)?.slot else fail Refused {}
+  insist(@running_since is none and not @car.has(slot) and @is_mounted(@car, slot))
+  @car[slot] = part
+}
+
+fn Model.remove(edit self, part: Str) {
+  slot = @parts.get(part)?.slot else fail Refused {}
+  insist(@running_since is none and @car.get(slot) == part)
+  insist(@car.all((other, _) => @mounts[other] != slot))
+  @car.swap_remove(slot)
+}
+
+fn Model.start(edit self, label: Str) {
+  row = @day().get(@started.size) else fail Refused {}
+  insist(@running_since is none and row.label == label and row.build == @car)
+  if not label.has('#') {
+    @unlist(label)
+    @runs[label].frozen = @car
+  }
+
+  @started.push(row)
+  @running_since = Clock.now()
+}
+
+// ## Builds
+
+pub fn Model.build(self, name: Str) -> Parts {
+  run = @runs.get(name) else return Map()
+  if run.frozen is some(parts) { return parts }
+  var parts = @build(run.base)
+  for slot, change in run.changes {
+    if change == "-" { parts.swap_remove(slot) } else if change != "^" { parts[slot] = change }
+  }
+
+  parts
+}
+
+fn Model.is_mounted(self, build: Parts, slot: Str) -> Bool {
+  @mounts[slot] == "-" or build.has(@mounts[slot])
+}
+
+fn Model.fits(self, build: Parts) -> Bool {
+  fitted = build.values()
+  build.all((slot, part) => {
+    @is_mounted(build, slot)
+      and @parts[part].needs.all(choices => choices.any(other => fitted.has(other)))
+      and @parts[part].clashes.all(other => not fitted.has(other))
+  })
+}
+
+// ## The day
+
+pub fn Model.running(self) -> Text {
+  if @running_since is none { "-" } else { @started[@started.size - 1].label }
+}
+
+fn Model.row(self, name: Str) -> ModelRow {
+  run = @runs[name]
+  ModelRow {
+    label: name,
+    minutes: run.minutes,
+    build: @build(name),
+    baseline: if run.base == "-" { none } else { @build(run.base) },
+    reference: @build(@reference),
+  }
+}
+
+fn Model.repeat(self, earlier: [ModelRow]) -> ModelRow {
+  count = earlier.count(row => row.label.has('#'))
+  ModelRow { ..@row(@reference), label: "{@reference}#{count + 1}", baseline: none }
+}
+
+pub fn Model.day(self) -> List<ModelRow> {
   reference = @build(@reference)
-  var rows = List<Text>(), since = @interval, ends_well = true
-  for build in @measured {
-    ends_well = build == reference
-    since = if ends_well { 0 } else { since + 1 }
+  var rows = copy @started, since = @interval
+  for row in rows {
+    since = if row.build == reference { 0 } else { since + 1 }
   }
 
   for name in @waiting {
-    ends_well = @build(name) == reference
-    if since >= @interval and not ends_well {
-      rows.push("#")
+    row = @row(name)
+    if since >= @interval and row.build != reference {
+      rows.push(@repeat(rows))
       since = 0
     }
 
-    since = if ends_well { 0 } else { since + 1 }
-    rows.push(name)
+    since = if row.build == reference { 0 } else { since + 1 }
+    rows.push(row)
   }
 
-  if not ends_well { rows.push("#") }
+  if since > 0 and not rows.is_empty() { rows.push(@repeat(rows)) }
   rows
 }
 
-// Makes a random edit, and returns its command and whether it's allowed, apart from fit.
-fn Model.edit_at_random(edit self) -> (Text, Bool) {
-  (name, other, slot) = (sim.one_of(names), sim.one_of(names), Sim.below(3))
-  part: Text = ["^", "-", "{slots[slot]}-a", "{slots[slot]}-b"][Sim.below(4)]
-  is_open = @can_change(name)
-  match Sim.below(7) {
-    0 | 1 => {
-      is_allowed = not @runs.has(name) and @runs.has(other)
-      var changes: Parts = ["^", "^", "^"]
-      changes[slot] = part
-      @runs[name] = ModelRun { base: other, changes }
-      @waiting.push(name)
-      ("RUN {name} 10 from:{other} {slots[slot]}={part}", is_allowed)
-    }
-    2 => {
-      if is_open { @runs[name].changes[slot] = part }
-      ("EDIT {name} {slots[slot]}={part}", is_open)
-    }
-    3 => {
-      is_earlier = (@runs.keys().find(other) else 9) < (@runs.keys().find(name) else 0)
-      if is_open { @runs[name].base = other }
-      ("EDIT {name} from:{other}", is_open and is_earlier)
-    }
-    4 => {
-      @waiting.retain(each => each != name)
-      position = @waiting.find(other)
-      if position is some(at) { @waiting.insert(at, name) }
-      ("MOVE {name} BEFORE {other}", is_open and position is not none)
-    }
-    5 => {
-      if Sim.below(2) == 0 {
-        @waiting.retain(each => each != name)
-        return ("DROP {name}", is_open)
-      }
-
-      @waiting = @waiting.filter(each => each != name) + [Text(name)]
-      ("MOVE {name} LAST", is_open)
-    }
-    else => {
-      @reference = name
-      @interval = 1 + Sim.below(3)
-      ("REFERENCE {name} EVERY {@interval}", @runs.has(name))
-    }
-  }
+fn Model.is_disturbed(self, from: Parts, to: Parts, slot: Str) -> Bool {
+  slot != "-" and (from.get(slot) != to.get(slot) or @is_disturbed(from, to, @mounts[slot]))
 }
 
-fn as_shown(parts: Parts) -> Text {
-  List
-    .filled_by(3, i => "{slots[i]}={parts[i]}")
-    .filter(line => not line.ends_with("=-"))
-    .join("\n")
+fn Model.steps(self, day: [ModelRow], at: Int) -> List<ModelStep> {
+  if at < @started.size { return [] }
+  (from, to) = (if at == @started.size { @car } else { day[at - 1].build }, day[at].build)
+  slots = @mounts.keys().filter(slot => @is_disturbed(from, to, slot))
+  slots.reversed().filter_map(slot => ModelStep { action: "remove", part: try from.get(slot) })
+    + slots.filter_map(slot => ModelStep { action: "fit", part: try to.get(slot) })
 }
 
-fn try_an_edit(edit state: State, edit model: Model) {
-  var draft = copy model
-  (line, is_allowed) = draft.edit_at_random()
-  should_pass =
-    is_allowed and (draft.waiting + [draft.reference]).all(name => fit_together(draft.build(name)))
-  expect (line, send(edit state, line).starts_with("OK")) == (line, should_pass)
-  if should_pass { model = draft }
+fn Model.change_minutes(self, day: [ModelRow], at: Int) -> Int {
+  @steps(day, at).sum(step => @parts[step.part].minutes)
 }
 
-// Follows the change list word for word. The mechanics may be interrupted before they finish.
-fn work_in_garage(edit state: State, edit model: Model) {
-  next = model.rows().first() else return
-  garage = send(edit state, "SHOW garage")
-  lines = garage.lines()
-  for line in lines[2..] {
-    if Sim.below(6) == 0 { return }
-    words = line.words().list()
-    accept(edit state, ["{if words[0] == "fit" { "FITTED" } else { "REMOVED" }} {words[1]}"])
-  }
-
-  build = model.build(if next == "#" { model.reference } else { next })
-  expect send(edit state, "SHOW car") == as_shown(build)
-
-  label = lines[1].words().list()[1]
-  accept(edit state, ["START {label}", "FINISH {label}"])
-  model.measured.push(build)
-  if next != "#" {
-    model.runs[next].frozen = build
-    _ = model.waiting.remove(0)
-  }
-}
-
-fn waiting_rows(edit state: State) -> List<Text> {
-  var rows = List<Text>()
-  for line in send(edit state, "SHOW sheet").lines() {
-    if line.words().list() is ["waiting", label, ..] {
-      rows.push(if label.has('#') { "#" } else { label })
+// The label of the first row with this build, looking outward from a row in these directions.
+fn nearest(day: [ModelRow], at: Int, directions: [Int], build: Parts?) -> Text {
+  for distance in 1..day.size {
+    for direction in directions {
+      if day.get(at + direction * distance) is some(row) and row.build == build { return row.label }
     }
   }
 
-  rows
+  "-"
 }
 
-test "a day of edits, reorders and part changes agrees with the model" {
-  simulate(() => {
-    var state = state_after([base_run])
-    base = ModelRun { base: "-", changes: ["wing-a", "flap-a", "floor-a"] }
-    var model = Model { runs: Map.of_pairs([("base", base)]), waiting: ["base"] }
-    for _ in 0..80 {
-      if Sim.below(10) == 0 {
-        work_in_garage(edit state, edit model)
-      } else {
-        try_an_edit(edit state, edit model)
-      }
+// ## What SHOW sends
 
-      expect waiting_rows(edit state) == model.rows()
-      for name in model.runs.keys() {
-        expect send(edit state, "SHOW build {name}") == as_shown(model.build(name))
-      }
+pub fn Model.show_build(self, build: Parts) -> Text {
+  @mounts.keys().filter_map(slot => "{slot}={try build.get(slot)}").join("\n")
+}
+
+pub fn Model.show_changes(self, day: [ModelRow], at: Int) -> Text {
+  @steps(day, at).map(step => "{step.action} {step.part} {@parts[step.part].slot}").join("\n")
+}
+
+pub fn Model.show_garage(self, day: [ModelRow]) -> Text {
+  at = @started.size
+  next = day.get(at) else return "running {@running()}\nnext -"
+  heading = "running {@running()}\nnext {next.label} change:{@change_minutes(day, at)}"
+  "{heading}\n{@show_changes(day, at)}".trim_end()
+}
+
+fn Model.description(self, run: ModelRun) -> Text {
+  var text = "from:{run.base}"
+  for slot, _ in @mounts {
+    if run.changes.get(slot) is some(change) and change != "^" { text.add(" {slot}={change}") }
+  }
+
+  text
+}
+
+pub fn Model.show_sheet(self, day: [ModelRow]) -> Text {
+  var text = "reference {@reference} every:{@interval}", left = 0
+  for at, row in day {
+    var status = "done"
+    change = @change_minutes(day, at)
+    if at >= @started.size {
+      status = "waiting"
+      left += change + row.minutes
+    } else if row.label == @running() and @running_since is some(since) {
+      status = "running"
+      left += max(row.minutes * 60_000 - (Clock.now() - since).ms(), 0).ceil_div(60_000)
     }
-  })
+
+    text.add("\n{status} {row.label} change:{change} minutes:{row.minutes}")
+    text.add(" against:{nearest(day, at, [-1, 1], row.baseline)}")
+    text.add(
+      " drift:{nearest(day, at, [-1], row.reference)},{nearest(day, at, [1], row.reference)}"
+    )
+    if @runs.get(row.label) is some(run) { text.add(" {@description(run)}") }
+  }
+
+  for name, run in @runs {
+    if not day.any(row => row.label == name) {
+      text.add("\ndropped {name} minutes:{run.minutes} {@description(run)}")
+    }
+  }
+
+  "left {left}\n{text}"
 }

@@ -1,0 +1,123 @@
+// Plays random days against the model, and compares all that a client can see after each turn.
+import sim
+import tasks
+import ./helpers { base_run, car_parts, send }
+import ./model { Model }
+import ./state { State }
+
+// With few names, commands often meet.
+const run_names: List<Str> = ["base", "a", "b", "c", "d"]
+
+// A gurney is on a flap, which is on a wing.
+const first_lines: List<Text> =
+  car_parts + ["SLOT gurney ON flap", "PART gurney-a gurney 3", "{base_run} gurney=gurney-a"]
+
+type Game { state: State = State.new(), model: Model = Model {} }
+
+// Sends a command to both, which have to agree on its reply or on refusing it.
+fn Game.send(edit self, line: Str) -> Bool {
+  reply = send(edit @state, line)
+  expect (line, if reply.starts_with("ERR") { none } else { some(reply) })
+    == (line, @model.send(line))
+  reply.starts_with("OK")
+}
+
+fn Game.compare_views(edit self) {
+  day = @model.day()
+  expect send(edit @state, "SHOW sheet") == @model.show_sheet(day)
+  expect send(edit @state, "SHOW garage") == @model.show_garage(day)
+  expect send(edit @state, "SHOW car") == @model.show_build(@model.car)
+  for name in @model.runs.keys() {
+    expect send(edit @state, "SHOW build {name}") == @model.show_build(@model.build(name))
+  }
+
+  for at, row in day {
+    expect send(edit @state, "SHOW changes {row.label}") == @model.show_changes(day, at)
+  }
+}
+
+// ## Random commands
+
+fn a_run() -> Str { sim.one_of(run_names) }
+
+fn a_slot(model: Model) -> Text { sim.one_of(model.mounts.keys()) }
+
+fn a_part_for(slot: Str) -> Text { "{slot}-{sim.one_of(["a", "b"])}" }
+
+fn a_part(model: Model) -> Text { a_part_for(a_slot(model)) }
+
+fn a_change(model: Model) -> Text {
+  slot = a_slot(model)
+  match Sim.below(9) {
+    0 | 1 => "{slot}=^"
+    2 | 3 => "{slot}=-"
+    4 => "{slot}={a_part(model)}"
+    else => "{slot}={a_part_for(slot)}"
+  }
+}
+
+fn an_edit(model: Model) -> Text {
+  base = if Sim.below(6) == 0 { "-" } else { a_run() }
+  match Sim.below(12) {
+    0..=3 => "RUN {a_run()} {Sim.below(20)} from:{base} {a_change(model)}"
+    4 | 5 => "EDIT {a_run()} {a_change(model)}"
+    6 => "EDIT {a_run()} from:{base}"
+    7 => "EDIT {a_run()} minutes:{Sim.below(20)}"
+    8 => "MOVE {a_run()} {sim.one_of(["BEFORE", "AFTER"])} {a_run()}"
+    9 => "MOVE {a_run()} {sim.one_of(["FIRST", "LAST"])}"
+    10 => "DROP {a_run()}"
+    else => "REFERENCE {a_run()} EVERY {1 + Sim.below(3)}"
+  }
+}
+
+// Something from a mechanic or an operator who hasn't looked at the list.
+fn a_stray_report(model: Model) -> Text {
+  match Sim.below(4) {
+    0 => "FITTED {a_part(model)}"
+    1 => "REMOVED {a_part(model)}"
+    2 => "START {a_run()}"
+    else => "FINISH {a_run()}"
+  }
+}
+
+// ## The day
+
+// Finishes the run in progress, or else follows the server's change list word for word and starts
+// the next. The mechanics may be interrupted before they're done.
+fn Game.work_in_garage(edit self) {
+  if @model.running() != "-" {
+    expect @send("FINISH {@model.running()}")
+    return
+  }
+
+  next = @model.day().get(@model.started.size) else return
+  garage = send(edit @state, "SHOW garage")
+  for line in garage.lines()[2..] {
+    if Sim.below(12) == 0 { return }
+    words = line.words().list()
+    expect @send("{if words[0] == "fit" { "FITTED" } else { "REMOVED" }} {words[1]}")
+  }
+
+  expect send(edit @state, "SHOW car") == @model.show_build(next.build)
+  expect @send("START {next.label}")
+}
+
+fn Game.take_turn(edit self) {
+  match Sim.below(20) {
+    0..=2 => @work_in_garage()
+    3 | 4 => _ = @send(a_stray_report(@model))
+    5 => _ = tasks.sleep(30s * Sim.below(20))
+    else => _ = @send(an_edit(@model))
+  }
+}
+
+test "a day of edits, reorders and part changes agrees with the model" {
+  simulate(() => {
+    var game = Game {}
+    for line in first_lines { expect game.send(line) }
+    for _ in 0..80 {
+      game.take_turn()
+      game.compare_views()
+    }
+  })
+}
