@@ -62,8 +62,12 @@ pub fn Model.send(edit self, line: Str) -> Text? {
 fn Model.carry_out(edit self, words: [Str]) {
   match words {
     ["SLOT", name] => @mounts[name] = "-"
-    ["SLOT", name, "ON", mount] => @mounts[name] = mount
+    ["SLOT", name, "ON", mount] => {
+      @mounts[name] = mount
+      insist(is_before((@mounts.position(mount), @mounts.position(name))))
+    }
     ["PART", name, slot, minutes, ..] => @put_part(name, slot, number(minutes), words[4..])
+    ["SCRAP", part] => @scrap(part)
     ["RUN", name, minutes, ..] => {
       insist(not @runs.has(name))
       @runs[name] = ModelRun { minutes: number(minutes) }
@@ -86,6 +90,10 @@ fn Model.carry_out(edit self, words: [Str]) {
       insist(@running() == label)
       @running_since = none
     }
+    ["NEWDAY"] => {
+      insist(@running_since is none and @waiting.is_empty())
+      self = Model { ..self, runs: Map(), started: [], reference: "-" }
+    }
     else => panic("the model has no such command")
   }
 }
@@ -93,7 +101,25 @@ fn Model.carry_out(edit self, words: [Str]) {
 fn Model.put_part(edit self, name: Str, slot: Str, minutes: Int, rules: [Str]) {
   needs = rules.filter_map(rule => rule.strip_prefix("needs:")?.split('|').map(it => Text(it)))
   clashes = rules.filter_map(rule => rule.strip_prefix("clashes:").map(it => Text(it)))
-  @parts[name] = ModelPart { slot, minutes, needs, clashes }
+  part = ModelPart { slot, minutes, needs, clashes }
+  insist(@mounts.has(slot) and part.others().all(other => @parts.has(other)))
+  insist(@parts.get(name) is not some(known) or known.slot == slot)
+  @parts[name] = part
+}
+
+fn ModelPart.others(self) -> List<Text> { @needs.flat_map(choices => choices) + @clashes }
+
+fn Model.scrap(edit self, name: Str) {
+  insist(@parts.has(name))
+  @parts.retain((other, _) => other != name)
+
+  var in_use = @car.values() + @parts.values().flat_map(part => part.others())
+  for label, run in @runs { in_use += run.changes.values() + @build(label).values() }
+  for row in @started {
+    in_use += row.build.values() + row.reference.values() + (row.baseline?.values() else [])
+  }
+
+  insist(not in_use.has(name))
 }
 
 fn Model.insist_open(self, name: Str) {
@@ -257,6 +283,17 @@ fn nearest(day: [ModelRow], at: Int, directions: [Int], build: Parts?) -> Text {
 }
 
 // ## What SHOW sends
+
+pub fn Model.show_parts(self) -> Text {
+  var lines = @mounts.map((slot, mount) => "SLOT {slot} ON {mount}".replace(" ON -", ""))
+  for name, part in @parts {
+    rules = part.needs.map(choices => " needs:{choices.join("|")}")
+      + part.clashes.map(other => " clashes:{other}")
+    lines.push("PART {name} {part.slot} {part.minutes}{rules.join("")}")
+  }
+
+  lines.join("\n")
+}
 
 pub fn Model.show_build(self, build: Parts) -> Text {
   @mounts.keys().filter_map(slot => "{slot}={try build.get(slot)}").join("\n")

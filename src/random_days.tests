@@ -7,6 +7,7 @@ import ./state { State }
 
 // With few names, commands often meet.
 const run_names: List<Str> = ["base", "a", "b", "c", "d"]
+const slot_names: List<Str> = ["wing", "flap", "floor", "gurney", "fin"]
 
 // A gurney is on a flap, which is on a wing.
 const first_lines: List<Text> =
@@ -27,6 +28,7 @@ fn Game.compare_views(edit self) {
   expect send(edit @state, "SHOW sheet") == @model.show_sheet(day)
   expect send(edit @state, "SHOW garage") == @model.show_garage(day)
   expect send(edit @state, "SHOW car") == @model.show_build(@model.car)
+  expect send(edit @state, "SHOW parts") == @model.show_parts()
   for name in @model.runs.keys() {
     expect send(edit @state, "SHOW build {name}") == @model.show_build(@model.build(name))
   }
@@ -70,13 +72,28 @@ fn an_edit(model: Model) -> Text {
   }
 }
 
+fn a_catalog_edit(model: Model) -> Text {
+  slot = a_slot(model)
+  (one, other) = (a_part(model), a_part(model))
+  match Sim.below(12) {
+    0 => "SLOT {sim.one_of(slot_names)}"
+    1 | 2 => "SLOT {sim.one_of(slot_names)} ON {sim.one_of(slot_names)}"
+    3..=5 => "PART {a_part_for(slot)} {slot} {Sim.below(9)}"
+    6 => "PART {a_part_for(slot)} {slot} 1 needs:{one}|{other}"
+    7 => "PART {a_part_for(slot)} {slot} 2 {sim.one_of(["needs", "clashes"])}:{one}"
+    8 => "PART {one} {slot} 3"
+    else => "SCRAP {one}"
+  }
+}
+
 // Something from a mechanic or an operator who hasn't looked at the list.
 fn a_stray_report(model: Model) -> Text {
-  match Sim.below(4) {
+  match Sim.below(5) {
     0 => "FITTED {a_part(model)}"
     1 => "REMOVED {a_part(model)}"
     2 => "START {a_run()}"
-    else => "FINISH {a_run()}"
+    3 => "FINISH {a_run()}"
+    else => "NEWDAY"
   }
 }
 
@@ -102,22 +119,36 @@ fn Game.work_in_garage(edit self) {
   expect @send("START {next.label}")
 }
 
+// Gives up on what's left of the day, and begins the next with the car as it stands, if that fits.
+fn Game.begin_new_day(edit self) {
+  if @model.running() != "-" { @work_in_garage() }
+  for name in copy @model.waiting { expect @send("DROP {name}") }
+  expect @send("NEWDAY")
+  @compare_views()
+  _ = @send("RUN base 10 {@model.show_build(@model.car).replace("\n", " ")}")
+}
+
 fn Game.take_turn(edit self) {
-  match Sim.below(20) {
-    0..=2 => @work_in_garage()
-    3 | 4 => _ = @send(a_stray_report(@model))
-    5 => _ = tasks.sleep(30s * Sim.below(20))
+  match Sim.below(25) {
+    0..=3 => @work_in_garage()
+    4 | 5 => _ = @send(a_stray_report(@model))
+    6 => _ = tasks.sleep(30s * Sim.below(20))
+    7..=10 => _ = @send(a_catalog_edit(@model))
     else => _ = @send(an_edit(@model))
   }
 }
 
-test "a day of edits, reorders and part changes agrees with the model" {
+test "days of edits, reorders and part changes agree with the model" {
   simulate(() => {
     var game = Game {}
     for line in first_lines { expect game.send(line) }
-    for _ in 0..80 {
-      game.take_turn()
-      game.compare_views()
+    for _ in 0..2 {
+      for _ in 0..100 {
+        game.take_turn()
+        game.compare_views()
+      }
+
+      game.begin_new_day()
     }
   })
 }
