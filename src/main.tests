@@ -1,7 +1,7 @@
 // These tests run the real main on a simulated network, disk and clock.
 import tasks
 import server/scenarios {
-  checkpoint, power_loss, send_sigterm, set_disk_fault, start, wait, write_bytes,
+  checkpoint, power_loss, send_sigterm, set_disk_fault, start, wait, write_bytes, write_bytes_until,
 }
 import ./helpers { base_run, build_base, car_parts }
 
@@ -158,6 +158,45 @@ test "a mirror that stops reading holds nobody up, and catches up when it reads 
   })
 }
 
+test "an update that takes several batches arrives whole" {
+  with_server(() => {
+    set_up_day()
+    runs = List.filled_by(110, i => "RUN a-run-with-a-rather-long-name{i} 1 from:x\n").join("")
+    _ = write_bytes_until("aero", runs, 1m, reply => reply.bytes().ends_with("OK 125\n"))
+    expect send("aero", "REFERENCE base EVERY 1") == "OK 126"
+
+    update = send("engineer", "WATCH sheet")
+    expect update.size > 18 << 10
+    expect_mirrors("sheet", update)
+  })
+}
+
+test "a second WATCH takes the place of the first, and begins with the whole view" {
+  with_server(() => {
+    set_up_day()
+    expect_mirrors("sheet", send("mechanic", "WATCH sheet"))
+    garage = send("mechanic", "WATCH garage")
+    expect_mirrors("garage", garage)
+
+    expect send("aero", "EDIT base flap=-") == "OK 16 base x"
+    expect_mirrors("garage", "{garage}\n{receive("mechanic")}")
+  })
+}
+
+test "a silent connection is closed after an hour, unless it's a mirror" {
+  with_server(() => {
+    set_up_day()
+    garage = send("mechanic", "WATCH garage")
+    wait(59m)
+    expect not write_bytes("setup", "", 1s).is_closed()
+    wait(2m)
+    expect write_bytes("setup", "", 1s).is_closed()
+
+    expect send("aero", "EDIT base flap=-") == "OK 16 base x"
+    expect_mirrors("garage", "{garage}\n{receive("mechanic")}")
+  })
+}
+
 // ## Races and failures
 
 test "when a start races a reorder and an edit, the run that starts is the car that's there" {
@@ -197,5 +236,30 @@ test "whatever fails, an edit reaches all of its builds or none, and a confirmed
 
     expect have_floors == [false, false, false]
       or (have_floors == [true, true, true] and not reply.starts_with("OK"))
+    if reply == "ERR down nothing was saved" { expect have_floors == [true, true, true] }
+  })
+}
+
+test "a command whose sync fails isn't confirmed, and isn't said to be lost" {
+  with_server(() => {
+    expect send("ann", "SLOT wing") == "OK 1"
+    set_disk_fault(:error)
+    expect send("ann", "SLOT floor") == "ERR down it may have been saved"
+  })
+}
+
+test "a run that has started is still frozen after a power failure, and so is the rest of the day" {
+  with_server(() => {
+    set_up_day()
+    lines = ["START base", "FINISH base", "MOVE y FIRST", "REMOVED flap-a", "START y", "DROP x"]
+    expect send("operator", lines.join("\n")).ends_with("OK 21")
+    queries = "SHOW sheet\nSHOW garage\nSHOW car\nSHOW parts\nSHOW build y"
+    shown = send("operator", queries)
+
+    power_loss()
+    start([])
+    expect send("checker", queries) == shown
+    expect send("checker", "EDIT y flap=^") == "ERR started y has started"
+    expect send("checker", "FITTED flap-a") == "ERR busy a run is in progress"
   })
 }
