@@ -392,3 +392,40 @@ test "a part that only a finished repeat had can't be scrapped" {
   accept(edit state, ["EDIT base floor=-", "REMOVED floor-a"])
   expect send(edit state, "SCRAP floor-a").starts_with("ERR used")
 }
+
+// ## Any line at all
+
+const vocabulary: List<Str> = [
+  "base", "x", "wing", "flap-a", "wing-b", "base#1", "0", "1441", "99999999999999999999", "-", "é",
+  "FIRST", "BEFORE", "ON", "EVERY", "build", "changes", "from:", "from:x", "minutes:", "wing=",
+  "flap=^", "=", "needs:|", "needs:wing-a", "clashes:x",
+]
+
+test "every short line gets a reply, and leaves a sheet that can be shown" {
+  verb = each(
+    "SHOW",
+    "SLOT",
+    "PART",
+    "SCRAP",
+    "RUN",
+    "EDIT",
+    "MOVE",
+    "DROP",
+    "REFERENCE",
+    "REMOVED",
+    "FITTED",
+    "START",
+    "FINISH",
+    "NEWDAY",
+  )
+  before = state_after(three_runs + build_base)
+  for first in vocabulary {
+    for rest in ["", "1", "wing 1", "BEFORE", "EVERY"] {
+      for last in vocabulary + [""] {
+        var state = copy before
+        reply = send(edit state, "{verb} {first} {rest} {last}")
+        if reply.starts_with("OK") { expect time_left(edit state).starts_with("left ") }
+      }
+    }
+  }
+}
