@@ -29,12 +29,22 @@ pub fn run(edit state: State, command: Command, now: Moment) -> Text {
   claim if succeeds and command is :drop(name) { is_dropped(old state, state, name) }
 
   // Any run that's waiting can be dropped, or moved to any place among the others.
-  claim if is_sound(old state) and is_plain_reorder(old state, command) { succeeds }
+  claim if is_sound(old state) and command is :drop(name) and is_waiting(old state, name) {
+    succeeds
+  }
+
+  claim if is_sound(old state)
+      and command is :move(name, place)
+      and is_plain_move(old state, name, place) {
+    succeeds
+  }
 
   // **Started runs.** No command changes one, or the record of it, until a new day clears both.
   claim if command is not :new_day {
     keeps_started(old state.runs, state.runs) and keeps_record(old state.tunnel, state.tunnel)
   }
+
+  claim if succeeds and command is :new_day { state.runs.all.is_empty() }
 
   // START records the next row and freezes that very run, and no other command starts anything.
   claim if succeeds and command is :start(label) { is_next_started(old state, state, label) }
@@ -214,12 +224,10 @@ spec fn is_waiting(state: State, name: Name) -> Bool {
   state.runs.id_of(name) is some(id) and state.order.waiting.any(each => each == id)
 }
 
-spec fn is_plain_reorder(state: State, command: Command) -> Bool {
-  match command {
-    :drop(name) | :move(name, :first | :last) => is_waiting(state, name)
-    :move(name, :before(other) | :after(other)) =>
-      is_waiting(state, name) and is_waiting(state, other) and other != name
-    else => false
+spec fn is_plain_move(state: State, name: Name, place: Place) -> Bool {
+  is_waiting(state, name) and match place {
+    :first | :last => true
+    :before(other) | :after(other) => other != name and is_waiting(state, other)
   }
 }
 
@@ -251,6 +259,9 @@ fn unlist(edit state: State, name: Name) -> RunId {
 // This also puts a dropped run back on the list.
 fn move(edit state: State, name: Name, place: Place) {
   claim if succeeds { is_moved(old state, state, name, place) }
+  claim if is_sound(old state) and is_plain_move(old state, name, place) {
+    succeeds and all_fit(state)
+  }
 
   id = unlist(edit state, name)
   position = match place {

@@ -3,10 +3,10 @@ import server/saved_state
 import server/store
 import ./catalog { Catalog }
 import ./order { Order }
-import ./runs { RunId, Runs }
+import ./runs { keeps_started, RunId, Runs }
 import ./soundness { is_sound }
 import ./terms { Interval }
-import ./tunnel { Tunnel }
+import ./tunnel { keeps_record, Tunnel }
 
 // Until someone chooses, the reference is the day's first run.
 pub data Reference { run: RunId = 0, interval: Interval = 4 }
@@ -32,6 +32,10 @@ pub State is saved_state.Stored {
   // fields' types.
   fn rules(before: State, after: State, edit _tx: saved_state.Tx) {
     proved require if is_sound(before) { is_sound(after) }
+
+    // A run that has started stays as it is until the whole day is cleared.
+    proved require after.runs.all.is_empty()
+      or (keeps_started(before.runs, after.runs) and keeps_record(before.tunnel, after.tunnel))
 
     // The mirrors and their cache tell that something has changed only by the revision.
     proved require after.revision > before.revision
