@@ -84,7 +84,7 @@ pub fn minutes_for(catalog: Catalog, steps: [Step]) -> Int {
   steps.sum(step => catalog.part(step.part).minutes)
 }
 
-fn disturbed_slots(catalog: Catalog, from: Build, to: Build) -> [Bool; max_slots] {
+pub fn disturbed_slots(catalog: Catalog, from: Build, to: Build) -> [Bool; max_slots] {
   claim every slot in 0..max_slots {
     result[slot]
       == (from[slot] != to[slot] or (catalog.mount_of(slot) is some(mount) and result[mount]))

@@ -1,6 +1,6 @@
 // Works out the day's rows: those that have started, and then those to come.
 import ./builds { Build }
-import ./change_list { follow, Step, steps_between }
+import ./change_list { disturbed_slots, follow, Step, steps_between }
 import ./fitting { fits, holds_together }
 import ./pairs { drift_pair }
 import ./repeats { is_covered, with_repeats }
@@ -97,6 +97,15 @@ pub fn steps_before(state: State, rows: [Row], position: Size) -> List<Step> {
     result.is_empty()
   } else if holds_together(state.catalog, rows[position].build) {
     follow(state.catalog, car_before(state, rows, position), result) == rows[position].build
+  }
+
+  // Nothing is touched unless it, or something that it's mounted on, has to change.
+  claim every step in result {
+    disturbed_slots(
+      state.catalog,
+      car_before(state, rows, position),
+      rows[position].build,
+    )[step.slot]
   }
 
   next = state.tunnel.started.size
