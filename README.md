@@ -82,13 +82,17 @@ A command gets `OK revision` once it's on disk, and SHOW gets `LINES n` followed
 **Quotas:** 100 slots, 2,000 parts that each name up to 32 others, 500 runs and 2,000 started rows a day, 1,440 minutes for a run or a part, and 8,192 bytes in a line.
 
 ## What's proved
-- Following the change list turns the car as it stands into exactly the next build. Each step is possible in its turn, and no part is touched unless it or something under it has to change.
-- MOVE and DROP change nothing but the order. Wherever a waiting row is, it has its run's build, which is its base's build with its own changes.
-- No command but NEWDAY changes a run that has started, or the record of it. Throughout a run, the car is exactly that row's build.
-- Every row to come has the reference car measured within the interval before it, and the list ends with the reference car. Repeats don't disturb the order of the runs.
-- A run is paired with the nearest other row that has the build it came from, if there is one. A drift pair has only measurements of the reference car.
-- The lines picked for an update are exactly those that differ between the old view and the new.
+- **Change lists.** Following the next change list turns the car as it stands into exactly the next build, and each later list does the same from the row before it. Each step is possible in its turn, and no part is touched unless it or something under it has to change. Between runs, a mechanic's report of such a step is accepted and is done to the car, which no other command changes.
+- **Reordering.** MOVE puts a run just where it's told to, and DROP takes just that run off. The others stay in their order, and nothing but the order changes. Any waiting run can be moved or dropped. Wherever a waiting row is, it has its run's minutes and its run's build, which is its base's build with its own changes.
+- **Starting.** START is accepted exactly when it names the next row, the tunnel is idle, the car is that row's build and the day has room. It records that row, and unless it's a repeat, freezes that very run and takes it out of the order. Throughout a run, the car is exactly that row's build.
+- **Started runs.** A run that has started is never waiting, and is recorded once, with its build. No command but NEWDAY changes it or that record. The day's rows begin with the record, unchanged.
+- **Repeats.** The list ends with the reference car. Every row to come either measures that car, or has both halves of its drift pair, with the first no more than the interval before it. Repeats don't disturb the order of the runs.
+- **Pairs.** A run is paired with the nearest other row that has the build it came from, if there is one, and with the earlier on a tie. A drift pair is the nearest measurement of the reference car on each side.
+- **Parts.** Every part in a build, a rule or the car is in the catalog, and each fitted one is in its own slot. No two parts share a name, and each keeps its name and its slot until it's scrapped. So SCRAP never takes a part that's in use, and a later part can't take its place in a build.
+- **Mirrors.** Every saved change raises the revision, and time alters the sheet only through the running row's minutes left, which are the two things that a mirror watches. The lines picked for an update are exactly those that differ between the old view and the new.
 
-**Checked on every command:** the parts of every waiting run and of the reference car fit together, or the command is refused. The check itself is proved to pass exactly the builds that fit.
+**Checked on every command:** the parts of every waiting run and of the reference car fit together, or the command is refused. The check itself is proved to pass exactly the builds that fit, and to cover every row to come.
 
-**Only tested:** parsing, turning names into parts, the text that's sent, where MOVE puts a run, that START freezes the right run, the times, what SCRAP refuses, that updates reach every mirror, and that confirmed commands survive a crash. The tests include random days against a plain model, races, disk faults, and a day with the most slots, parts and runs on the built server.
+**Where the proofs stop.** They begin at a parsed command, and end at rows, steps and pairs, before those become text. They say nothing of a call that panics. Many rest on [facts about the whole state](src/soundness.stet), which are proved of a new server and kept by every change that's saved, but aren't checked again when the data is read from disk.
+
+**Only tested:** parsing, that RUN, EDIT, REFERENCE, SLOT and PART store what they were sent, that those and SCRAP, FINISH and NEWDAY are accepted when they should be, the text that's sent, the change minutes and the time left, how repeats are numbered and that there are no more than needed, that no request panics, that a refusal changes nothing, that updates reach every mirror, and that confirmed commands survive a crash. Random days send every command that writes to both the code and a plain model, and compare every view after each turn. Other tests cover races, disk faults, and a day with the most slots, parts and runs on the built server.
