@@ -171,6 +171,7 @@ fn scrap(edit state: State, name: Name) {
 // ## Runs
 
 fn add_run(edit state: State, name: Name, minutes: Minutes, edits: [RunEdit]) {
+  claim if succeeds and lists_agree(old state) { lists_agree(state) }
   claim if succeeds and parts_are_known(old state) { parts_are_known(state) }
 
   blank = Description { minutes, base: none, changes: no_changes }
@@ -182,6 +183,7 @@ fn add_run(edit state: State, name: Name, minutes: Minutes, edits: [RunEdit]) {
 
 // Returns the runs whose builds are altered.
 fn edit_run(edit state: State, name: Name, edits: [RunEdit]) -> List<RunId> {
+  claim if succeeds and lists_agree(old state) { lists_agree(state) }
   claim if succeeds and parts_are_known(old state) { parts_are_known(state) }
 
   id = state.runs.named(name)
@@ -259,6 +261,7 @@ fn unlist(edit state: State, name: Name) -> RunId {
 // This also puts a dropped run back on the list.
 fn move(edit state: State, name: Name, place: Place) {
   claim if succeeds { is_moved(old state, state, name, place) }
+  claim if succeeds and lists_agree(old state) { lists_agree(state) }
   claim if is_sound(old state) and is_plain_move(old state, name, place) {
     succeeds and all_fit(state)
   }
@@ -359,6 +362,9 @@ fn finish(edit state: State, label: Str) {
 
 // Forgets the day's runs. The catalog, the car and the interval between repeats stay.
 fn new_day(edit state: State) {
+  claim if succeeds { lists_agree(state) }
+  claim if succeeds and parts_are_known(old state) { parts_are_known(state) }
+
   state.tunnel = state.tunnel.for_new_day()
   if state.order.waiting.first() is some(id) {
     fail Rejection(:used, "{state.runs.all[id].name} is still waiting")

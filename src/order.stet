@@ -16,10 +16,7 @@ pub fn Order.remove(edit self, run: RunId) {
   claim @waiting == (old @waiting).filter(each => each != run)
   claim if (old @waiting).first() == run { old @waiting == [run] + @waiting }
 
-  prove if @waiting.first() == run { @waiting.filter(each => each != run) == @waiting[1..] } by {
-    prove @waiting[1..].count(each => each == run) == 0
-    prove @waiting[1..].filter(each => each != run) == @waiting[1..]
-  }
+  prove if @waiting.first() == run { @waiting.filter(each => each != run) == @waiting[1..] }
 
   @waiting.retain(each => each != run)
 }
