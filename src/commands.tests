@@ -252,6 +252,13 @@ test "a run that has started keeps its build, and so do the runs that come from 
   }
 }
 
+test "a new rule is checked against the reference car, but not against a run that has started" {
+  var state = state_after(build_base + three_runs + ["START base", "DROP x"])
+  rule = "PART flap-a flap 1 clashes:floor-a"
+  expect send(edit state, rule) == "ERR misfit in base, flap-a clashes with floor-a"
+  accept(edit state, ["REFERENCE y EVERY 4", rule, "FINISH base"])
+}
+
 // ## Repeats of the reference car
 
 fn numbered_runs(count: Int) -> List<Text> {
