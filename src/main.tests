@@ -228,6 +228,10 @@ test "whatever fails, an edit reaches all of its builds or none, and a confirmed
     set_up_day()
     reply = simulate(() => send("aero", "EDIT base floor=-"))
 
+    // An edit that lost its connection may still be on its way to the disk, and could land between
+    // two of the reads below. A later command is saved after it.
+    if not reply.starts_with("OK") { expect send("checker", "SLOT fin").starts_with("OK") }
+
     have_floors = ["base", "x", "y"].map(run => {
       build = send("checker", "SHOW build {run}")
       expect build.starts_with("LINES")
