@@ -81,6 +81,7 @@ test "a bad run or edit is told why" {
     ("RUN y 10 from:y", "ERR missing no run y"),
     ("RUN y 10 wing=floor-a", "ERR slot floor-a goes in floor"),
     ("RUN y 10 wing=wing-a wing=wing-b", "ERR syntax wing= is given twice"),
+    ("RUN y 10 minutes:5", "ERR syntax minutes are given twice"),
     ("RUN y 10 wing", "ERR syntax write slot=part"),
     ("RUN y 10 wing:wing-a", "ERR syntax write slot=part"),
     ("RUN y 10 é=é", "ERR syntax a name is"),
