@@ -39,6 +39,12 @@ pub fn run(edit state: State, command: Command, now: Moment) -> Text {
     succeeds
   }
 
+  // **New runs.** RUN adds one to the end of the list, with the name and the length that it's
+  // given.
+  claim if succeeds and command is :add_run(name, minutes, _) {
+    is_added(old state, state, name, minutes)
+  }
+
   // **Started runs.** No command changes one, or the record of it, until a new day clears both.
   claim if command is not :new_day {
     keeps_started(old state.runs, state.runs) and keeps_record(old state.tunnel, state.tunnel)
@@ -170,7 +176,16 @@ fn scrap(edit state: State, name: Name) {
 
 // ## Runs
 
+spec fn is_added(before: State, after: State, name: Name, minutes: Minutes) -> Bool {
+  added = after.runs.all.last() else return false
+  added.name == name
+    and added.description.minutes == minutes
+    and after.runs.all == before.runs.all + [added]
+    and after.order.waiting == before.order.waiting + [after.runs.all.size - 1]
+}
+
 fn add_run(edit state: State, name: Name, minutes: Minutes, edits: [RunEdit]) {
+  claim if succeeds { is_added(old state, state, name, minutes) }
   claim if succeeds and lists_agree(old state) { lists_agree(state) }
   claim if succeeds and parts_are_known(old state) { parts_are_known(state) }
 
