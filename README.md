@@ -84,6 +84,7 @@ A command gets `OK revision` once it's on disk, and SHOW gets `LINES n` followed
 ## What's proved
 - **Change lists.** Following the next change list turns the car as it stands into exactly the next build, and each later list does the same from the row before it. Each step is possible in its turn, and no part is touched unless it or something under it has to change. Between runs, a mechanic's report of such a step is accepted and is done to the car, which no other command changes.
 - **Reordering.** MOVE puts a run just where it's told to, and DROP takes just that run off. The others stay in their order, and nothing but the order changes. Any waiting run can be moved or dropped. Wherever a waiting row is, it has its run's minutes and its run's build, which is its base's build with its own changes.
+- **New runs.** RUN adds its run to the end of the list, with the name and the minutes that it was sent, and leaves the other runs as they were.
 - **Starting.** START is accepted exactly when it names the next row, the tunnel is idle, the car is that row's build and the day has room. It records that row, and unless it's a repeat, freezes that very run and takes it out of the order. Throughout a run, the car is exactly that row's build.
 - **Started runs.** A run that has started is never waiting, and is recorded once, with its build. No command but NEWDAY changes it or that record. The day's rows begin with the record, unchanged.
 - **Repeats.** The list ends with the reference car. Every row to come either measures that car, or has both halves of its drift pair, with the first no more than the interval before it. Repeats don't disturb the order of the runs.
@@ -95,4 +96,4 @@ A command gets `OK revision` once it's on disk, and SHOW gets `LINES n` followed
 
 **Where the proofs stop.** They begin at a parsed command, and end at rows, steps and pairs, before those become text. They say nothing of a call that panics. Many rest on [facts about the whole state](src/soundness.stet), which are proved of a new server and kept by every change that's saved, but aren't checked again when the data is read from disk.
 
-**Only tested:** parsing, that RUN, EDIT, REFERENCE, SLOT and PART store what they were sent, that those and SCRAP, FINISH and NEWDAY are accepted when they should be, the text that's sent, the change minutes and the time left, how repeats are numbered and that there are no more than needed, that no request panics, that a refusal changes nothing, that updates reach every mirror, and that confirmed commands survive a crash. Random days send every command that writes to both the code and a plain model, and compare every view after each turn. Other tests cover races, disk faults, and a day with the most slots, parts and runs on the built server.
+**Only tested:** parsing, that RUN stores its base and its changes, that EDIT, REFERENCE, SLOT and PART store what they were sent, that those five and SCRAP, FINISH and NEWDAY are accepted when they should be, the text that's sent, the change minutes and the time left, how repeats are numbered and that there are no more than needed, that no request panics, that a refusal changes nothing, that updates reach every mirror, and that confirmed commands survive a crash. Random days send every command that writes to both the code and a plain model, and compare every view after each turn. Other tests cover races, disk faults, and a day with the most slots, parts and runs on the built server.

@@ -39,8 +39,7 @@ pub fn run(edit state: State, command: Command, now: Moment) -> Text {
     succeeds
   }
 
-  // **New runs.** RUN adds one to the end of the list, with the name and the length that it's
-  // given.
+  // **New runs.** RUN adds one to the end of the list, with the given name and length.
   claim if succeeds and command is :add_run(name, minutes, _) {
     is_added(old state, state, name, minutes)
   }
@@ -91,8 +90,10 @@ pub fn run(edit state: State, command: Command, now: Moment) -> Text {
     :part(name, slot, minutes, rules) => put_part(edit state.catalog, name, slot, minutes, rules)
     :scrap(name) => scrap(edit state, name)
     :add_run(name, minutes, edits) => add_run(edit state, name, minutes, edits)
-    :edit_run(name, edits) => {
-      for id in edit_run(edit state, name, edits) { reply.add(" {state.runs.all[id].name}") }
+    :edit_run(name, minutes, edits) => {
+      for id in edit_run(edit state, name, minutes, edits) {
+        reply.add(" {state.runs.all[id].name}")
+      }
     }
     :move(name, place) => move(edit state, name, place)
     :drop(name) => _ = unlist(edit state, name)
@@ -197,12 +198,14 @@ fn add_run(edit state: State, name: Name, minutes: Minutes, edits: [RunEdit]) {
 }
 
 // Returns the runs whose builds are altered.
-fn edit_run(edit state: State, name: Name, edits: [RunEdit]) -> List<RunId> {
+fn edit_run(edit state: State, name: Name, minutes: Minutes?, edits: [RunEdit]) -> List<RunId> {
   claim if succeeds and lists_agree(old state) { lists_agree(state) }
   claim if succeeds and parts_are_known(old state) { parts_are_known(state) }
 
   id = state.runs.named(name)
-  altered = state.runs.revise(id, with_edits(state, state.runs.all[id].description, edits))
+  var description = with_edits(state, state.runs.all[id].description, edits)
+  description.minutes = minutes else description.minutes
+  altered = state.runs.revise(id, description)
   prove if parts_are_known(old state) {
     every each in state.runs.all { state.catalog.has_parts_of(each.build) }
   } by {
@@ -213,6 +216,7 @@ fn edit_run(edit state: State, name: Name, edits: [RunEdit]) -> List<RunId> {
 }
 
 fn with_edits(state: State, original: Description, edits: [RunEdit]) -> Description {
+  claim if succeeds { result.minutes == original.minutes }
   claim if succeeds and changes_are_known(state.catalog, original.changes) {
     changes_are_known(state.catalog, result.changes)
   }
@@ -220,7 +224,6 @@ fn with_edits(state: State, original: Description, edits: [RunEdit]) -> Descript
   var description = original
   for each in edits {
     match each {
-      :minutes(minutes) => description.minutes = minutes
       :base(name) => description.base = name.map(it => state.runs.named(it))
       :keep(slot) => description.changes[state.catalog.slot_named(slot)] = :keep
       :empty(slot) => description.changes[state.catalog.slot_named(slot)] = :empty

@@ -17,7 +17,7 @@ pub type Command =
   | part(name: Name, slot: Name, minutes: Minutes, rules: FitRules)
   | scrap(part: Name)
   | add_run(name: Name, minutes: Minutes, edits: List<RunEdit>)
-  | edit_run(name: Name, edits: List<RunEdit>)
+  | edit_run(name: Name, minutes: Minutes?, edits: List<RunEdit>)
   | move(run: Name, place: Place)
   | drop(run: Name)
   | reference(run: Name, interval: Interval)
@@ -30,8 +30,8 @@ pub type Place = first | last | before(run: Name) | after(run: Name)
 
 pub data FitRules { needs: List<List<Name>> = [], clashes: List<Name> = [] }
 
+// A change to what a run tests.
 pub type RunEdit =
-  | minutes(Minutes)
   | base(run: Name?)
   | keep(slot: Name)
   | empty(slot: Name)
@@ -55,9 +55,11 @@ pub fn parse(line: [u8]) -> Request {
       :part(parse_name(name), parse_name(slot), parse_minutes(minutes), parse_rules(words[4..]))
     )
     ["SCRAP", part] => :command(:scrap(parse_name(part)))
-    ["RUN", name, minutes, ..] =>
-      :command(:add_run(parse_name(name), parse_minutes(minutes), parse_edits(words[3..])))
-    ["EDIT", name, _, ..] => :command(:edit_run(parse_name(name), parse_edits(words[2..])))
+    ["RUN", name, minutes, ..] => :command(parse_run(name, minutes, words[3..]))
+    ["EDIT", name, _, ..] => {
+      (minutes, edits) = parse_edits(words[2..])
+      :command(:edit_run(parse_name(name), minutes, edits))
+    }
     ["MOVE", run, "FIRST"] => :command(:move(parse_name(run), :first))
     ["MOVE", run, "LAST"] => :command(:move(parse_name(run), :last))
     ["MOVE", run, "BEFORE", other] => :command(:move(parse_name(run), :before(parse_name(other))))
@@ -133,23 +135,33 @@ fn parse_rules(words: [Str]) -> FitRules {
   rules
 }
 
-fn parse_edits(words: [Str]) -> List<RunEdit> {
+fn parse_run(name: Str, minutes: Str, words: [Str]) -> Command {
+  (none, edits) = parse_edits(words) else fail Rejection(:syntax, "minutes are given twice")
+  :add_run(parse_name(name), parse_minutes(minutes), edits)
+}
+
+// Returns the run's new length, if there is one, and its other edits.
+fn parse_edits(words: [Str]) -> (Minutes?, List<RunEdit>) {
+  var minutes: Minutes? = none
   var edits = List<RunEdit>(), subjects = Set<Text>()
   for word in words {
     at = word.find_in(separators) else fail not_an_edit()
     (subject, value) = (word[..at + 1], word[at + 1..])
-    edits.push(parse_edit(subject, value))
+    if subject == "minutes:" {
+      minutes = parse_minutes(value)
+    } else {
+      edits.push(parse_edit(subject, value))
+    }
 
     // If the last one won, a slip would quietly test the wrong part.
     if not subjects.add(subject) { fail Rejection(:syntax, "{subject} is given twice") }
   }
 
-  edits
+  (minutes, edits)
 }
 
 // The subject includes its separator, so that a slot can be called "from" or "minutes".
 fn parse_edit(subject: Str, value: Str) -> RunEdit {
-  if subject == "minutes:" { return :minutes(parse_minutes(value)) }
   if subject == "from:" {
     return :base(if value == "-" { none } else { parse_name(value) })
   }

@@ -62,6 +62,8 @@ pub fn Runs.add(edit self, name: Name, description: Description) -> RunId {
     @all[..result] == old @all and @all[result].description == description
   }
 
+  claim if succeeds { result == @all.size - 1 and @all[result].name == name }
+
   if @all.any(run => run.name == name) { fail Rejection(:exists, "there's already a run {name}") }
   if @all.size == max_runs { fail Rejection(:full, "the day has {max_runs} runs") }
   @all.push(Run { name, description, build: resolve(@all, description) })
