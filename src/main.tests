@@ -50,6 +50,14 @@ test "a command that can't be saved isn't shown to anyone" {
   })
 }
 
+test "a command is confirmed once it's saved, while those that were sent with it still wait" {
+  with_server(() => {
+    set_disk_fault(:slow(1s))
+    reply = write_bytes("ann", "SLOT wing\nSLOT flap\nSLOT floor\n", 1500ms)
+    expect reply.bytes().utf8_lossy() == "OK 1\n"
+  })
+}
+
 test "a shutdown doesn't wait for an idle client" {
   with_server(() => {
     expect send("ann", "SLOT wing") == "OK 1"
@@ -180,6 +188,16 @@ test "a second WATCH takes the place of the first, and begins with the whole vie
 
     expect send("aero", "EDIT base flap=-") == "OK 16 base x"
     expect_mirrors("garage", "{garage}\n{receive("mechanic")}")
+  })
+}
+
+test "a mirror's update doesn't wait for the client's next command to be saved" {
+  with_server(() => {
+    set_up_day()
+    set_disk_fault(:slow(1s))
+    reply = write_bytes("mechanic", "WATCH garage\nREMOVED flap-a\n", 500ms)
+    expect reply.bytes().utf8_lossy()
+      == "OK 15\nUPDATE garage 15 2 2\n1 running -\n2 next base change:0\n"
   })
 }
 
