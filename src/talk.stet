@@ -4,6 +4,7 @@ import error
 import net
 import server/listener
 import server/rules
+import server/saved_state
 import ./board
 import ./commands
 import ./mirror { Mirror }
@@ -22,6 +23,11 @@ pub const options: listener.Options = listener.Options {
 }
 
 pub fn handle_connection(edit connection: listener.Connection) {
+  // Nothing that the client is owed is held back while a command waits for the disk.
+  claim before saved_state.Database.change {
+    after listener.Connection.send returned _ { listener.Connection.flush returned _ }
+  }
+
   var mirror: Mirror? = none
   loop {
     line = next_line(edit connection, edit mirror)
