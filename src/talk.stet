@@ -33,6 +33,7 @@ pub fn handle_connection(edit connection: listener.Connection) {
     line = next_line(edit connection, edit mirror)
     if line.trim().is_empty() { continue }
 
+    connection.flush()  // A send holds its output back if the next line has already arrived.
     reply = respond(line, edit mirror) catch e {
       match e {
         // The client may be speaking another protocol, so its later lines mustn't run as commands.
