@@ -1,5 +1,6 @@
 // Fills every quota of the built server, with the longest names and the most rules, and then
-// reorders the day while many mirrors watch. It prints how long each stage takes.
+// reorders the day while many mirrors watch, and shows it to many clients at once. It prints how
+// long each stage takes.
 import exec
 import net
 import settings
@@ -9,6 +10,7 @@ const slot_count = 100
 const parts_per_slot = 20
 const run_count = 500
 const mirror_count = 50
+const reader_count = 100
 
 fn padded(name: Str) -> Text { name.pad_end(32, '_') }
 fn slot_name(slot: Int) -> Text { padded("slot-{slot}") }
@@ -87,6 +89,28 @@ fn reorder_under_mirrors(edit client: listener.Connection, port: net.Port) {
   sockets.clear()
 }
 
+// Every client asks before any reads. Each asks twice, which is more than its socket can hold.
+fn show_to_crowd(port: net.Port, view: Str, size: Int) {
+  var sockets = List<net.Conn>(), readers = List<listener.Connection>()
+  for _ in 0..reader_count {
+    socket = net.connect("127.0.0.1", port)
+    var reader = listener.wrap_outgoing(socket.id(), 60s)
+    reader.send("SHOW {view}\n".repeat(2))
+    sockets.push(socket)
+    readers.push(reader)
+  }
+
+  for _ in 0..2 {
+    for edit reader in readers {
+      header = read_line(edit reader)
+      if header != "LINES {size}" { panic("expected {size} lines, but got {header}") }
+      for _ in 0..size { _ = read_line(edit reader) }
+    }
+  }
+
+  sockets.clear()
+}
+
 fn timed<E>(stage: Str, work: fn() fails E) {
   began = Clock.monotonic()
   work()
@@ -97,8 +121,14 @@ fn main() {
   program = Env.get("PROGRAM") else panic("PROGRAM isn't set")
   port = settings.port("PORT") else panic("PORT isn't set")
   command = exec.any_program(program, ["--listen", "127.0.0.1:{port}"])
-  :started(server) = exec.start(command, exec.Start { output: :pipe, error: :inherit })
-    else panic("the server didn't start")
+  start = exec.Start {
+    output: :pipe,
+    error: :inherit,
+    // 128 MiB is room for the day, but not for each client to have a copy of it.
+    settings: [exec.EnvVar { name: "STET_MEMORY", value: "134217728" }],
+  }
+
+  :started(server) = exec.start(command, start) else panic("the server didn't start")
   if Exec.stream(server, :output)?.next() is none { panic("the server didn't start") }
 
   socket = net.connect("127.0.0.1", port)
@@ -106,6 +136,9 @@ fn main() {
   timed("2,000 parts", () => describe_car(edit client))
   timed("500 runs", () => describe_runs(edit client))
   timed("a reorder, with 50 mirrors", () => reorder_under_mirrors(edit client, port))
+  timed("the sheet, for 100 clients", () => show_to_crowd(port, "sheet", 2 * run_count + 1))
+  catalog_size = slot_count + slot_count * parts_per_slot
+  timed("the catalog, for 100 clients", () => show_to_crowd(port, "parts", catalog_size))
 
   if exec.stop(server, :term, 10s) is not :exited(0) { panic("the server didn't stop cleanly") }
 }
