@@ -28,6 +28,10 @@ pub fn handle_connection(edit connection: listener.Connection) {
     after listener.Connection.send returned _ { listener.Connection.flush returned _ }
   }
 
+  // The views that run to megabytes come only from the copy that all clients share.
+  claim never uses views.sheet_lines except [board.latest]
+  claim never uses views.catalog_lines except [board.latest]
+
   var mirror: Mirror? = none
   loop {
     line = next_line(edit connection, edit mirror)
