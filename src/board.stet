@@ -1,5 +1,5 @@
-// The views that clients mirror. They're worked out once for each change, however many mirrors
-// there are, and only when one asks.
+// The views that clients share. Each is worked out once for each change, however many clients there
+// are, and only when one asks for it.
 import tasks
 import ./protocol { View }
 import ./soundness { is_sound }
@@ -12,52 +12,40 @@ pub const changed = tasks.Notify.new()
 // All that the views depend on.
 pub data Stamp { revision: Int, running_minutes_left: Int }
 
-pub data Snapshot { stamp: Stamp, sheet: List<Text>, garage: List<Text> }
+pub data Snapshot { stamp: Stamp, lines: List<Text> }
 
 pub shared port Board = Cache { get, put }
 
-pub type Cache { snapshot: Frozen<Snapshot>? = none }
+pub type Cache { snapshots: Map<View, Frozen<Snapshot>> = Map() }
 
 pub fn Cache.new() -> Cache { Cache {} }
 
-fn Cache.get(self) -> Frozen<Snapshot>? { @snapshot }
+fn Cache.get(self, view: View) -> Frozen<Snapshot>? { @snapshots.get(view) }
 
-fn Cache.put(edit self, take snapshot: Frozen<Snapshot>) { @snapshot = snapshot }
-
-pub fn Snapshot.lines(self, view: View) -> [Text] {
-  match view {
-    :sheet => @sheet
-    :garage => @garage
-  }
-}
+fn Cache.put(edit self, view: View, take snapshot: Frozen<Snapshot>) { @snapshots[view] = snapshot }
 
 fn stamp_of(state: State, now: Moment) -> Stamp {
   Stamp { revision: state.revision, running_minutes_left: state.tunnel.minutes_left(now) }
 }
 
-// Time alone can't change the sheet without changing its stamp.
-pub proof fn stamp_covers_the_clock(state: State, earlier: Moment, later: Moment) {
+// Time alone can't change a view without changing its stamp.
+pub proof fn stamp_covers_the_clock(state: State, view: View, earlier: Moment, later: Moment) {
   require is_sound(state)
 
   claim if stamp_of(state, earlier) == stamp_of(state, later) {
-    views.sheet_lines(state, earlier) == views.sheet_lines(state, later)
+    views.show(state, view, earlier) == views.show(state, view, later)
   }
 }
 
 pub fn current_stamp() -> Stamp { stamp_of(database.state(), Clock.now()) }
 
-pub fn latest() -> Frozen<Snapshot> {
+pub fn latest(view: View) -> Frozen<Snapshot> {
   (state, now) = (database.state(), Clock.now())
   stamp = stamp_of(state, now)
-  if Board.get() is some(cached) and cached.stamp == stamp { return cached }
+  if Board.get(view) is some(cached) and cached.stamp == stamp { return cached }
 
-  snapshot = Frozen.of(Snapshot {
-    stamp,
-    sheet: views.sheet_lines(state, now),
-    garage: views.garage_lines(state),
-  })
-
-  Board.put(snapshot)
+  snapshot = Frozen.of(Snapshot { stamp, lines: views.show(state, view, now) })
+  Board.put(view, snapshot)
   snapshot
 }
 

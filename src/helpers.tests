@@ -34,7 +34,8 @@ pub fn send(edit state: State, line: Str) -> Text {
 
 fn respond(edit state: State, line: Str) -> Text {
   match protocol.parse(line) {
-    :show(query) => views.show(state, query, Clock.now()).join("\n")
+    :show(view) => views.show(state, view, Clock.now()).join("\n")
+    :look_up(query) => views.look_up(state, query).join("\n")
     :watch(_) => panic("only a connection can watch")
     :command(command) => commands.run(edit state, command, Clock.now())
   }

@@ -1,10 +1,9 @@
 // Keeps one client's copy of a view up to date. A client that falls behind skips to the latest
 // view, so nothing queues up for it.
 import server/listener
+import ./batches
 import ./board { Snapshot }
 import ./protocol { View }
-
-const batch_size = 16 << 10
 
 pub type Mirror { view: View, shown: Frozen<Snapshot>? = none }
 
@@ -12,21 +11,18 @@ pub fn Mirror.new(view: View) -> Mirror { Mirror { view } }
 
 pub fn Mirror.is_behind(self) -> Bool { @shown?.stamp != board.current_stamp() }
 
-// Sends the update that brings the client's copy up to date. It goes in batches from the snapshot
-// that all mirrors share, so a client that stops reading doesn't hold a copy of the view.
+// Sends the update that brings the client's copy up to date.
 pub fn Mirror.catch_up(edit self, edit connection: listener.Connection) {
-  latest = board.latest()
-  lines = latest.lines(@view)
-  positions = changed_positions(if @shown is some(shown) { shown.lines(@view) } else { [] }, lines)
+  latest = board.latest(@view)
+  lines = latest.lines
+  positions = changed_positions(if @shown is some(shown) { shown.lines } else { [] }, lines)
   @shown = latest
 
-  var batch = "UPDATE {@view.name} {latest.stamp.revision} {lines.size} {positions.size}\n"
-  for at in positions {
-    if batch.size >= batch_size { connection.send(replace(edit batch, "")) }
-    batch.add("{at + 1} {lines[at]}\n")
-  }
-
-  connection.send(batch)
+  header = "UPDATE {@view.name} {latest.stamp.revision} {lines.size} {positions.size}"
+  batches.send(edit connection, header, positions.size, index => {
+    at = positions[index]
+    "{at + 1} {lines[at]}"
+  })
 }
 
 fn changed_positions(shown: [Text], lines: [Text]) -> List<Size> {

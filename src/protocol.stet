@@ -6,11 +6,13 @@ import ./terms { Interval, Minutes, Name }
 const max_parts_in_rules = 32  // How many other parts one part may name.
 const separators = ascii_set(":=")
 
-pub type Request = show(Query) | watch(View) | command(Command)
+pub type Request = show(View) | look_up(Query) | watch(View) | command(Command)
 
-pub type View = sheet | garage
+// These can be large or mirrored, so clients share one copy of each.
+pub type View = sheet | garage | parts
 
-pub type Query = sheet | garage | car | parts | build(run: Name) | changes(label: Text)
+// These have at most two lines for each slot.
+pub type Query = car | build(run: Name) | changes(label: Text)
 
 pub type Command =
   | slot(name: Name, mount: Name?)
@@ -43,10 +45,10 @@ pub fn parse(line: [u8]) -> Request {
   match words[..] {
     ["SHOW", "sheet"] => :show(:sheet)
     ["SHOW", "garage"] => :show(:garage)
-    ["SHOW", "car"] => :show(:car)
     ["SHOW", "parts"] => :show(:parts)
-    ["SHOW", "build", run] => :show(:build(parse_name(run)))
-    ["SHOW", "changes", label] => :show(:changes(label))
+    ["SHOW", "car"] => :look_up(:car)
+    ["SHOW", "build", run] => :look_up(:build(parse_name(run)))
+    ["SHOW", "changes", label] => :look_up(:changes(label))
     ["WATCH", "sheet"] => :watch(:sheet)
     ["WATCH", "garage"] => :watch(:garage)
     ["SLOT", name] => :command(:slot(parse_name(name), none))

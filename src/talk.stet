@@ -5,6 +5,7 @@ import net
 import server/listener
 import server/rules
 import server/saved_state
+import ./batches
 import ./board
 import ./commands
 import ./mirror { Mirror }
@@ -38,22 +39,21 @@ pub fn handle_connection(edit connection: listener.Connection) {
     if line.trim().is_empty() { continue }
 
     connection.flush()  // A send holds its output back if the next line has already arrived.
-    reply = respond(line, edit mirror) catch e {
+    respond(edit connection, line, edit mirror) catch e {
       match e {
         // The client may be speaking another protocol, so its later lines mustn't run as commands.
         Rejection(Rejection { reason: :unknown, detail }) => {
           return connection.send("ERR unknown {detail}\n")
         }
-        Rejection(Rejection { reason, detail }) => ["ERR {reason.name} {detail}"]
+        Rejection(Rejection { reason, detail }) => connection.send("ERR {reason.name} {detail}\n")
         error.Error(failure) => {
           Log.line("can't save a change: {failure}")
           outcome = if failure.had_no_effect() { "nothing was" } else { "it may have been" }
           return connection.send("ERR down {outcome} saved\n")
         }
+        listener.EndReason(reason) => fail reason
       }
     }
-
-    send_lines(edit connection, reply)
   }
 }
 
@@ -73,31 +73,28 @@ fn next_line(edit connection: listener.Connection, edit watching: Mirror?) -> Li
   }
 }
 
-// Returns the lines of the reply.
-fn respond(line: [u8], edit mirror: Mirror?) -> List<Text> {
+fn respond(edit connection: listener.Connection, line: [u8], edit mirror: Mirror?) {
   match protocol.parse(line) {
-    :show(query) => {
-      lines = views.show(database.state(), query, Clock.now())
-      ["LINES {lines.size}"] + lines
+    :show(view) => send_lines(edit connection, board.latest(view).lines)
+    :look_up(query) => {
+      lines = views.look_up(database.state(), query)
+      send_lines(edit connection, lines)
     }
     :watch(view) => {
       mirror = Mirror(view)
-      ["OK {database.state().revision}"]
+      connection.send("OK {database.state().revision}\n")
     }
     :command(command) => {
       reply =
         database.change(rules.no_caller(), (state, tx) => commands.run(edit state, command, tx.now))
       board.changed.wake_all()
-      [reply]
+      connection.send("{reply}\n")
     }
   }
 }
 
 fn send_lines(edit connection: listener.Connection, lines: [Text]) {
-  connection.reserve_memory(lines.sum(line => line.size + 1))
-  var reply = lines.join("\n")
-  reply.push('\n')
-  connection.send(reply)
+  batches.send(edit connection, "LINES {lines.size}", lines.size, at => lines[at])
 }
 
 pub fn send_goodbye(socket: net.Conn, reason: listener.EndReason) {

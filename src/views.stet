@@ -4,18 +4,23 @@ import ./catalog { Catalog, Part, Slot }
 import ./change_list { minutes_for, Step }
 import ./pairs
 import ./plan
-import ./protocol { Query }
+import ./protocol { Query, View }
 import ./rejection { Rejection }
 import ./rows { Row }
 import ./runs { Description }
 import ./state { State }
 
-pub fn show(state: State, query: Query, now: Moment) -> List<Text> {
-  match query {
+pub fn show(state: State, view: View, now: Moment) -> List<Text> {
+  match view {
     :sheet => sheet_lines(state, now)
     :garage => garage_lines(state)
-    :car => build_lines(state.catalog, state.tunnel.car)
     :parts => catalog_lines(state.catalog)
+  }
+}
+
+pub fn look_up(state: State, query: Query) -> List<Text> {
+  match query {
+    :car => build_lines(state.catalog, state.tunnel.car)
     :build(name) => build_lines(state.catalog, state.runs.all[state.runs.named(name)].build)
     :changes(label) => change_lines(state, label)
   }
@@ -32,7 +37,7 @@ fn build_lines(catalog: Catalog, build: Build) -> List<Text> {
 
 // ## The engineers' sheet
 
-pub fn sheet_lines(state: State, now: Moment) -> List<Text> {
+fn sheet_lines(state: State, now: Moment) -> List<Text> {
   day = plan.day(state)
   var lines = List<Text>(), minutes_left = state.tunnel.minutes_left(now)
   for position, row in day {
@@ -101,7 +106,7 @@ fn describe(state: State, description: Description) -> Text {
 
 // ## The mechanics' change list
 
-pub fn garage_lines(state: State) -> List<Text> {
+fn garage_lines(state: State) -> List<Text> {
   running: Text = "running {state.tunnel.running()?.label(state.runs) else "-"}"
   (day, position) = (plan.day(state), state.tunnel.started.size)
   next = day.get(position) else return [running, "next -"]
