@@ -25,6 +25,8 @@ fn Cache.get(self, view: View) -> Frozen<Snapshot>? { @snapshots.get(view) }
 fn Cache.put(edit self, view: View, take snapshot: Frozen<Snapshot>) { @snapshots[view] = snapshot }
 
 fn stamp_of(state: State, now: Moment) -> Stamp {
+  claim result.revision == state.revision  // Every saved change raises it.
+
   Stamp { revision: state.revision, running_minutes_left: state.tunnel.minutes_left(now) }
 }
 

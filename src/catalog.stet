@@ -77,6 +77,10 @@ pub fn Catalog.slot_named(self, name: Name) -> SlotId {
 }
 
 pub fn Catalog.mount_of(self, slot: SlotId) -> SlotId? {
+  // The claims on fit and on change lists ask this too, so it's held to what the slots say.
+  claim every id, each in @slots { id != slot or result == each.mount }
+  claim slot < @slots.size or result is none
+
   claim if result is some(mount) { mount < slot }
 
   @slots.get(slot)?.mount
