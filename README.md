@@ -83,10 +83,10 @@ A command gets `OK revision` once it's on disk, and SHOW gets `LINES n` followed
 
 ## What's proved
 - **Change lists.** Following the next change list turns the car as it stands into exactly the next build, and each later list does the same from the row before it. Each step is possible in its turn, and no part is touched unless it or something under it has to change. Between runs, a mechanic's report of such a step is accepted and is done to the car, which no other command changes.
-- **Reordering.** MOVE puts a run just where it's told to, and DROP takes just that run off. The others stay in their order, and nothing but the order changes. Any waiting run can be moved or dropped. Wherever a waiting row is, it has its run's minutes and its run's build, which is its base's build with its own changes.
-- **New runs.** RUN adds its run to the end of the list, with the name and the minutes that it was sent, and leaves the other runs as they were.
-- **Starting.** START is accepted exactly when it names the next row, the tunnel is idle, the car is that row's build and the day has room. It records that row, and unless it's a repeat, freezes that very run and takes it out of the order. Throughout a run, the car is exactly that row's build.
-- **Started runs.** A run that has started is never waiting, and is recorded once, with its build. No command but NEWDAY changes it or that record. The day's rows begin with the record, unchanged.
+- **Reordering.** MOVE puts a run just where it's told to, and DROP takes just that run off. The others stay in their order, and nothing but the order changes. Any waiting run can be moved or dropped, and only RUN and START also touch the order. Wherever a waiting row is, it has its run's minutes and its run's build, which is its base's build with its own changes.
+- **New runs.** RUN adds its run to the end of the list, with the name and the minutes that it was sent, and leaves the other runs as they were. After that, only an EDIT changes what it tests.
+- **Starting.** START is accepted exactly when it names the next row, the tunnel is idle, the car is that row's build and the day has room. It records that row, and unless it's a repeat, freezes that very run and takes it out of the order. Throughout a run, the car is exactly that row's build, and only a FINISH that names the row ends it.
+- **Started runs.** A run that has started is never waiting, and is recorded once, with its build. No command but NEWDAY changes it or that record, and NEWDAY is refused while a row is in progress or a run other than a repeat is waiting. The day's rows begin with the record, unchanged.
 - **Repeats.** The list ends with the reference car. Every row to come either measures that car, or has both halves of its drift pair, with the first no more than the interval before it. Repeats don't disturb the order of the runs.
 - **Pairs.** A run is paired with the nearest other row that has the build it came from, if there is one, and with the earlier on a tie. A drift pair is the nearest measurement of the reference car on each side.
 - **Parts.** Every part in a build, a rule or the car is in the catalog, and each fitted one is in its own slot. No two parts share a name, and each keeps its name and its slot until it's scrapped. So SCRAP never takes a part that's in use, and a later part can't take its place in a build.

@@ -28,6 +28,11 @@ pub fn run(edit state: State, command: Command, now: Moment) -> Text {
   claim if succeeds and command is :move(name, place) { is_moved(old state, state, name, place) }
   claim if succeeds and command is :drop(name) { is_dropped(old state, state, name) }
 
+  // No other command loses a waiting run or shuffles the order.
+  claim if command is not :move(_, _) | :drop(_) | :add_run(_, _, _) | :start(_) {
+    state.order == old state.order
+  }
+
   // Any run that's waiting can be dropped, or moved to any place among the others.
   claim if is_sound(old state) and command is :drop(name) and is_waiting(old state, name) {
     succeeds
@@ -44,12 +49,28 @@ pub fn run(edit state: State, command: Command, now: Moment) -> Text {
     is_added(old state, state, name, minutes)
   }
 
+  // What a run tests changes only by an EDIT.
+  claim if command is not :add_run(_, _, _) | :edit_run(_, _, _) | :start(_) | :new_day {
+    state.runs == old state.runs
+  }
+
   // **Started runs.** No command changes one, or the record of it, until a new day clears both.
   claim if command is not :new_day {
     keeps_started(old state.runs, state.runs) and keeps_record(old state.tunnel, state.tunnel)
   }
 
-  claim if succeeds and command is :new_day { state.runs.all.is_empty() }
+  claim if succeeds and command is :new_day {
+    state.runs.all.is_empty() and (old state).order.waiting.is_empty()
+  }
+
+  // A run stays in progress, and the car stays as it is, until FINISH names that run.
+  claim if succeeds and (old state).tunnel.running() is some(row) {
+    if command is :finish(label) {
+      label == row.label(old state.runs) and state.tunnel.running() is none
+    } else {
+      state.tunnel == old state.tunnel
+    }
+  }
 
   // START records the next row and freezes that very run, and no other command starts anything.
   claim if succeeds and command is :start(label) { is_next_started(old state, state, label) }
