@@ -7,15 +7,18 @@ SPEC.md is a brief, so these were decided without its owner.
 - **May a run that has started be edited?** No. The run that it came from may be, if that hasn't started too.
 - **What is a comparison pair?** A run and the nearest measurement of the build that it came from. Each run also has a drift pair: the measurements of the reference car on either side of it.
 - **How often is the reference car repeated?** After a number of runs, and not of minutes, so that a slow change can't rewrite the list under the mechanics.
-- **Should the old reference car be measured once more when the reference changes, or before NEWDAY?** It isn't forced, since its parts may be broken. Runs since its last measurement then show `-` for the second half of their drift pair.
-- **Does a new rule or mount apply to a run that has started?** No. It's accepted even if it rules out the car that's in the tunnel, so that the catalog can be corrected, and the sheet doesn't flag that row. Rule 4 is read as being about the runs to come.
+- **Should NEWDAY wait for the closing repeat?** It doesn't, since the reference car's parts may be broken. So NEWDAY is accepted while the sheet shows `waiting base#1`, and the day's last runs never get their drift check. The alternative is to refuse it, with a way to skip the repeat on purpose.
+- **Should the old reference car be measured once more when the reference changes?** It isn't, for the same reason. That goes for REFERENCE, and also for an EDIT that reaches the reference's build, and neither reply warns of it. Runs since its last measurement then show `-` for the second half of their drift pair. The alternative is a last repeat of the old car.
+- **Does a new rule or mount apply to a run that has started?** No. It's accepted even if it rules out the car that's in the tunnel, so that the catalog can be corrected, and the sheet doesn't flag that row. The alternative is to flag it, or to refuse the rule until FINISH.
+- **Should a repeat's build be shown?** It's recorded, but `SHOW build` takes only a run. So once a reference that hasn't started is edited, no client can see what its earlier repeats measured. The alternative is to accept `SHOW build base#1`.
+- **Can a run be aborted?** No. It has to be finished, and then counts as a measurement in other rows' pairs. The alternative is a command that marks it as void.
 - **Who may do what?** Anyone who can reach the port may send any command. There's no sign-in.
 
 ## Rules that must always hold
 1. Following the change list turns the car as it stands into exactly the next build, even if the list was reordered halfway through a change.
 2. Reordering runs never changes what any of them tests, and never loses or shuffles the other runs.
 3. A run that has started keeps its build, whatever is later edited in the run it came from, and is never waiting again.
-4. No run on the list has parts that don't fit together, and a run only starts when the car is its build.
+4. No row that has yet to start has parts that don't fit together, and a run only starts when the car is its build.
 5. Every planned run has the reference car measured shortly before it, and again after it.
 6. A run is only compared with the build that it came from.
 7. A mirror ends up showing what the server has, and an edit that was confirmed is never lost.
@@ -31,5 +34,6 @@ SPEC.md is a brief, so these were decided without its owner.
 - A part can't be scrapped while a started row has it in its own build, its base's or its reference car's.
 - A mechanic may report any step that's physically possible, even one that's off the change list or makes parts clash. The car can't be changed during a run.
 - The time left rounds the run in progress up to a minute. A run that overruns counts as 0, and a part change counts in full until it's reported.
-- A run can't be aborted. Finish it, and add a run from it with no changes.
+- To do a spoiled run again, add one with the same base and changes. One that comes from the spoiled run would be compared with it.
 - A blank line is ignored. A connection that isn't watching is closed after an hour of silence.
+- Any connection, even a mirror, is closed if it stops for a minute in the middle of a line, reads nothing for a minute while the server waits to send, or closes its own sending side.

@@ -68,12 +68,12 @@ A request is one line of words. A name is up to 32 letters, digits, `.`, `_` or 
 | `REFERENCE run EVERY n` | Chooses the reference car, and how many runs may pass between its measurements. |
 | `REMOVED part`, `FITTED part` | Reports what a mechanic has done. |
 | `START row`, `FINISH row` | Starts the next row, once the car is its build, and ends it. A repeat has a name like `base#1`. |
-| `NEWDAY` | Forgets the runs, once none is waiting or running. The parts and the car stay. |
+| `NEWDAY` | Forgets the runs, once none is waiting or running. It doesn't wait for a repeat that hasn't started. The parts and the car stay. |
 | `SHOW sheet\|garage\|car\|parts` | Shows the list, the next change list, the car as it stands, or the catalog. |
 | `SHOW build run`, `SHOW changes row` | Shows a run's full build, or the change list that leads to a row. |
 | `WATCH sheet\|garage` | Mirrors that view on this connection, in place of any other. Commands still work. |
 
-A command gets `OK revision` once it's on disk, and SHOW gets `LINES n` followed by n lines. A refusal is `ERR reason detail` and changes nothing ([the reasons](src/rejection.stet)). After `ERR down` or no reply, a command may have been saved, so look before you send it again. The server closes the connection after `ERR down`, a line that's too long, or one that isn't a command.
+A command gets `OK revision` once it's on disk, and SHOW gets `LINES n` followed by n lines. A refusal is `ERR reason detail` and changes nothing ([the reasons](src/rejection.stet)). After `ERR down` or no reply, a command may have been saved, or may still be on its way to the disk, so look before you send it again. The server closes the connection after `ERR down`, a line that's too long, or one that isn't a command.
 
 **The sheet** begins with the minutes left and the reference. Then each row is `done`, `running` or `waiting`, and dropped runs come last. `change` is the minutes of part changes still to do before the row. `against` is the nearest measurement of the build that it came from, and `drift` is the reference car's measurements on either side of it. `-` means that there's none.
 
@@ -90,11 +90,11 @@ A command gets `OK revision` once it's on disk, and SHOW gets `LINES n` followed
 - **Repeats.** The list ends with the reference car. Every row to come either measures that car, or has both halves of its drift pair, with the first no more than the interval before it. Repeats don't disturb the order of the runs.
 - **Pairs.** A run is paired with the nearest other row that has the build it came from, if there is one, and with the earlier on a tie. A drift pair is the nearest measurement of the reference car on each side.
 - **Parts.** Every part in a build, a rule or the car is in the catalog, and each fitted one is in its own slot. No two parts share a name, and each keeps its name and its slot until it's scrapped. So SCRAP never takes a part that's in use, and a later part can't take its place in a build.
-- **Mirrors.** Every saved change raises the revision, and time alters the sheet only through the running row's minutes left, which are the two things that a mirror watches. The lines picked for an update are exactly those that differ between the old view and the new.
+- **Mirrors.** Every saved change raises the revision, and time alters a view only through the running row's minutes left, which are the two things that a mirror watches. The lines picked for an update are exactly those that differ between the old view and the new.
 - **Batches.** While a client's command waits for the disk, none of its earlier replies or updates is held back.
 
 **Checked on every command:** the parts of every waiting run and of the reference car fit together, or the command is refused. The check itself is proved to pass exactly the builds that fit, and to cover every row to come.
 
-**Where the proofs stop.** They begin at a parsed command, and end at rows, steps and pairs, before those become text. They say nothing of a call that panics. Many rest on [facts about the whole state](src/soundness.stet), which are proved of a new server and kept by every change that's saved, but aren't checked again when the data is read from disk.
+**Where the proofs stop.** Apart from the one on batches, they begin at a parsed command, and end at rows, steps and pairs, before those become text. They say nothing of a call that panics. Many rest on [facts about the whole state](src/soundness.stet), which are proved of a new server and kept by every change that's saved, but aren't checked again when the data is read from disk.
 
-**Only tested:** parsing, that RUN stores its base and its changes, that EDIT, REFERENCE, SLOT and PART store what they were sent, that those five and SCRAP, FINISH and NEWDAY are accepted when they should be, the text that's sent, the change minutes and the time left, how repeats are numbered and that there are no more than needed, that no request panics, that a refusal changes nothing, that updates reach every mirror, and that confirmed commands survive a crash. Random days send every command that writes to both the code and a plain model, and compare every view after each turn. Other tests cover races, disk faults, and a day with the most slots, parts and runs on the built server.
+**Only tested:** parsing, that RUN stores its base and its changes, that EDIT, REFERENCE, SLOT and PART store what they were sent, that those five and SCRAP, FINISH and NEWDAY are accepted when they should be, the text that's sent, the change minutes and the time left, how repeats are numbered and that there are no more than needed, that no request panics, that a refusal changes nothing, that SHOW and the mirrors get the latest shared copy of a view, that updates reach every mirror, and that confirmed commands survive a crash. Random days send every command that writes to both the code and a plain model, and compare every view after each turn. Other tests cover races, disk faults, and a day with the most slots, parts and runs on the built server, where 100 clients ask for it at once in 128 MiB.
