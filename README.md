@@ -91,7 +91,7 @@ A command gets `OK revision` once it's on disk, and SHOW gets `LINES n` followed
 - **Pairs.** A run is paired with the nearest other row that has the build it came from, if there is one, and with the earlier on a tie. A drift pair is the nearest measurement of the reference car on each side.
 - **Parts.** Every part in a build, a rule or the car is in the catalog, and each fitted one is in its own slot. No two parts share a name, and each keeps its name and its slot until it's scrapped. So SCRAP never takes a part that's in use, and a later part can't take its place in a build.
 - **Mirrors.** Every saved change raises the revision, and time alters a view only through the running row's minutes left, which are the two things that a mirror watches. The lines picked for an update are exactly those that differ between the old view and the new.
-- **Batches.** While a client's command waits for the disk, none of its earlier replies or updates is held back.
+- **Batches.** Whatever has been written to a client's connection is flushed before its next command waits for the disk. That each reply is written at once is only tested.
 
 **Checked on every command:** the parts of every waiting run and of the reference car fit together, or the command is refused. The check itself is proved to pass exactly the builds that fit, and to cover every row to come.
 
