@@ -21,6 +21,27 @@ pub const base_run = "RUN base 10 wing=wing-a flap=flap-a floor=floor-a"
 
 pub const build_base: List<Str> = ["FITTED wing-a", "FITTED flap-a", "FITTED floor-a"]
 
+// The nine lines that begin README.md's example.
+pub const example_day: List<Str> = [
+  "SLOT wing",
+  "SLOT flap ON wing",
+  "PART wing-a wing 5",
+  "PART wing-b wing 6",
+  "PART flap-a flap 1",
+  "PART flap-b flap 2 needs:wing-a",
+  "RUN base 10 wing=wing-a flap=flap-a",
+  "RUN big-flap 8 from:base flap=flap-b",
+  "RUN new-wing 12 from:base wing=wing-b",
+]
+
+pub const run_big_flap: List<Str> = [
+  "REMOVED flap-a", "FITTED flap-b", "START big-flap", "FINISH big-flap",
+]
+
+// This ends at revision 17, with base and big-flap done, and new-wing waiting.
+pub const morning: List<Str> =
+  example_day + ["FITTED wing-a", "FITTED flap-a", "START base", "FINISH base"] + run_big_flap
+
 // Handles a request as talk.stet does, but without a disk. A rejected request's draft is discarded.
 pub fn send(edit state: State, line: Str) -> Text {
   var draft = copy state

@@ -3,7 +3,7 @@ import tasks
 import server/scenarios {
   checkpoint, power_loss, send_sigterm, set_disk_fault, start, wait, write_bytes, write_bytes_until,
 }
-import ./helpers { base_run, build_base, car_parts }
+import ./helpers { base_run, build_base, car_parts, morning }
 
 with scenarios
 
@@ -212,6 +212,23 @@ test "a silent connection is closed after an hour, unless it's a mirror" {
 
     expect send("aero", "EDIT base flap=-") == "OK 16 base x"
     expect_mirrors("garage", "{garage}\n{receive("mechanic")}")
+  })
+}
+
+// ## Closing drift checks
+
+test "a new day waits for the closing repeat, even after a restart" {
+  with_server(() => {
+    expect send("ann", morning.join("\n")).ends_with("OK 17")
+    expect send("ann", "DROP new-wing") == "OK 18"
+    expect send("ann", "NEWDAY") == "ERR drift big-flap"
+
+    power_loss()
+    start([])
+    expect send("bo", "NEWDAY") == "ERR drift big-flap"
+    expect send("bo", "SHOW sheet").contains("\nwaiting base#1 ")
+    expect send("bo", "REMOVED flap-b\nFITTED flap-a\nSTART base#1\nFINISH base#1\nNEWDAY")
+      == "OK 19\nOK 20\nOK 21\nOK 22\nOK 23"
   })
 }
 
