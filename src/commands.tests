@@ -1,5 +1,7 @@
 import tasks
-import ./helpers { accept, base_run, build_base, car_parts, send, state_after }
+import ./helpers {
+  accept, base_run, build_base, car_parts, example_day, morning, run_big_flap, send, state_after,
+}
 
 // ## The catalog
 
@@ -342,6 +344,65 @@ test "a run that has started isn't compared with what its base has since become"
   accept(edit state, ["REFERENCE x EVERY 4"])
   expect rows(edit state, "waiting") == "x"
   expect pairs_of(edit state, "y") == "against:base drift:base,-"
+}
+
+// ## Closing drift checks
+
+fn new_server_after(lines: [Str]) -> State {
+  var state = State.new()
+  accept(edit state, lines)
+  state
+}
+
+fn expect_replies(edit state: State, exchanges: [(Str, Str)]) {
+  for (line, reply) in exchanges { expect (line, send(edit state, line)) == (line, Text(reply)) }
+}
+
+// As in the morning, but base is measured by a repeat, so it can still be edited. Revision 18.
+const morning_on_a_repeat: List<Str> = example_day
+  + ["DROP base", "FITTED wing-a", "FITTED flap-a", "START base#1", "FINISH base#1"]
+  + run_big_flap
+
+test "the reference keeps its build while a check is owed, and a waiting row doesn't settle that" {
+  var state = new_server_after(morning)
+  expect_replies(edit state, [
+    ("REFERENCE big-flap EVERY 4", "ERR drift big-flap"),
+    ("REFERENCE base EVERY 2", "OK 18"),
+    ("RUN check 10 from:base", "OK 19"),
+    ("REFERENCE check EVERY 2", "OK 20"),
+    ("REFERENCE big-flap EVERY 4", "ERR drift big-flap"),
+    ("EDIT check flap=-", "ERR drift big-flap"),
+  ])
+}
+
+test "a run is owed a check from when it starts until the reference car starts" {
+  var state = new_server_after(
+    morning
+      + ["REMOVED flap-b", "REMOVED wing-a", "FITTED wing-b", "FITTED flap-a", "START new-wing"]
+  )
+  expect send(edit state, "REFERENCE new-wing EVERY 4") == "ERR drift big-flap new-wing"
+  accept(edit state, [
+    "FINISH new-wing", "REMOVED flap-a", "REMOVED wing-b", "FITTED wing-a", "FITTED flap-a",
+    "START base#1",
+  ])
+  expect send(edit state, "REFERENCE new-wing EVERY 4") == "OK 29"
+  for run in ["big-flap", "new-wing"] {
+    expect pairs_of(edit state, run).ends_with(" drift:base,base#1")
+  }
+}
+
+test "while a check is owed, an edit is refused just when it reaches the reference's build" {
+  var state = new_server_after(morning_on_a_repeat)
+  expect_replies(edit state, [
+    ("EDIT base flap=-", "ERR drift big-flap"),
+    ("EDIT base minutes:12", "OK 19"),
+    ("RUN check 10 from:base", "OK 20"),
+    ("REFERENCE check EVERY 4", "OK 21"),
+    ("EDIT base flap=-", "ERR drift big-flap"),
+    ("EDIT check from:new-wing", "ERR drift big-flap"),
+    ("EDIT check flap=flap-a", "OK 22"),
+    ("EDIT base flap=-", "OK 23 base new-wing"),
+  ])
 }
 
 // ## Time
