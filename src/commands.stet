@@ -3,6 +3,7 @@
 import ./builds { no_changes, PartId }
 import ./catalog { Catalog, keeps_meanings, Part, Slot }
 import ./change_list { Action, after_step, is_possible, Step }
+import ./drift { keeps_closing_checks }
 import ./fitting { find_misfit }
 import ./plan
 import ./protocol { Command, FitRules, Place, RunEdit }
@@ -79,6 +80,11 @@ pub fn run(edit state: State, command: Command, now: Moment) -> Text {
   // START is accepted just when it names the day's next row, and the tunnel is ready for that.
   claim if is_sound(old state) and command is :start(label) and plan.day(old state) returns rows {
     succeeds == is_startable(old state, rows, label)
+  }
+
+  // **Drift.** No command takes away the closing check of a run that has started.
+  claim if succeeds and plan.day(old state) returns before and plan.day(state) returns after {
+    keeps_closing_checks(old state.tunnel.started, before, after)
   }
 
   // **Fit.** Every run on the list can be built, and so can the reference car.
