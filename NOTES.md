@@ -7,8 +7,6 @@ SPEC.md is a brief, so these were decided without its owner.
 - **May a run that has started be edited?** No. The run that it came from may be, if that hasn't started too.
 - **What is a comparison pair?** A run and the nearest measurement of the build that it came from. Each run also has a drift pair: the measurements of the reference car on either side of it.
 - **How often is the reference car repeated?** After a number of runs, and not of minutes, so that a slow change can't rewrite the list under the mechanics.
-- **Should NEWDAY wait for the closing repeat?** It doesn't, since the reference car's parts may be broken. So NEWDAY is accepted while the sheet shows `waiting base#1`, and the day's last runs never get their drift check. The alternative is to refuse it, with a way to skip the repeat on purpose.
-- **Should the old reference car be measured once more when the reference changes?** It isn't, for the same reason. That goes for REFERENCE, and also for an EDIT that reaches the reference's build, and neither reply warns of it. Runs since its last measurement then show `-` for the second half of their drift pair. The alternative is a last repeat of the old car.
 - **Does a new rule or mount apply to a run that has started?** No. It's accepted even if it rules out the car that's in the tunnel, so that the catalog can be corrected, and the sheet doesn't flag that row. The alternative is to flag it, or to refuse the rule until FINISH.
 - **Should a repeat's build be shown?** It's recorded, but `SHOW build` takes only a run. So once a reference that hasn't started is edited, no client can see what its earlier repeats measured. The alternative is to accept `SHOW build base#1`.
 - **Can a run be aborted?** No. It has to be finished, and then counts as a measurement in other rows' pairs. The alternative is a command that marks it as void.
@@ -23,10 +21,13 @@ SPEC.md is a brief, so these were decided without its owner.
 6. A run is only compared with the build that it came from.
 7. A mirror ends up showing what the server has, and an edit that was confirmed is never lost.
 8. Every part in a build, a rule or the car is in the catalog, and each fitted one is in its own slot.
+9. No command takes away the closing drift check of a run that has started, unless it ends with `UNCHECKED`.
+10. `UNCHECKED` lets nothing else through.
 
 ## Other rules
 - Until REFERENCE is sent, the reference is the day's first run, repeated after every 4 runs. It stays the reference if it's dropped. The interval carries over to a new day.
 - Any run with the reference's build counts as a measurement of it, and saves a repeat.
+- A check that was waived is owed again if the reference car goes back to that build during the day. Otherwise nothing holds it: if a waiting run happens to have the old car's build, it shows in the drift pair, but can be dropped or edited like any other.
 - A run that comes from one that has started builds on that frozen build.
 - Of two measurements that are equally near, a run is paired with the earlier. If its base's build isn't on the list, it has no pair, and none is inserted.
 - A dropped run needn't fit until it's put back.

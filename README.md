@@ -62,13 +62,13 @@ A request is one line of words. A name is up to 32 letters, digits, `.`, `_` or 
 | `PART name slot minutes [needs:a\|b]... [clashes:c]...` | Describes a part, which takes that long to fit or to remove. The car must have one part from each `needs`. |
 | `SCRAP part` | Forgets a part that nothing refers to. |
 | `RUN name minutes [from:run] [slot=part]...` | Adds a run to the end of the list. `slot=-` leaves a slot empty. With no `from`, it starts from a bare car. |
-| `EDIT run [minutes:n] [from:run] [slot=part]...` | Revises a run. `slot=^` goes back to what its base has, and `from:-` to a bare car. The reply names each run whose build is altered. |
+| `EDIT run [minutes:n] [from:run] [slot=part]... [UNCHECKED]` | Revises a run. `slot=^` goes back to what its base has, and `from:-` to a bare car. The reply names each run whose build is altered. |
 | `MOVE run FIRST\|LAST`, `MOVE run BEFORE\|AFTER run` | Reorders the list, or puts a dropped run back on it. |
 | `DROP run` | Takes a run off the list. Other runs can still come from it. |
-| `REFERENCE run EVERY n` | Chooses the reference car, and how many runs may pass between its measurements. |
+| `REFERENCE run EVERY n [UNCHECKED]` | Chooses the reference car, and how many runs may pass between its measurements. |
 | `REMOVED part`, `FITTED part` | Reports what a mechanic has done. |
 | `START row`, `FINISH row` | Starts the next row, once the car is its build, and ends it. A repeat has a name like `base#1`. |
-| `NEWDAY` | Forgets the runs, once none is waiting or running. It doesn't wait for a repeat that hasn't started. The parts and the car stay. |
+| `NEWDAY [UNCHECKED]` | Forgets the runs, once none is waiting, running or owed a drift check. The parts and the car stay. |
 | `SHOW sheet\|garage\|car\|parts` | Shows the list, the next change list, the car as it stands, or the catalog. |
 | `SHOW build run`, `SHOW changes row` | Shows a run's full build, or the change list that leads to a row. |
 | `WATCH sheet\|garage` | Mirrors that view on this connection, in place of any other. Commands still work. |
@@ -76,6 +76,10 @@ A request is one line of words. A name is up to 32 letters, digits, `.`, `_` or 
 A command gets `OK revision` once it's on disk, and SHOW gets `LINES n` followed by n lines. A refusal is `ERR reason detail` and changes nothing ([the reasons](src/rejection.stet)). After `ERR down` or no reply, a command may have been saved, or may still be on its way to the disk, so look before you send it again. The server closes the connection after `ERR down`, a line that's too long, or one that isn't a command.
 
 **The sheet** begins with the minutes left and the reference. Then each row is `done`, `running` or `waiting`, and dropped runs come last. `change` is the minutes of part changes still to do before the row. `against` is the nearest measurement of the build that it came from, and `drift` is the reference car's measurements on either side of it. `-` means that there's none.
+
+**Closing drift checks.** A row that's running or done is *owed a check* if it started under the present reference car, isn't that car itself, and no row with that car's build has started since. The reference car is a build, whichever run has it. While any row is owed a check, NEWDAY is refused, and so is a REFERENCE or an EDIT after which the reference car would be another build. The reply is `ERR drift` and the owed rows, in the order that they started. Any other refusal comes first.
+
+To change the reference in the middle of a day without losing a check, wait until the next measurement of the old car has started. To have that sooner, put a run with its build first, as with `RUN check 10 from:base` and `MOVE check FIRST`, and change the reference once that has started. If the old car can't be built again, end the command with `UNCHECKED`, which waives this refusal and no other.
 
 **A mirror** gets `UPDATE view revision size count`, followed by `count` lines of `number text`. Cut or extend your copy to `size` lines, and replace those lines, which count from 1. The first update has them all. An update never comes in the middle of a reply.
 

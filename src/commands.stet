@@ -18,8 +18,8 @@ import ./state { Reference, State }
 import ./terms { Minutes, Name }
 import ./tunnel { keeps_record }
 
-// Returns the reply.
-pub fn run(edit state: State, command: Command, now: Moment) -> Text {
+// Returns the reply. A command that ends with UNCHECKED may give up closing drift checks.
+pub fn run(edit state: State, command: Command, is_unchecked: Bool, now: Moment) -> Text {
   // **Reordering.** It changes nothing but the order, and so not what any run tests.
   claim if command is :move(_, _) | :drop(_) {
     identical(state, State { ..old state, revision: state.revision, order: state.order })
@@ -82,8 +82,11 @@ pub fn run(edit state: State, command: Command, now: Moment) -> Text {
     succeeds == is_startable(old state, rows, label)
   }
 
-  // **Drift.** No command takes away the closing check of a run that has started.
-  claim if succeeds and plan.day(old state) returns before and plan.day(state) returns after {
+  // **Drift.** No command takes away the closing check of a run that has started, unless told to.
+  claim if succeeds
+      and not is_unchecked
+      and plan.day(old state) returns before
+      and plan.day(state) returns after {
     keeps_closing_checks(old state.tunnel.started, before, after)
   }
 
@@ -110,6 +113,7 @@ pub fn run(edit state: State, command: Command, now: Moment) -> Text {
 
   claim if succeeds and is_sound(old state) { is_sound(state) }
 
+  (reference, owed) = (drift.reference_build(state), drift.owed(state))
   state.revision += 1
   var reply = "OK {state.revision}"
   match command {
@@ -135,6 +139,12 @@ pub fn run(edit state: State, command: Command, now: Moment) -> Text {
   }
 
   check_fits(state)
+
+  // Only the car that they started under can check these rows. Every other refusal comes first.
+  if not is_unchecked and not owed.is_empty() and drift.reference_build(state) != reference {
+    fail Rejection(:drift, owed.join(" "))
+  }
+
   reply
 }
 

@@ -341,7 +341,7 @@ test "a run that has started isn't compared with what its base has since become"
   expect pairs_of(edit state, "y") == "against:base drift:base,base#1"
 
   // Nor is its drift judged by a different car.
-  accept(edit state, ["REFERENCE x EVERY 4"])
+  accept(edit state, ["REFERENCE x EVERY 4 UNCHECKED"])
   expect rows(edit state, "waiting") == "x"
   expect pairs_of(edit state, "y") == "against:base drift:base,-"
 }
@@ -402,6 +402,37 @@ test "while a check is owed, an edit is refused just when it reaches the referen
     ("EDIT check from:new-wing", "ERR drift big-flap"),
     ("EDIT check flap=flap-a", "OK 22"),
     ("EDIT base flap=-", "OK 23 base new-wing"),
+  ])
+}
+
+test "UNCHECKED lets a new day begin without the check, but not while a run is waiting" {
+  var state = new_server_after(morning)
+  expect_replies(edit state, [
+    ("NEWDAY", "ERR used new-wing is still waiting"),
+    ("NEWDAY UNCHECKED", "ERR used new-wing is still waiting"),
+    ("DROP new-wing", "OK 18"),
+    ("NEWDAY UNCHECKED", "OK 19"),
+    ("SHOW sheet", "left 0\nreference - every:4"),
+    ("NEWDAY UNCHECKED", "OK 20"),
+  ])
+}
+
+test "a check that was waived isn't owed under the new reference" {
+  var state = new_server_after(morning)
+  expect send(edit state, "REFERENCE big-flap EVERY 4 UNCHECKED") == "OK 18"
+  expect pairs_of(edit state, "big-flap") == "against:base drift:base,-"
+  expect rows(edit state, "waiting") == "new-wing big-flap#1"
+  accept(edit state, ["DROP new-wing"])
+  expect rows(edit state, "waiting") == ""
+  expect send(edit state, "NEWDAY") == "OK 20"
+}
+
+test "a check that was waived is owed again if its reference car comes back" {
+  var state = new_server_after(morning_on_a_repeat)
+  expect_replies(edit state, [
+    ("EDIT base flap=- UNCHECKED", "OK 19 base new-wing"),
+    ("EDIT base flap=flap-a", "OK 20 base new-wing"),
+    ("EDIT base flap=-", "ERR drift big-flap"),
   ])
 }
 

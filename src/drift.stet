@@ -1,6 +1,8 @@
 // A result is only trusted once the reference car has been measured after it. That measurement is
 // the run's closing drift check.
+import ./builds { Build }
 import ./rows { Row }
+import ./state { State }
 
 spec fn has_closing_check(rows: [Row], at: Int) -> Bool {
   row = rows.get(at) else return false
@@ -17,4 +19,17 @@ pub spec fn keeps_closing_checks(started: [Row], before: [Row], after: [Row]) ->
       after.get(at) == row and has_closing_check(after, at)
     }
   }
+}
+
+// A day with no runs has no reference car.
+pub fn reference_build(state: State) -> Build? { state.runs.all.get(state.reference.run)?.build }
+
+// Returns the labels of the rows that are owed a check, in the order that they started.
+pub fn owed(state: State) -> List<Text> {
+  reference = reference_build(state) else return []
+  started = state.tunnel.started
+  measured = started.find_last_where(row => row.build == reference) else -1
+  started[measured + 1..]
+    .filter(row => row.reference == reference)
+    .map(row => row.label(state.runs))
 }

@@ -41,12 +41,17 @@ fn number(word: Str) -> Int { word.to_int() else panic("not a number") }
 
 // ## Commands
 
-// Returns the reply, or none if the command has to be refused.
+// Returns the reply, or none if the command has to be refused for any reason but drift.
 pub fn Model.send(edit self, line: Str) -> Text? {
   var draft = copy self
-  draft.carry_out(line.words().list()) catch Refused {} { return none }
+  draft.carry_out(line.trim_suffix(" UNCHECKED").words().list()) catch Refused {} { return none }
   if not (draft.waiting + [draft.reference]).all(name => draft.fits(draft.build(name))) {
     return none
+  }
+
+  loses_reference = line == "NEWDAY" or draft.build(draft.reference) != @build(@reference)
+  if loses_reference and not line.ends_with(" UNCHECKED") and not @owed().is_empty() {
+    return "ERR drift {@owed().join(" ")}"
   }
 
   draft.revision += 1
@@ -215,6 +220,19 @@ fn Model.fits(self, build: Parts) -> Bool {
 
 pub fn Model.running(self) -> Text {
   if @running_since is none { "-" } else { @started[@started.size - 1].label }
+}
+
+fn Model.owed(self) -> List<Text> {
+  reference = @build(@reference)
+  var labels = List<Text>()
+  for at, row in @started {
+    is_checked = @started[at + 1..].any(later => later.build == reference)
+    if row.reference == reference and row.build != reference and not is_checked {
+      labels.push(row.label)
+    }
+  }
+
+  labels
 }
 
 fn Model.row(self, name: Str) -> ModelRow {

@@ -6,7 +6,11 @@ import ./terms { Interval, Minutes, Name }
 const max_parts_in_rules = 32  // How many other parts one part may name.
 const separators = ascii_set(":=")
 
-pub type Request = show(View) | look_up(Query) | watch(View) | command(Command)
+pub type Request =
+  | show(View)
+  | look_up(Query)
+  | watch(View)
+  | command(command: Command, is_unchecked: Bool)
 
 // These can be large or mirrored, so clients share one copy of each.
 pub type View = sheet | garage | parts
@@ -51,29 +55,35 @@ pub fn parse(line: [u8]) -> Request {
     ["SHOW", "changes", label] => :look_up(:changes(label))
     ["WATCH", "sheet"] => :watch(:sheet)
     ["WATCH", "garage"] => :watch(:garage)
-    ["SLOT", name] => :command(:slot(parse_name(name), none))
-    ["SLOT", name, "ON", mount] => :command(:slot(parse_name(name), parse_name(mount)))
-    ["PART", name, slot, minutes, ..] => :command(
+    ["NEWDAY" | "REFERENCE" | "EDIT", .., "UNCHECKED"] =>
+      :command(parse_command(words[..words.size - 1]), is_unchecked: true)
+    else => :command(parse_command(words), is_unchecked: false)
+  }
+}
+
+fn parse_command(words: [Str]) -> Command {
+  match words {
+    ["SLOT", name] => :slot(parse_name(name), none)
+    ["SLOT", name, "ON", mount] => :slot(parse_name(name), parse_name(mount))
+    ["PART", name, slot, minutes, ..] =>
       :part(parse_name(name), parse_name(slot), parse_minutes(minutes), parse_rules(words[4..]))
-    )
-    ["SCRAP", part] => :command(:scrap(parse_name(part)))
-    ["RUN", name, minutes, ..] => :command(parse_run(name, minutes, words[3..]))
+    ["SCRAP", part] => :scrap(parse_name(part))
+    ["RUN", name, minutes, ..] => parse_run(name, minutes, words[3..])
     ["EDIT", name, _, ..] => {
       (minutes, edits) = parse_edits(words[2..])
-      :command(:edit_run(parse_name(name), minutes, edits))
+      :edit_run(parse_name(name), minutes, edits)
     }
-    ["MOVE", run, "FIRST"] => :command(:move(parse_name(run), :first))
-    ["MOVE", run, "LAST"] => :command(:move(parse_name(run), :last))
-    ["MOVE", run, "BEFORE", other] => :command(:move(parse_name(run), :before(parse_name(other))))
-    ["MOVE", run, "AFTER", other] => :command(:move(parse_name(run), :after(parse_name(other))))
-    ["DROP", run] => :command(:drop(parse_name(run)))
-    ["REFERENCE", run, "EVERY", interval] =>
-      :command(:reference(parse_name(run), parse_interval(interval)))
-    ["REMOVED", part] => :command(:report(:remove, parse_name(part)))
-    ["FITTED", part] => :command(:report(:fit, parse_name(part)))
-    ["START", label] => :command(:start(label))
-    ["FINISH", label] => :command(:finish(label))
-    ["NEWDAY"] => :command(:new_day)
+    ["MOVE", run, "FIRST"] => :move(parse_name(run), :first)
+    ["MOVE", run, "LAST"] => :move(parse_name(run), :last)
+    ["MOVE", run, "BEFORE", other] => :move(parse_name(run), :before(parse_name(other)))
+    ["MOVE", run, "AFTER", other] => :move(parse_name(run), :after(parse_name(other)))
+    ["DROP", run] => :drop(parse_name(run))
+    ["REFERENCE", run, "EVERY", interval] => :reference(parse_name(run), parse_interval(interval))
+    ["REMOVED", part] => :report(:remove, parse_name(part))
+    ["FITTED", part] => :report(:fit, parse_name(part))
+    ["START", label] => :start(label)
+    ["FINISH", label] => :finish(label)
+    ["NEWDAY"] => :new_day
     [verb, ..] => fail Rejection(:syntax, "write {usage(verb) else fail unknown_command()}")
     [] => fail unknown_command()
   }
@@ -84,17 +94,17 @@ table usage(verb: Str) -> Str? {
   "SLOT"      => "SLOT name [ON slot]"
   "PART"      => "PART name slot minutes [needs:part|part]... [clashes:part]..."
   "RUN"       => "RUN name minutes [from:run] [slot=part]..."
-  "EDIT"      => "EDIT run [minutes:n] [from:run] [slot=part]..."
+  "EDIT"      => "EDIT run [minutes:n] [from:run] [slot=part]... [UNCHECKED]"
   "MOVE"      => "MOVE run FIRST|LAST, or MOVE run BEFORE|AFTER run"
   "DROP"      => "DROP run"
   "REMOVED"   => "REMOVED part"
   "FITTED"    => "FITTED part"
   "START"     => "START run"
   "FINISH"    => "FINISH run"
-  "REFERENCE" => "REFERENCE run EVERY n"
+  "REFERENCE" => "REFERENCE run EVERY n [UNCHECKED]"
   "WATCH"     => "WATCH sheet|garage"
   "SCRAP"     => "SCRAP part"
-  "NEWDAY"    => "NEWDAY"
+  "NEWDAY"    => "NEWDAY [UNCHECKED]"
   else        => none
 }
 

@@ -18,8 +18,8 @@ type Game { state: State = State.new(), model: Model = Model {} }
 // Sends a command to both, which have to agree on its reply or on refusing it.
 fn Game.send(edit self, line: Str) -> Bool {
   reply = send(edit @state, line)
-  expect (line, if reply.starts_with("ERR") { none } else { some(reply) })
-    == (line, @model.send(line))
+  is_modeled = reply.starts_with("OK") or reply.starts_with("ERR drift")
+  expect (line, if is_modeled { some(reply) } else { none }) == (line, @model.send(line))
   reply.starts_with("OK")
 }
 
@@ -58,17 +58,19 @@ fn a_change(model: Model) -> Text {
   }
 }
 
+fn maybe_unchecked() -> Str { sim.one_of(["", " UNCHECKED"]) }
+
 fn an_edit(model: Model) -> Text {
   base = if Sim.below(6) == 0 { "-" } else { a_run() }
   match Sim.below(12) {
     0..=3 => "RUN {a_run()} {Sim.below(20)} from:{base} {a_change(model)}"
-    4 | 5 => "EDIT {a_run()} {a_change(model)}"
-    6 => "EDIT {a_run()} from:{base}"
+    4 | 5 => "EDIT {a_run()} {a_change(model)}{maybe_unchecked()}"
+    6 => "EDIT {a_run()} from:{base}{maybe_unchecked()}"
     7 => "EDIT {a_run()} minutes:{Sim.below(20)}"
     8 => "MOVE {a_run()} {sim.one_of(["BEFORE", "AFTER"])} {a_run()}"
     9 => "MOVE {a_run()} {sim.one_of(["FIRST", "LAST"])}"
     10 => "DROP {a_run()}"
-    else => "REFERENCE {a_run()} EVERY {1 + Sim.below(3)}"
+    else => "REFERENCE {a_run()} EVERY {1 + Sim.below(3)}{maybe_unchecked()}"
   }
 }
 
@@ -93,7 +95,7 @@ fn a_stray_report(model: Model) -> Text {
     1 => "REMOVED {a_part(model)}"
     2 => "START {a_run()}"
     3 => "FINISH {a_run()}"
-    else => "NEWDAY"
+    else => "NEWDAY{maybe_unchecked()}"
   }
 }
 
@@ -123,7 +125,7 @@ fn Game.work_in_garage(edit self) {
 fn Game.begin_new_day(edit self) {
   if @model.running() != "-" { @work_in_garage() }
   for name in copy @model.waiting { expect @send("DROP {name}") }
-  expect @send("NEWDAY")
+  if not @send("NEWDAY") { expect @send("NEWDAY UNCHECKED") }
   @compare_views()
   _ = @send("RUN base 10 {@model.show_build(@model.car).replace("\n", " ")}")
 }

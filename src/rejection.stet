@@ -14,6 +14,7 @@ pub type Reason =
   | turn      // It isn't that run's turn.
   | busy      // A run is in progress.
   | used      // It can't be removed, because it's still needed.
+  | drift     // These runs would lose their closing drift check.
   | full      // A quota is used up.
 
 pub data Rejection { reason: Reason, detail: Text }

@@ -84,9 +84,11 @@ fn respond(edit connection: listener.Connection, line: [u8], edit mirror: Mirror
       mirror = Mirror(view)
       connection.send("OK {database.state().revision}\n")
     }
-    :command(command) => {
-      reply =
-        database.change(rules.no_caller(), (state, tx) => commands.run(edit state, command, tx.now))
+    :command(command, is_unchecked) => {
+      reply = database.change(
+        rules.no_caller(),
+        (state, tx) => commands.run(edit state, command, is_unchecked, tx.now),
+      )
       board.changed.wake_all()
       connection.send("{reply}\n")
     }
