@@ -90,6 +90,9 @@ pub fn run(edit state: State, command: Command, is_unchecked: Bool, now: Moment)
     keeps_closing_checks(old state.tunnel.started, before, after)
   }
 
+  // With UNCHECKED, this adds no refusal to the command's own.
+  claim if is_unchecked and fails { carry_out failed }
+
   // **Fit.** Every run on the list can be built, and so can the reference car.
   claim if succeeds { all_fit(state) }
 
@@ -114,6 +117,17 @@ pub fn run(edit state: State, command: Command, is_unchecked: Bool, now: Moment)
   claim if succeeds and is_sound(old state) { is_sound(state) }
 
   (reference, owed) = (drift.reference_build(state), drift.owed(state))
+  reply = carry_out(edit state, command, now)
+
+  // Only the car that they started under can check these rows. Every other refusal comes first.
+  if not is_unchecked and not owed.is_empty() and drift.reference_build(state) != reference {
+    fail Rejection(:drift, owed.join(" "))
+  }
+
+  reply
+}
+
+fn carry_out(edit state: State, command: Command, now: Moment) -> Text {
   state.revision += 1
   var reply = "OK {state.revision}"
   match command {
@@ -139,13 +153,33 @@ pub fn run(edit state: State, command: Command, is_unchecked: Bool, now: Moment)
   }
 
   check_fits(state)
-
-  // Only the car that they started under can check these rows. Every other refusal comes first.
-  if not is_unchecked and not owed.is_empty() and drift.reference_build(state) != reference {
-    fail Rejection(:drift, owed.join(" "))
-  }
-
   reply
+}
+
+// ## UNCHECKED
+
+// Tries a command with and without the word. Nothing calls this, which is here for its claim.
+pub fn unchecked_waives_only_drift(state: State, command: Command, now: Moment) -> ProofOnly<Bool> {
+  claim result
+
+  var plain = copy state, unchecked = copy state
+  without = outcome(edit plain, command, false, now)
+  with_word = outcome(edit unchecked, command, true, now)
+  proof_only(
+    if with_word is :replied(_)
+        and drift.is_any_owed(state)
+        and drift.reference_build(unchecked) != drift.reference_build(state) {
+      without is :refused(Rejection { reason: :drift, .. })
+    } else {
+      without == with_word and identical(plain, unchecked)
+    }
+  )
+}
+
+type Outcome = replied(Text) | refused(Rejection)
+
+fn outcome(edit state: State, command: Command, is_unchecked: Bool, now: Moment) -> Outcome {
+  :replied(run(edit state, command, is_unchecked, now) catch e { return :refused(e) })
 }
 
 // ## Fit

@@ -436,6 +436,52 @@ test "a check that was waived is owed again if its reference car comes back" {
   ])
 }
 
+test "every other refusal comes before drift, and UNCHECKED doesn't waive it" {
+  word = each("", " UNCHECKED")
+  var state =
+    new_server_after(morning_on_a_repeat + ["RUN bad 5 from:base", "DROP bad", "EDIT bad wing=-"])
+  for (line, reply) in [
+    ("EDIT base wing=-", "ERR misfit in base, flap-a needs a part in wing"),
+    ("EDIT base flap=wing-a", "ERR slot wing-a goes in wing"),
+    (
+      "EDIT base from:new-wing",
+      "ERR order base can only come from a run that was described before it",
+    ),
+    ("EDIT big-flap flap=-", "ERR started big-flap has started"),
+    ("REFERENCE bad EVERY 4", "ERR misfit in bad, flap-a needs a part in wing"),
+    ("REFERENCE other EVERY 4", "ERR missing no run other"),
+    ("REFERENCE big-flap EVERY 0", "ERR syntax a repeat comes every 1 to 500 runs"),
+  ] {
+    expect send(edit state, line + word) == reply
+  }
+
+  accept(edit state, ["EDIT new-wing wing=^ flap=flap-b", "START new-wing"])
+  expect send(edit state, "NEWDAY{word}") == "ERR busy a run is in progress"
+}
+
+test "UNCHECKED is only the last word of three commands, and can still be a name" {
+  var state = new_server_after(morning)
+  for line in [
+    "NEWDAY UNCHECKED UNCHECKED",
+    "NEWDAY unchecked",
+    "EDIT UNCHECKED",
+    "EDIT new-wing UNCHECKED",
+    "EDIT new-wing UNCHECKED flap=-",
+    "REFERENCE big-flap UNCHECKED EVERY 4",
+    "DROP new-wing UNCHECKED",
+    "RUN other 5 UNCHECKED",
+  ] {
+    expect send(edit state, line).starts_with("ERR syntax")
+  }
+
+  expect_replies(edit state, [
+    ("RUN UNCHECKED 5", "OK 18"),
+    ("REFERENCE UNCHECKED EVERY 4", "ERR drift big-flap"),
+    ("EDIT UNCHECKED minutes:6", "OK 19"),
+    ("DROP UNCHECKED", "OK 20"),
+  ])
+}
+
 // ## Time
 
 fn time_left(edit state: State) -> Text { send(edit state, "SHOW sheet").cut('\n').0 }
@@ -498,7 +544,7 @@ test "a part that only a finished repeat had can't be scrapped" {
 const vocabulary: List<Str> = [
   "base", "x", "wing", "flap-a", "wing-b", "base#1", "0", "1441", "99999999999999999999", "-", "é",
   "FIRST", "BEFORE", "ON", "EVERY", "build", "changes", "from:", "from:x", "minutes:", "wing=",
-  "flap=^", "=", "needs:|", "needs:wing-a", "clashes:x",
+  "flap=^", "=", "needs:|", "needs:wing-a", "clashes:x", "UNCHECKED",
 ]
 
 test "every short line gets a reply, and leaves a sheet that can be shown" {

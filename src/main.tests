@@ -249,6 +249,18 @@ test "when a start races a reorder and an edit, the run that starts is the car t
   })
 }
 
+test "when a start races a change of reference, only one of them is accepted" {
+  with_server(() => {
+    set_up_day()
+    expect send("operator", "START base\nFINISH base\nDROP x\nREMOVED flap-a").ends_with("OK 19")
+
+    // Once x is the reference, its repeat is next.
+    lines = ["START y", "REFERENCE x EVERY 4"]
+    replies = simulate(only: [], () => tasks.map(lines, line => send(line, line)))
+    expect replies == ["OK 20", "ERR drift y"] or replies == ["ERR turn x#1 is next", "OK 20"]
+  })
+}
+
 test "when two edits each fit but not together, only one is accepted" {
   with_server(() => {
     set_up_day()
