@@ -482,6 +482,18 @@ test "UNCHECKED is only the last word of three commands, and can still be a name
   ])
 }
 
+test "a repeat shows the build that it measured, or the reference car if it's waiting" {
+  var state = new_server_after(morning_on_a_repeat)
+  expect_replies(edit state, [
+    ("EDIT base flap=-", "ERR drift big-flap"),
+    ("EDIT base minutes:12", "OK 19"),
+    ("EDIT base flap=- UNCHECKED", "OK 20 base new-wing"),
+    ("SHOW build base#1", "wing=wing-a\nflap=flap-a"),
+    ("SHOW build base#2", "wing=wing-a"),
+    ("SHOW build base#9", "ERR missing the list has no such run"),
+  ])
+}
+
 // ## Time
 
 fn time_left(edit state: State) -> Text { send(edit state, "SHOW sheet").cut('\n').0 }
