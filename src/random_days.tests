@@ -34,6 +34,7 @@ fn Game.compare_views(edit self) {
   }
 
   for at, row in day {
+    expect send(edit @state, "SHOW build {row.label}") == @model.show_build(row.build)
     expect send(edit @state, "SHOW changes {row.label}") == @model.show_changes(day, at)
   }
 }
