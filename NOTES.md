@@ -8,7 +8,6 @@ SPEC.md is a brief, so these were decided without its owner.
 - **What is a comparison pair?** A run and the nearest measurement of the build that it came from. Each run also has a drift pair: the measurements of the reference car on either side of it.
 - **How often is the reference car repeated?** After a number of runs, and not of minutes, so that a slow change can't rewrite the list under the mechanics.
 - **Does a new rule or mount apply to a run that has started?** No. It's accepted even if it rules out the car that's in the tunnel, so that the catalog can be corrected, and the sheet doesn't flag that row. The alternative is to flag it, or to refuse the rule until FINISH.
-- **Should a repeat's build be shown?** It's recorded, but `SHOW build` takes only a run. So once a reference that hasn't started is edited, no client can see what its earlier repeats measured. The alternative is to accept `SHOW build base#1`.
 - **Can a run be aborted?** No. It has to be finished, and then counts as a measurement in other rows' pairs. The alternative is a command that marks it as void.
 - **Who may do what?** Anyone who can reach the port may send any command. There's no sign-in.
 
@@ -23,6 +22,7 @@ SPEC.md is a brief, so these were decided without its owner.
 8. Every part in a build, a rule or the car is in the catalog, and each fitted one is in its own slot.
 9. No command takes away the closing drift check of a run that has started, unless it ends with `UNCHECKED`.
 10. `UNCHECKED` lets nothing else through.
+11. The build shown for a repeat that has started never changes during its day.
 
 ## Other rules
 - Until REFERENCE is sent, the reference is the day's first run, repeated after every 4 runs. It stays the reference if it's dropped. The interval carries over to a new day.

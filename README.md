@@ -70,7 +70,8 @@ A request is one line of words. A name is up to 32 letters, digits, `.`, `_` or 
 | `START row`, `FINISH row` | Starts the next row, once the car is its build, and ends it. A repeat has a name like `base#1`. |
 | `NEWDAY [UNCHECKED]` | Forgets the runs, once none is waiting, running or owed a drift check. The parts and the car stay. |
 | `SHOW sheet\|garage\|car\|parts` | Shows the list, the next change list, the car as it stands, or the catalog. |
-| `SHOW build run`, `SHOW changes row` | Shows a run's full build, or the change list that leads to a row. |
+| `SHOW build run\|repeat` | Shows a run's full build, or that of a repeat on the sheet. A repeat that has started shows what it measured, and one that's waiting shows the reference car. |
+| `SHOW changes row` | Shows the change list that leads to a row. |
 | `WATCH sheet\|garage` | Mirrors that view on this connection, in place of any other. Commands still work. |
 
 A command gets `OK revision` once it's on disk, and SHOW gets `LINES n` followed by n lines. A refusal is `ERR reason detail` and changes nothing ([the reasons](src/rejection.stet)). After `ERR down` or no reply, a command may have been saved, or may still be on its way to the disk, so look before you send it again. The server closes the connection after `ERR down`, a line that's too long, or one that isn't a command.

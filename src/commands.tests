@@ -494,6 +494,25 @@ test "a repeat shows the build that it measured, or the reference car if it's wa
   ])
 }
 
+test "a repeat's build is found only by its whole name, and only during its day" {
+  name = "n".repeat(32)
+  var state =
+    new_server_after(morning_on_a_repeat + ["RUN {name} 5", "REFERENCE {name} EVERY 4 UNCHECKED"])
+  expect rows(edit state, "waiting") == "{name}#2 new-wing {name}"
+  expect build_of(edit state, "{name}#2") == ""
+  expect build_of(edit state, "base#1") == "wing=wing-a flap=flap-a"
+  for label in ["base#2", "{name}#1", "other#1", "base#0", "base#01", "base#{"9".repeat(30)}"] {
+    expect build_of(edit state, label).starts_with("ERR missing")
+  }
+
+  for word in ["base#", "#1", "base#x", "base#1#1"] {
+    expect build_of(edit state, word).starts_with("ERR syntax")
+  }
+
+  accept(edit state, ["DROP new-wing", "DROP {name}", "NEWDAY"])
+  expect build_of(edit state, "base#1").starts_with("ERR missing")
+}
+
 // ## Time
 
 fn time_left(edit state: State) -> Text { send(edit state, "SHOW sheet").cut('\n').0 }

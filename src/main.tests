@@ -304,7 +304,7 @@ test "a run that has started is still frozen after a power failure, and so is th
     set_up_day()
     lines = ["START base", "FINISH base", "MOVE y FIRST", "REMOVED flap-a", "START y", "DROP x"]
     expect send("operator", lines.join("\n")).ends_with("OK 21")
-    queries = "SHOW sheet\nSHOW garage\nSHOW car\nSHOW parts\nSHOW build y"
+    queries = "SHOW sheet\nSHOW garage\nSHOW car\nSHOW parts\nSHOW build y\nSHOW build base#1"
     shown = send("operator", queries)
 
     power_loss()

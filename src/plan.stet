@@ -3,6 +3,7 @@ import ./builds { Build }
 import ./change_list { disturbed_slots, follow, Step, steps_between }
 import ./fitting { fits, holds_together }
 import ./pairs { drift_pair }
+import ./rejection { Rejection }
 import ./repeats { is_covered, with_repeats }
 import ./rows { Row }
 import ./runs { RunId }
@@ -72,6 +73,17 @@ pub fn next_row(state: State) -> Row? {
   claim if result is some(row) and row.repeat is none { state.order.waiting.first() == row.run }
 
   day(state).get(state.tunnel.started.size)
+}
+
+pub fn position_of(state: State, rows: [Row], label: Str) -> Size {
+  rows.find_where(row => row.label(state.runs) == label)
+    else fail Rejection(:missing, "the list has no such run")
+}
+
+// The build that a row on the sheet has measured, or is going to.
+pub fn build_of(state: State, label: Str) -> Build {
+  rows = day(state)
+  rows[position_of(state, rows, label)].build
 }
 
 fn row_for(state: State, id: RunId) -> Row {

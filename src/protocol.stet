@@ -16,7 +16,7 @@ pub type Request =
 pub type View = sheet | garage | parts
 
 // These have at most two lines for each slot.
-pub type Query = car | build(run: Name) | changes(label: Text)
+pub type Query = car | build(run: Name) | repeat_build(label: Text) | changes(label: Text)
 
 pub type Command =
   | slot(name: Name, mount: Name?)
@@ -51,6 +51,7 @@ pub fn parse(line: [u8]) -> Request {
     ["SHOW", "garage"] => :show(:garage)
     ["SHOW", "parts"] => :show(:parts)
     ["SHOW", "car"] => :look_up(:car)
+    ["SHOW", "build", label] if is_repeat_label(label) => :look_up(:repeat_build(label))
     ["SHOW", "build", run] => :look_up(:build(parse_name(run)))
     ["SHOW", "changes", label] => :look_up(:changes(label))
     ["WATCH", "sheet"] => :watch(:sheet)
@@ -112,6 +113,12 @@ fn unknown_command() -> Rejection { Rejection(:unknown, "not a command") }
 
 fn parse_name(word: Str) -> Name {
   Name.of(word) else fail Rejection(:syntax, "a name is 1 to 32 letters, digits, '.', '_' or '-'")
+}
+
+// A run's name, '#' and a number.
+fn is_repeat_label(word: Str) -> Bool {
+  (name, some(number)) = word.cut('#') else return false
+  Name.of(name) is not none and not number.is_empty() and number.bytes.all(c => c.is_digit())
 }
 
 fn parse_minutes(word: Str) -> Minutes {

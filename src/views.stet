@@ -5,7 +5,6 @@ import ./change_list { minutes_for, Step }
 import ./pairs
 import ./plan
 import ./protocol { Query, View }
-import ./rejection { Rejection }
 import ./rows { Row }
 import ./runs { Description }
 import ./state { State }
@@ -22,6 +21,7 @@ pub fn look_up(state: State, query: Query) -> List<Text> {
   match query {
     :car => build_lines(state.catalog, state.tunnel.car)
     :build(name) => build_lines(state.catalog, state.runs.all[state.runs.named(name)].build)
+    :repeat_build(label) => build_lines(state.catalog, plan.build_of(state, label))
     :changes(label) => change_lines(state, label)
   }
 }
@@ -118,8 +118,7 @@ fn garage_lines(state: State) -> List<Text> {
 // A later row's change list, so that the mechanics can get its parts ready.
 fn change_lines(state: State, label: Str) -> List<Text> {
   day = plan.day(state)
-  position = day.find_where(row => row.label(state.runs) == label)
-    else fail Rejection(:missing, "the list has no such run")
+  position = plan.position_of(state, day, label)
   plan.steps_before(state, day, position).map(step => step_line(state.catalog, step))
 }
 
