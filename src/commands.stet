@@ -9,7 +9,7 @@ import ./plan
 import ./protocol { Command, FitRules, Place, RunEdit }
 import ./rejection { Rejection }
 import ./rows { Row }
-import ./runs { Description, keeps_started, Run, RunId, Runs }
+import ./runs { Description, keeps_names, keeps_started, Run, RunId, Runs }
 import ./soundness {
   all_fit, changes_are_known, is_sound, lists_agree, parts_are_known, resolving_adds_no_part,
   run_fits,
@@ -59,6 +59,9 @@ pub fn run(edit state: State, command: Command, is_unchecked: Bool, now: Moment)
   claim if command is not :new_day {
     keeps_started(old state.runs, state.runs) and keeps_record(old state.tunnel, state.tunnel)
   }
+
+  // A repeat is called after a run that may not have started, so no run is ever renamed.
+  claim if succeeds and command is not :new_day { keeps_names(old state.runs, state.runs) }
 
   claim if succeeds and command is :new_day {
     state.runs.all.is_empty() and (old state).order.waiting.is_empty()

@@ -6,9 +6,10 @@ import ./pairs { drift_pair }
 import ./rejection { Rejection }
 import ./repeats { is_covered, with_repeats }
 import ./rows { Row }
-import ./runs { RunId }
+import ./runs { keeps_names, RunId }
 import ./soundness { all_fit, is_sound, parts_are_known }
 import ./state { State }
+import ./tunnel { keeps_record }
 
 spec fn is_true_to_its_run(state: State, row: Row) -> Bool {
   run = state.runs.all.get(row.run) else return false
@@ -82,8 +83,33 @@ pub fn position_of(state: State, rows: [Row], label: Str) -> Size {
 
 // The build that a row on the sheet has measured, or is going to.
 pub fn build_of(state: State, label: Str) -> Build {
+  // Once a row has started, its label finds the build on record.
+  claim if not state.runs.all.is_empty()
+      and state.tunnel.started.first_where(row => row.label(state.runs) == label) is some(row) {
+    succeeds and result == row.build
+  }
+
   rows = day(state)
   rows[position_of(state, rows, label)].build
+}
+
+// **Started repeats.** Every command but NEWDAY keeps the record and the runs' names, and so the
+// label of a row that has started goes on finding the same build.
+pub proof fn started_build_stays(before: State, after: State, at: Size, label: Str) {
+  require is_sound(before) and at < before.tunnel.started.size
+  require keeps_record(before.tunnel, after.tunnel) and keeps_names(before.runs, after.runs)
+  require before.tunnel.started[at].label(before.runs) == label
+
+  claim if build_of(before, label) returns was and build_of(after, label) returns now { now == was }
+
+  started = before.tunnel.started
+  prove every i in 0..started.size {
+    started[i].label(after.runs) == started[i].label(before.runs)
+  }
+
+  first = started.find_where(row => row.label(before.runs) == label) else return
+  prove after.tunnel.started.find_where(row => row.label(after.runs) == label) == first
+  prove not before.runs.all.is_empty() and not after.runs.all.is_empty()
 }
 
 fn row_for(state: State, id: RunId) -> Row {

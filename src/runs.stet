@@ -33,6 +33,10 @@ pub spec fn keeps_started(before: Runs, after: Runs) -> Bool {
   }
 }
 
+pub spec fn keeps_names(before: Runs, after: Runs) -> Bool {
+  every id, run in before.all { after.all.get(id) is some(now) and now.name == run.name }
+}
+
 fn is_earlier(base: RunId?, id: Int) -> Bool { base is not some(earlier) or earlier < id }
 
 fn is_up_to_date(runs: [Run], run: Run) -> Bool {
