@@ -1,6 +1,6 @@
 // Fills every quota of the built server, with the longest names and the most rules, and then
-// reorders the day while many mirrors watch, and shows it to many clients at once. It prints how
-// long each stage takes.
+// reorders the day while many mirrors watch, and shows it to many clients at once. The day before
+// that ends with the most drift checks owed. It prints how long each stage takes.
 import exec
 import net
 import settings
@@ -43,6 +43,27 @@ fn describe_car(edit client: listener.Connection) {
 
   ask(edit client, "SLOT extra", "ERR full")
   ask(edit client, "PART extra {slot_name(0)} 1", "ERR full")
+}
+
+// The reference is the bare car, which is measured first and never again.
+fn owe_every_check(edit client: listener.Connection) {
+  for run in 0..run_count {
+    changes: Text = if run == 0 { "" } else { " {slot_name(0)}={part_name(0, 0)}" }
+    ask(edit client, "RUN {run_name(run)} 1440{changes}", "OK")
+    if run == 0 {
+      ask(edit client, "REFERENCE {run_name(0)} EVERY {run_count}", "OK")
+    }
+
+    if run == 1 { ask(edit client, "FITTED {part_name(0, 0)}", "OK") }
+    ask(edit client, "START {run_name(run)}", "OK")
+    ask(edit client, "FINISH {run_name(run)}", "OK")
+  }
+
+  refusal = "ERR drift {List.filled_by(run_count - 1, run => run_name(run + 1)).join(" ")}"
+  ask(edit client, "NEWDAY", refusal)
+  ask(edit client, "REFERENCE {run_name(1)} EVERY 1", refusal)
+  ask(edit client, "SHOW build {run_name(0)}#1", "LINES 0")
+  ask(edit client, "NEWDAY UNCHECKED", "OK")
 }
 
 fn describe_runs(edit client: listener.Connection) {
@@ -134,6 +155,7 @@ fn main() {
   socket = net.connect("127.0.0.1", port)
   var client = listener.wrap_outgoing(socket.id(), 60s)
   timed("2,000 parts", () => describe_car(edit client))
+  timed("499 checks owed", () => owe_every_check(edit client))
   timed("500 runs", () => describe_runs(edit client))
   timed("a reorder, with 50 mirrors", () => reorder_under_mirrors(edit client, port))
   timed("the sheet, for 100 clients", () => show_to_crowd(port, "sheet", 2 * run_count + 1))
