@@ -1,15 +1,7 @@
 # Notes
 
 ## Open questions
-SPEC.md is a brief, so these were decided without its owner.
-
-- **Does "an earlier run" mean earlier in the list, or described earlier?** Described earlier. If it meant the list, a reorder would change builds.
-- **May a run that has started be edited?** No. The run that it came from may be, if that hasn't started too.
-- **What is a comparison pair?** A run and the nearest measurement of the build that it came from. Each run also has a drift pair: the measurements of the reference car on either side of it.
-- **How often is the reference car repeated?** After a number of runs, and not of minutes, so that a slow change can't rewrite the list under the mechanics.
-- **Does a new rule or mount apply to a run that has started?** No. It's accepted even if it rules out the car that's in the tunnel, so that the catalog can be corrected, and the sheet doesn't flag that row. The alternative is to flag it, or to refuse the rule until FINISH.
-- **Can a run be aborted?** No. It has to be finished, and then counts as a measurement in other rows' pairs. The alternative is a command that marks it as void.
-- **Who may do what?** Anyone who can reach the port may send any command. There's no sign-in.
+- **Should the last of a day's 2,000 rows be kept for the reference car?** It isn't. If another run takes it, the closing repeat stays on the sheet but its START gets `ERR full`, and only `UNCHECKED` ends the day. It takes about 1,000 changes of reference in one day to get there. The alternative is to refuse that run.
 
 ## Rules that must always hold
 1. Following the change list turns the car as it stands into exactly the next build, even if the list was reordered halfway through a change.
@@ -25,6 +17,13 @@ SPEC.md is a brief, so these were decided without its owner.
 11. The build shown for a repeat that has started never changes during its day.
 
 ## Other rules
+- "An earlier run" means one that was described earlier, wherever it is on the list.
+- A run that has started can't be edited. The run that it came from can, if that hasn't started too.
+- A run's comparison pair is the nearest measurement of the build that it came from, and its drift pair is the measurements of the reference car on either side of it.
+- Repeats go by a count of runs, and not by minutes.
+- There's no sign-in, so anyone who can reach the port may send any command.
+- A new rule or mount is accepted even if the run in progress breaks it, since that car is already built. The sheet doesn't flag that row.
+- A run can't be aborted. A spoiled one has to be finished, and still counts as a measurement.
 - Until REFERENCE is sent, the reference is the day's first run, repeated after every 4 runs. It stays the reference if it's dropped. The interval carries over to a new day.
 - Any run with the reference's build counts as a measurement of it, and saves a repeat.
 - A check that was waived is owed again if the reference car goes back to that build during the day. Otherwise nothing holds it: if a waiting run happens to have the old car's build, it shows in the drift pair, but can be dropped or edited like any other.

@@ -86,6 +86,8 @@ To change the reference in the middle of a day without losing a check, wait unti
 
 **Quotas:** 100 slots, 2,000 parts that each name up to 32 others, 500 runs and 2,000 started rows a day, 1,440 minutes for a run or a part, and 8,192 bytes in a line.
 
+Clients that stall at different revisions each hold a copy of the sheet for up to a minute, so with 100 of them on the largest day in 128 MiB, a new `SHOW sheet` has its connection reset, though edits and the garage still work.
+
 ## What's proved
 - **Change lists.** Following the next change list turns the car as it stands into exactly the next build, and each later list does the same from the row before it. Each step is possible in its turn, and no part is touched unless it or something under it has to change. Between runs, a mechanic's report of such a step is accepted and is done to the car, which no other command changes.
 - **Reordering.** MOVE puts a run just where it's told to, and DROP takes just that run off. The others stay in their order, and nothing but the order changes. Any waiting run can be moved or dropped, and only RUN and START also touch the order. Wherever a waiting row is, it has its run's minutes and its run's build, which is its base's build with its own changes.
@@ -93,6 +95,8 @@ To change the reference in the middle of a day without losing a check, wait unti
 - **Starting.** START is accepted exactly when it names the next row, the tunnel is idle, the car is that row's build and the day has room. It records that row, and unless it's a repeat, freezes that very run and takes it out of the order. Throughout a run, the car is exactly that row's build, and only a FINISH that names the row ends it.
 - **Started runs.** A run that has started is never waiting, and is recorded once, with its build. No command but NEWDAY changes it or that record, and NEWDAY is refused while a row is in progress or a run other than a repeat is waiting. The day's rows begin with the record, unchanged.
 - **Repeats.** The list ends with the reference car. Every row to come either measures that car, or has both halves of its drift pair, with the first no more than the interval before it. Repeats don't disturb the order of the runs.
+- **Closing drift checks.** If a run that has started is waiting for a measurement of the present reference car, then after any command without `UNCHECKED` it's still on the sheet, with that car after it. A command that would otherwise be accepted gets `ERR drift` exactly when a row is owed a check and the reference car would be another build, or none. `UNCHECKED` lifts that refusal, and changes nothing else in what a command does or answers. Which rows the refusal names is only tested.
+- **Started repeats.** Once a repeat has started, its name finds the same recorded build until NEWDAY. That no two repeats share a name, and that `SHOW build` prints that build, are only tested.
 - **Pairs.** A run is paired with the nearest other row that has the build it came from, if there is one, and with the earlier on a tie. A drift pair is the nearest measurement of the reference car on each side.
 - **Parts.** Every part in a build, a rule or the car is in the catalog, and each fitted one is in its own slot. No two parts share a name, and each keeps its name and its slot until it's scrapped. So SCRAP never takes a part that's in use, and a later part can't take its place in a build.
 - **Mirrors.** Every saved change raises the revision, and time alters a view only through the running row's minutes left, which are the two things that a mirror watches. The lines picked for an update are exactly those that differ between the old view and the new.
@@ -102,4 +106,4 @@ To change the reference in the middle of a day without losing a check, wait unti
 
 **Where the proofs stop.** Apart from the one on batches, they begin at a parsed command, and end at rows, steps and pairs, before those become text. They say nothing of a call that panics. Many rest on [facts about the whole state](src/soundness.stet), which are proved of a new server and kept by every change that's saved, but aren't checked again when the data is read from disk.
 
-**Only tested:** parsing, that RUN stores its base and its changes, that EDIT, REFERENCE, SLOT and PART store what they were sent, that those five and SCRAP, FINISH and NEWDAY are accepted when they should be, the text that's sent, the change minutes and the time left, how repeats are numbered and that there are no more than needed, that no request panics, that a refusal changes nothing, that SHOW and the mirrors get the latest shared copy of a view, that updates reach every mirror, and that confirmed commands survive a crash. Random days send every command that writes to both the code and a plain model, and compare every view after each turn. Other tests cover races, disk faults, and a day with the most slots, parts and runs on the built server, where 100 clients ask for it at once in 128 MiB.
+**Only tested:** parsing, including where `UNCHECKED` may stand, that RUN stores its base and its changes, that EDIT, REFERENCE, SLOT and PART store what they were sent, that those five and SCRAP, FINISH and NEWDAY are accepted when they should be, the text that's sent, the change minutes and the time left, how repeats are numbered and that there are no more than needed, that no request panics, that a refusal changes nothing, that SHOW and the mirrors get the latest shared copy of a view, that updates reach every mirror, and that confirmed commands survive a crash. Random days send every command that writes to both the code and a plain model, and compare every view after each turn. Other tests cover races, disk faults, and a day with the most slots, parts and runs on the built server, where 100 clients ask for it at once in 128 MiB.
