@@ -95,7 +95,7 @@ Clients that stall at different revisions each hold a copy of the sheet for up t
 - **Starting.** START is accepted exactly when it names the next row, the tunnel is idle, the car is that row's build and the day has room. It records that row, and unless it's a repeat, freezes that very run and takes it out of the order. Throughout a run, the car is exactly that row's build, and only a FINISH that names the row ends it.
 - **Started runs.** A run that has started is never waiting, and is recorded once, with its build. No command but NEWDAY changes it or that record, and NEWDAY is refused while a row is in progress or a run other than a repeat is waiting. The day's rows begin with the record, unchanged.
 - **Repeats.** The list ends with the reference car. Every row to come either measures that car, or has both halves of its drift pair, with the first no more than the interval before it. Repeats don't disturb the order of the runs.
-- **Closing drift checks.** If a run that has started is waiting for a measurement of the present reference car, then after any command without `UNCHECKED` it's still on the sheet, with that car after it. A command that would otherwise be accepted gets `ERR drift` exactly when a row is owed a check and the reference car would be another build, or none. `UNCHECKED` lifts that refusal, and changes nothing else in what a command does or answers. Which rows the refusal names is only tested.
+- **Closing drift checks.** A run that's owed a check is still on the sheet after any command without `UNCHECKED`, with a measurement of its reference car after it. A command that would otherwise be accepted gets `ERR drift` exactly when a row is owed a check and the reference car would be another build, or none. `UNCHECKED` lifts that refusal, and changes nothing else in what a command does or answers. Which rows the refusal names is only tested.
 - **Started repeats.** Once a repeat has started, its name finds the same recorded build until NEWDAY. That no two repeats share a name, and that `SHOW build` prints that build, are only tested.
 - **Pairs.** A run is paired with the nearest other row that has the build it came from, if there is one, and with the earlier on a tie. A drift pair is the nearest measurement of the reference car on each side.
 - **Parts.** Every part in a build, a rule or the car is in the catalog, and each fitted one is in its own slot. No two parts share a name, and each keeps its name and its slot until it's scrapped. So SCRAP never takes a part that's in use, and a later part can't take its place in a build.

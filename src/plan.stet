@@ -109,7 +109,6 @@ pub proof fn started_build_stays(before: State, after: State, at: Size, label: S
 
   first = started.find_where(row => row.label(before.runs) == label) else return
   prove after.tunnel.started.find_where(row => row.label(after.runs) == label) == first
-  prove not before.runs.all.is_empty() and not after.runs.all.is_empty()
 }
 
 fn row_for(state: State, id: RunId) -> Row {
