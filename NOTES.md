@@ -1,11 +1,11 @@
 # Notes
 
 ## Open questions
-- **Should the last of a day's 2,000 rows be kept for the reference car?** It isn't. If another run takes it, the closing repeat stays on the sheet but its START gets `ERR full`, and only `UNCHECKED` ends the day. It takes about 1,000 changes of reference in one day to get there. The alternative is to refuse that run.
+None.
 
 ## Rules that must always hold
 1. Following the change list turns the car as it stands into exactly the next build, even if the list was reordered halfway through a change.
-2. Reordering runs never changes what any of them tests, and never loses or shuffles the other runs.
+2. Reordering runs never changes what any of them tests, and never loses one. MOVE and DROP never shuffle the other runs, which only ARRANGE may do.
 3. A run that has started keeps its build, whatever is later edited in the run it came from, and is never waiting again.
 4. No row that has yet to start has parts that don't fit together, and a run only starts when the car is its build.
 5. Every planned run has the reference car measured shortly before it, and again after it.
@@ -15,6 +15,13 @@
 9. No command takes away the closing drift check of a run that has started, unless it ends with `UNCHECKED`.
 10. `UNCHECKED` lets nothing else through.
 11. The build shown for a repeat that has started never changes during its day.
+12. ARRANGE changes nothing but the order of the waiting runs, and only to an allowed order. No run is lost, added or tests anything else. In an allowed order:
+    - The first run stays first.
+    - A pinned run keeps the same runs before it and after it.
+    - A run that stands after one that it comes from, directly or through any others, stays after it.
+    - Any run after the first 60 stays where it is.
+13. ARRANGE never makes the day longer, and `saved` is just what it saved.
+14. ARRANGE never changes what the mechanics are told to do next.
 
 ## Other rules
 - "An earlier run" means one that was described earlier, wherever it is on the list.
@@ -35,5 +42,9 @@
 - A mechanic may report any step that's physically possible, even one that's off the change list or makes parts clash. The car can't be changed during a run.
 - The time left rounds the run in progress up to a minute. A run that overruns counts as 0, and a part change counts in full until it's reported.
 - To do a spoiled run again, add one with the same base and changes. One that comes from the spoiled run would be compared with it.
+- No row is kept for the reference car. If another run takes the last of a day's 2,000, the closing repeat stays on the sheet but its START gets `ERR full`, and only `UNCHECKED` ends the day.
+- For ARRANGE, what a run comes from goes by each `from:` as it is now, even through a run that has started, and not by builds that happen to match.
+- A pin on the reference run doesn't mark or hold its repeats.
+- `SHOW arranged` reserves nothing, and can't be watched. ARRANGE works from the day as it is when the command arrives.
 - A blank line is ignored. A connection that isn't watching is closed after an hour of silence.
 - Any connection, even a mirror, is closed if it stops for a minute in the middle of a line, reads nothing for a minute while the server waits to send, or closes its own sending side.
