@@ -21,7 +21,7 @@ import ./tunnel { keeps_record }
 // Returns the reply. A command that ends with UNCHECKED may give up closing drift checks.
 pub fn run(edit state: State, command: Command, is_unchecked: Bool, now: Moment) -> Text {
   // **Reordering.** It changes nothing but the order, and so not what any run tests.
-  claim if command is :move(_, _) | :drop(_) {
+  claim if command is :move(_, _) | :drop(_) | :pin(_, _) {
     identical(state, State { ..old state, revision: state.revision, order: state.order })
   }
 
@@ -31,7 +31,7 @@ pub fn run(edit state: State, command: Command, is_unchecked: Bool, now: Moment)
 
   // No other command loses a waiting run or shuffles the order.
   claim if command is not :move(_, _) | :drop(_) | :add_run(_, _, _) | :start(_) {
-    state.order == old state.order
+    state.order.waiting == old state.order.waiting
   }
 
   // Any run that's waiting can be dropped, or moved to any place among the others.
@@ -43,6 +43,23 @@ pub fn run(edit state: State, command: Command, is_unchecked: Bool, now: Moment)
       and command is :move(name, place)
       and is_plain_move(old state, name, place) {
     succeeds
+  }
+
+  // **Pins.** PIN and UNPIN are accepted for just the waiting runs.
+  claim if is_sound(old state) and command is :pin(name, _) {
+    succeeds == is_waiting(old state, name)
+  }
+
+  // They mark only the run that they name. Otherwise a run keeps its pin as long as it's waiting.
+  claim if succeeds {
+    every id: RunId {
+      state.order.pinned.has(id)
+        == if command is :pin(name, is_pinned) and state.runs.id_of(name) == id {
+          is_pinned
+        } else {
+          (old state).order.pinned.has(id) and state.order.waiting.has(id)
+        }
+    }
   }
 
   // **New runs.** RUN adds one to the end of the list, with the given name and length.
@@ -145,6 +162,7 @@ fn carry_out(edit state: State, command: Command, now: Moment) -> Text {
     }
     :move(name, place) => move(edit state, name, place)
     :drop(name) => _ = unlist(edit state, name)
+    :pin(name, is_pinned) => set_pin(edit state, name, is_pinned)
     :reference(name, interval) => state.reference = Reference {
       run: state.runs.named(name),
       interval,
@@ -358,6 +376,7 @@ fn move(edit state: State, name: Name, place: Place) {
     succeeds and all_fit(state)
   }
 
+  was_pinned = state.order.pinned.has(state.runs.named(name))
   id = unlist(edit state, name)
   position = match place {
     :first => 0
@@ -368,6 +387,14 @@ fn move(edit state: State, name: Name, place: Place) {
 
   // allow(slow-guard): A day has at most 500 runs.
   state.order.insert(position, id)
+  state.order.set_pin(id, was_pinned)
+}
+
+fn set_pin(edit state: State, name: Name, is_pinned: Bool) {
+  id = state.runs.named(name)
+  state.runs.check_not_started(id)
+  if not state.order.waiting.has(id) { fail Rejection(:unlisted, "{name} has been dropped") }
+  state.order.set_pin(id, is_pinned)
 }
 
 fn position_of(state: State, name: Name) -> Size {

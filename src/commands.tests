@@ -588,6 +588,8 @@ test "every short line gets a reply, and leaves a sheet that can be shown" {
     "EDIT",
     "MOVE",
     "DROP",
+    "PIN",
+    "UNPIN",
     "REFERENCE",
     "REMOVED",
     "FITTED",

@@ -42,6 +42,27 @@ pub const run_big_flap: List<Str> = [
 pub const morning: List<Str> =
   example_day + ["FITTED wing-a", "FITTED flap-a", "START base", "FINISH base"] + run_big_flap
 
+// A car whose floor takes much longer to change than its wing. This ends at revision 8.
+pub const slow_floor_car: List<Str> = [
+  "SLOT floor",
+  "SLOT wing",
+  "PART floor-a floor 20",
+  "PART floor-b floor 20",
+  "PART wing-a wing 2",
+  "PART wing-b wing 2",
+  "PART wing-c wing 3",
+  "RUN base 10 floor=floor-a wing=wing-a",
+]
+
+// Runs in the order that they were thought of. This ends at revision 13.
+pub const typed_day: List<Str> = slow_floor_car + [
+  "RUN fb 10 from:base floor=floor-b",
+  "RUN wb 10 from:base wing=wing-b",
+  "RUN fb-wb 10 from:fb wing=wing-b",
+  "RUN wc 10 from:base wing=wing-c",
+  "RUN fb-wc 10 from:fb wing=wing-c",
+]
+
 // Handles a request as talk.stet does, but without a disk. A rejected request's draft is discarded.
 pub fn send(edit state: State, line: Str) -> Text {
   var draft = copy state
@@ -65,6 +86,13 @@ fn respond(edit state: State, line: Str) -> Text {
 // Sends commands that all have to be accepted.
 pub fn accept(edit state: State, lines: [Str]) {
   for line in lines { expect send(edit state, line).starts_with("OK") }
+}
+
+// A new server, after just these commands.
+pub fn fresh_state(lines: [Str]) -> State {
+  var state = State.new()
+  accept(edit state, lines)
+  state
 }
 
 // The small car's catalog, followed by these commands.

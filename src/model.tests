@@ -12,6 +12,7 @@ data ModelRun {
   base: Text = "-",
   changes: Map<Text, Text> = Map(),
   frozen: Parts? = none,
+  is_pinned: Bool = false,
 }
 
 pub data ModelRow { label: Text, minutes: Int, build: Parts, baseline: Parts?, reference: Parts }
@@ -82,7 +83,14 @@ fn Model.carry_out(edit self, words: [Str]) {
     }
     ["EDIT", name, ..] => @revise(name, words[2..])
     ["MOVE", name, ..] => @move(name, words[2..])
-    ["DROP", name] => @unlist(name)
+    ["DROP", name] => {
+      @unlist(name)
+      @runs[name].is_pinned = false
+    }
+    ["PIN" | "UNPIN", name] => {
+      insist(@waiting.has(name))
+      @runs[name].is_pinned = words[0] == "PIN"
+    }
     ["REFERENCE", name, "EVERY", interval] => {
       insist(@runs.has(name))
       @reference = name
@@ -184,6 +192,7 @@ fn Model.start(edit self, label: Str) {
   if not label.has('#') {
     @unlist(label)
     @runs[label].frozen = @car
+    @runs[label].is_pinned = false
   }
 
   @started.push(row)
@@ -334,6 +343,7 @@ fn Model.description(self, run: ModelRun) -> Text {
     if run.changes.get(slot) is some(change) and change != "^" { text.add(" {slot}={change}") }
   }
 
+  if run.is_pinned { text.add(" pinned") }
   text
 }
 

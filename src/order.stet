@@ -1,23 +1,27 @@
-// The order of the runs that are waiting for the tunnel.
+// The order of the runs that are waiting for the tunnel, and which of them are pinned.
 import server/store
 import ./runs { RunId }
 
-pub type Order { pub readonly waiting: List<RunId> = [] }
+pub type Order { pub readonly waiting: List<RunId> = [], pub readonly pinned: List<RunId> = [] }
   // No run is listed twice.
   // allow(slow-guard): A day has at most 500 runs.
   claim every run in @waiting { @waiting.count(each => each == run) == 1 }
+  // Only a waiting run has a pin.
+  // allow(slow-guard): A day has at most 500 runs.
+  claim every run in @pinned { @waiting.has(run) }
 
 pub Order is store.Row
 
 pub fn Order.new() -> Order { Order {} }
 
-// Does nothing if the run isn't waiting.
+// The run loses its pin. Does nothing if it isn't waiting.
 pub fn Order.remove(edit self, run: RunId) {
   claim @waiting == (old @waiting).filter(each => each != run)
   claim if (old @waiting).first() == run { old @waiting == [run] + @waiting }
 
   prove if @waiting.first() == run { @waiting.filter(each => each != run) == @waiting[1..] }
 
+  @pinned.retain(each => each != run)
   @waiting.retain(each => each != run)
 }
 
@@ -26,4 +30,10 @@ pub fn Order.insert(edit self, position: Size, run: RunId) {
   claim @waiting == (old @waiting)[..position] + [run] + (old @waiting)[position..]
 
   @waiting.insert(position, run)
+}
+
+pub fn Order.set_pin(edit self, run: RunId, is_pinned: Bool) {
+  require @waiting.has(run)
+
+  if is_pinned { @pinned.push_unique(run) } else { @pinned.retain(each => each != run) }
 }

@@ -26,6 +26,7 @@ pub type Command =
   | edit_run(name: Name, minutes: Minutes?, edits: List<RunEdit>)
   | move(run: Name, place: Place)
   | drop(run: Name)
+  | pin(run: Name, is_pinned: Bool)
   | reference(run: Name, interval: Interval)
   | report(action: Action, part: Name)
   | start(label: Text)
@@ -79,6 +80,8 @@ fn parse_command(words: [Str]) -> Command {
     ["MOVE", run, "BEFORE", other] => :move(parse_name(run), :before(parse_name(other)))
     ["MOVE", run, "AFTER", other] => :move(parse_name(run), :after(parse_name(other)))
     ["DROP", run] => :drop(parse_name(run))
+    ["PIN", run] => :pin(parse_name(run), is_pinned: true)
+    ["UNPIN", run] => :pin(parse_name(run), is_pinned: false)
     ["REFERENCE", run, "EVERY", interval] => :reference(parse_name(run), parse_interval(interval))
     ["REMOVED", part] => :report(:remove, parse_name(part))
     ["FITTED", part] => :report(:fit, parse_name(part))
@@ -98,6 +101,8 @@ table usage(verb: Str) -> Str? {
   "EDIT"      => "EDIT run [minutes:n] [from:run] [slot=part]... [UNCHECKED]"
   "MOVE"      => "MOVE run FIRST|LAST, or MOVE run BEFORE|AFTER run"
   "DROP"      => "DROP run"
+  "PIN"       => "PIN run"
+  "UNPIN"     => "UNPIN run"
   "REMOVED"   => "REMOVED part"
   "FITTED"    => "FITTED part"
   "START"     => "START run"

@@ -48,6 +48,7 @@ fn sheet_lines(state: State, now: Moment) -> List<Text> {
     line.add(" change:{change_minutes} minutes:{row.minutes} {pairs_of(state, day, position)}")
     if row.repeat is none {
       line.add(" {describe(state, state.runs.all[row.run].description)}")
+      if state.order.pinned.has(row.run) { line.add(" pinned") }
     }
 
     lines.push(line)

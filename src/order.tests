@@ -1,0 +1,43 @@
+import ./helpers { accept, fresh_state, send, typed_day }
+import ./state { State }
+
+fn pinned_rows(edit state: State) -> List<Text> {
+  sheet = send(edit state, "SHOW sheet")
+  sheet.lines().filter_map(line => Text(try line.strip_suffix(" pinned")?.words().get(1)))
+}
+
+test "a pin survives a move, and is lost when its run is dropped or starts" {
+  var state = fresh_state(typed_day)
+  for at, line in ["PIN base", "PIN base", "PIN wb", "PIN wc", "MOVE wb LAST", "DROP wc"] {
+    expect send(edit state, line) == "OK {14 + at}"
+  }
+
+  expect pinned_rows(edit state) == ["base", "wb"]  // The repeats of base aren't marked.
+  expect send(edit state, "PIN wc") == "ERR unlisted wc has been dropped"
+  expect send(edit state, "UNPIN wc") == "ERR unlisted wc has been dropped"
+  expect send(edit state, "PIN nope") == "ERR missing no run nope"
+
+  accept(edit state, ["MOVE wc LAST", "FITTED floor-a", "FITTED wing-a", "START base"])
+  expect send(edit state, "PIN base") == "ERR started base has started"
+  expect pinned_rows(edit state) == ["wb"]
+}
+
+test "UNPIN takes off just that pin, and is accepted if there's none" {
+  var state = fresh_state(typed_day + ["PIN wb", "PIN wb", "PIN wc", "MOVE fb-wc BEFORE wb"])
+  for revision in 18..20 {
+    expect send(edit state, "UNPIN wb") == "OK {revision}"
+    expect pinned_rows(edit state) == ["wc"]
+  }
+}
+
+test "PIN and UNPIN refuse a name as DROP does" {
+  verb = each("PIN", "UNPIN")
+  var state = fresh_state(typed_day + ["FITTED floor-a", "FITTED wing-a", "START base"])
+  for name in ["base", "base#1", "nope", "-"] {
+    expect send(edit state, "{verb} {name}") == send(edit state, "DROP {name}")
+  }
+
+  for rest in ["", "wb wc", "wb UNCHECKED"] {
+    expect send(edit state, "{verb} {rest}") == "ERR syntax write {verb} run"
+  }
+}
