@@ -1,6 +1,6 @@
 // Works out the day's rows: those that have started, and then those to come.
 import ./builds { Build }
-import ./change_list { disturbed_slots, follow, Step, steps_between }
+import ./change_list { disturbed_slots, follow, minutes_for, Step, steps_between }
 import ./fitting { fits, holds_together }
 import ./pairs { drift_pair }
 import ./rejection { Rejection }
@@ -163,4 +163,22 @@ pub proof fn every_change_list_works(state: State, position: Size) {
         == state.runs.all[rows[position].run].build
       and every step in steps { state.catalog.has_in_slot(step.part, step.slot) }
   }
+}
+
+// ## Time
+
+pub data Timing {
+  changes: List<Int>,  // For each row, the minutes of part changes still to do before it.
+  to_come: Int,        // The minutes for all the rows that have yet to start, with their changes.
+}
+
+pub fn timing(state: State, rows: [Row]) -> Timing {
+  var changes = List<Int>(), to_come = 0
+  for position, row in rows {
+    change = minutes_for(state.catalog, steps_before(state, rows, position))
+    changes.push(change)
+    if position >= state.tunnel.started.size { to_come += change + row.minutes }
+  }
+
+  Timing { changes, to_come }
 }

@@ -39,11 +39,10 @@ fn build_lines(catalog: Catalog, build: Build) -> List<Text> {
 
 fn sheet_lines(state: State, now: Moment) -> List<Text> {
   day = plan.day(state)
-  var lines = List<Text>(), minutes_left = state.tunnel.minutes_left(now)
+  timing = plan.timing(state, day)
+  var lines = List<Text>()
   for position, row in day {
-    change_minutes = minutes_for(state.catalog, plan.steps_before(state, day, position))
-    if position >= state.tunnel.started.size { minutes_left += change_minutes + row.minutes }
-
+    change_minutes = timing.changes[position]
     var line = "{status(state, position)} {row.label(state.runs)}"
     line.add(" change:{change_minutes} minutes:{row.minutes} {pairs_of(state, day, position)}")
     if row.repeat is none {
@@ -54,6 +53,7 @@ fn sheet_lines(state: State, now: Moment) -> List<Text> {
     lines.push(line)
   }
 
+  minutes_left = state.tunnel.minutes_left(now) + timing.to_come
   ["left {minutes_left}", reference_line(state)] + lines + dropped_lines(state)
 }
 
