@@ -1,5 +1,6 @@
 // The commands that write. Each one edits a draft of the State, which is discarded if the command
 // is rejected, so a command doesn't have to undo its earlier edits.
+import ./arranging { arrange }
 import ./builds { no_changes, PartId }
 import ./catalog { Catalog, keeps_meanings, Part, Slot }
 import ./change_list { Action, after_step, is_possible, Step }
@@ -21,7 +22,7 @@ import ./tunnel { keeps_record }
 // Returns the reply. A command that ends with UNCHECKED may give up closing drift checks.
 pub fn run(edit state: State, command: Command, is_unchecked: Bool, now: Moment) -> Text {
   // **Reordering.** It changes nothing but the order, and so not what any run tests.
-  claim if command is :move(_, _) | :drop(_) | :pin(_, _) {
+  claim if command is :move(_, _) | :drop(_) | :pin(_, _) | :arrange {
     identical(state, State { ..old state, revision: state.revision, order: state.order })
   }
 
@@ -30,7 +31,7 @@ pub fn run(edit state: State, command: Command, is_unchecked: Bool, now: Moment)
   claim if succeeds and command is :drop(name) { is_dropped(old state, state, name) }
 
   // No other command loses a waiting run or shuffles the order.
-  claim if command is not :move(_, _) | :drop(_) | :add_run(_, _, _) | :start(_) {
+  claim if command is not :move(_, _) | :drop(_) | :arrange | :add_run(_, _, _) | :start(_) {
     state.order.waiting == old state.order.waiting
   }
 
@@ -163,6 +164,7 @@ fn carry_out(edit state: State, command: Command, now: Moment) -> Text {
     :move(name, place) => move(edit state, name, place)
     :drop(name) => _ = unlist(edit state, name)
     :pin(name, is_pinned) => set_pin(edit state, name, is_pinned)
+    :arrange => reply.add(" saved:{arrange(edit state)}")
     :reference(name, interval) => state.reference = Reference {
       run: state.runs.named(name),
       interval,

@@ -590,6 +590,7 @@ test "every short line gets a reply, and leaves a sheet that can be shown" {
     "DROP",
     "PIN",
     "UNPIN",
+    "ARRANGE",
     "REFERENCE",
     "REMOVED",
     "FITTED",

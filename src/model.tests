@@ -309,6 +309,37 @@ fn nearest(day: [ModelRow], at: Int, directions: [Int], build: Parts?) -> Text {
   "-"
 }
 
+// ## Arranging
+
+fn Model.comes_from(self, name: Str, other: Str) -> Bool {
+  base = @runs[name].base
+  base != "-" and (base == other or @comes_from(base, other))
+}
+
+pub fn Model.allows(self, order: [Text]) -> Bool {
+  if order.sorted() != @waiting.sorted() { return false }
+  for at, name in @waiting {
+    place = order.find(name) else return false
+    (were_before, are_before) = (@waiting[..at], order[..place])
+    if (at == 0 or at >= 60) and place != at { return false }
+    if @runs[name].is_pinned and are_before.sorted() != were_before.sorted() { return false }
+    if were_before.any(other => @comes_from(name, other) and not are_before.has(other)) {
+      return false
+    }
+  }
+
+  true
+}
+
+// The time left with this order, apart from the run in progress.
+pub fn Model.minutes_with(self, order: [Text]) -> Int {
+  model = Model { ..self, waiting: copy order }
+  day = model.day()
+  var minutes = 0
+  for at in @started.size..day.size { minutes += model.change_minutes(day, at) + day[at].minutes }
+  minutes
+}
+
 // ## What SHOW sends
 
 pub fn Model.show_parts(self) -> Text {

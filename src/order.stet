@@ -32,6 +32,12 @@ pub fn Order.insert(edit self, position: Size, run: RunId) {
   @waiting.insert(position, run)
 }
 
+pub fn Order.reorder(edit self, take waiting: List<RunId>) {
+  proved require is_permutation(waiting, @waiting)
+
+  @waiting = waiting
+}
+
 pub fn Order.set_pin(edit self, run: RunId, is_pinned: Bool) {
   require @waiting.has(run)
 

@@ -27,6 +27,7 @@ pub type Command =
   | move(run: Name, place: Place)
   | drop(run: Name)
   | pin(run: Name, is_pinned: Bool)
+  | arrange
   | reference(run: Name, interval: Interval)
   | report(action: Action, part: Name)
   | start(label: Text)
@@ -82,6 +83,7 @@ fn parse_command(words: [Str]) -> Command {
     ["DROP", run] => :drop(parse_name(run))
     ["PIN", run] => :pin(parse_name(run), is_pinned: true)
     ["UNPIN", run] => :pin(parse_name(run), is_pinned: false)
+    ["ARRANGE"] => :arrange
     ["REFERENCE", run, "EVERY", interval] => :reference(parse_name(run), parse_interval(interval))
     ["REMOVED", part] => :report(:remove, parse_name(part))
     ["FITTED", part] => :report(:fit, parse_name(part))
@@ -103,6 +105,7 @@ table usage(verb: Str) -> Str? {
   "DROP"      => "DROP run"
   "PIN"       => "PIN run"
   "UNPIN"     => "UNPIN run"
+  "ARRANGE"   => "ARRANGE"
   "REMOVED"   => "REMOVED part"
   "FITTED"    => "FITTED part"
   "START"     => "START run"

@@ -60,6 +60,13 @@ pub fn Runs.named(self, name: Name) -> RunId {
   @all.find_where(run => run.name == name) else fail Rejection(:missing, "no run {name}")
 }
 
+// Whether a run comes from another, directly or through any others.
+pub fn Runs.comes_from(self, id: RunId, ancestor: RunId) -> Bool {
+  var base = @all[id].description.base
+  while base is some(earlier) and earlier > ancestor { base = @all[earlier].description.base }
+  base == ancestor
+}
+
 pub fn Runs.add(edit self, name: Name, description: Description) -> RunId {
   require is_earlier(description.base, @all.size)
   claim if succeeds {

@@ -1,0 +1,111 @@
+import ./helpers { accept, fresh_state, send, slow_floor_car, typed_day }
+import ./model { Model }
+import ./sample_days { sample_day, SampleDay }
+
+fn waiting_names(state: State) -> List<Text> {
+  state.order.waiting.map(id => Text(state.runs.all[id].name))
+}
+
+fn rows(state: State) -> Text { plan.day(state).map(row => row.label(state.runs)).join(" ") }
+
+fn model_of(day: SampleDay) -> Model {
+  var model = Model {}
+  for line in day.lines {
+    expect model.send(line) is some(reply) and reply.starts_with("OK")
+  }
+
+  model
+}
+
+test "ARRANGE is accepted with nothing described, and takes no words" {
+  var state = State.new()
+  expect send(edit state, "ARRANGE") == "OK 1 saved:0"
+  expect send(edit state, "ARRANGE UNCHECKED") == "ERR syntax write ARRANGE"
+}
+
+test "the check refuses an order that breaks any one rule" {
+  // The runs are base, fb, wb, fb-wb, wc and fb-wc, and then 56 more.
+  var state = fresh_state(typed_day + ["PIN wc"])
+  expect is_allowed(state, [0, 2, 1, 3, 4, 5])
+  wrong: List<List<RunId>> = [
+    [0, 1, 2, 3, 4],     // A run is lost.
+    [0, 1, 1, 3, 4, 5],  // One takes another's place.
+    [0, 3, 2, 1, 4, 5],  // fb-wb is before fb.
+    [0, 1, 5, 3, 4, 2],  // wc has its place, but other runs before it.
+  ]
+  for order in wrong { expect not is_allowed(state, order) }
+
+  accept(edit state, ["UNPIN wc", "MOVE wb FIRST"])
+  expect not is_allowed(state, [0, 2, 1, 3, 4, 5])
+
+  for number in 0..56 { accept(edit state, ["RUN r{number} 1 from:base"]) }
+  for at in 58..61 {
+    var order = copy state.order.waiting
+    order.swap(at, at + 1)
+    expect is_allowed(state, order) == (at == 58)
+  }
+}
+
+// ## Long days
+
+test "only the first 60 runs are reordered" {
+  var state = fresh_state(slow_floor_car + ["REFERENCE base EVERY 500"])
+  for number in 1..=69 {
+    change = if number % 2 == 1 { "floor=floor-b" } else { "wing=wing-b" }
+    accept(edit state, ["RUN r{number} 10 from:base {change}"])
+  }
+
+  expect send(edit state, "ARRANGE") == "OK 79 saved:2552"
+  expect send(edit state, "SHOW sheet").starts_with("left 1252\n")
+  names = waiting_names(state)
+  expect Set.of(names[1..31]) == Set.of(List.filled_by(30, at => "r{1 + 2 * at}"))
+  expect Set.of(names[31..60]) == Set.of(List.filled_by(29, at => "r{2 + 2 * at}"))
+  expect rows(state).starts_with("base ")
+  expect rows(state).ends_with(" r60 r61 r62 r63 r64 r65 r66 r67 r68 r69 base#1")
+}
+
+// Every order that's made by taking a stretch out of `from..to`, and putting it back in there.
+fn with_a_stretch_moved(order: [Text], from: Size, to: Size) -> Set<List<Text>> {
+  var orders = Set<List<Text>>()
+  for start in from..to {
+    for end in start + 1..=to {
+      others = order[..start] + order[end..]
+      for place in from..=to - (end - start) {
+        orders.add(others[..place] + order[start..end] + others[place..])
+      }
+    }
+  }
+
+  orders
+}
+
+// Only the moves in `from..to` are tried.
+fn expect_no_quicker_move(day: SampleDay, from: Size, to: Size) {
+  var state = copy day.state
+  (model, garage) = (model_of(day), send(edit state, "SHOW garage"))
+  reply = send(edit state, "ARRANGE")
+  order = waiting_names(state)
+  minutes = model.minutes_with(order)
+  saved = model.minutes_with(model.waiting) - minutes
+
+  expect reply == "OK {model.revision + 1} saved:{saved}"
+  expect model.allows(order) and (saved > 0 or order == model.waiting)
+  expect send(edit state, "SHOW garage") == garage
+  for moved in with_a_stretch_moved(order, from, to) {
+    if model.allows(moved) { expect model.minutes_with(moved) >= minutes }
+  }
+
+  expect send(edit state, "ARRANGE").ends_with(" saved:0")
+}
+
+test "with over 14 runs, no allowed move of a stretch saves the model a minute" {
+  seed = each(0..40)
+  waiting = 15 + seed % 6
+  expect_no_quicker_move(sample_day(seed, waiting), 0, waiting)
+}
+
+test "nor does one around the 60th run, with the repeats among the later runs counted" {
+  seed = each(0..20)
+  waiting = 59 + seed
+  expect_no_quicker_move(sample_day(seed, waiting), 50, min(waiting, 62))
+}

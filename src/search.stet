@@ -1,0 +1,52 @@
+// Looks for a quick order of the runs on a course. A run is known by its present position, so the
+// present order is 0, 1, 2 and so on. Run 0 stays first.
+//
+// `stays_after` has, for each run, the set of runs that have to come before it.
+import ./course { Course }
+
+// A bit for each run.
+pub type RunSet = u64
+
+pub fn just(run: Size) -> RunSet { u64(1) << run }
+
+// Moves stretches of runs, each time saving a minute or more, until no such move is left.
+pub fn by_moving_stretches(course: Course, stays_after: [RunSet]) -> List<Size> {
+  var order = List.filled_by(stays_after.size, run => Size(run))
+  loop {
+    var has_changed = false
+    for from in 1..order.size {
+      Swap { middle, to } = best_swap(course, stays_after, order, from) else continue
+      order = order[..from] + order[middle..to] + order[from..middle] + order[to..]
+      has_changed = true
+    }
+
+    if not has_changed { return order }
+  }
+}
+
+// To move a stretch, either way, is to swap it with the stretch that it passes. These are
+// `from..middle` and `middle..to`.
+data Swap { middle: Size, to: Size }
+
+// The allowed swap that begins at `from` and saves the most, if any saves time.
+fn best_swap(course: Course, stays_after: [RunSet], order: [Size], from: Size) -> Swap? {
+  before = course.after_all(course.start, order[1..from])
+  var best: Swap? = none, least = course.total(course.after_all(before, order[from..]))
+  var delayed: RunSet = 0
+  for middle in from + 1..order.size {
+    delayed |= just(order[middle - 1])
+    var advanced = before
+    for to in middle + 1..=order.size {
+      run = order[to - 1]
+      if (stays_after[run] & delayed) != 0 { break }
+      advanced = course.after(advanced, run)
+
+      // A swap can shift every later repeat, so the whole rest of the order has to be timed.
+      swapped = course.after_all(advanced, order[from..middle])
+      minutes = course.total(course.after_all(swapped, order[to..]))
+      if minutes < least { (best, least) = (Swap { middle, to }, minutes) }
+    }
+  }
+
+  best
+}
