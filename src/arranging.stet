@@ -7,6 +7,7 @@ import ./search { just, RunSet }
 import ./state { State }
 
 const max_reordered = 60
+const max_for_quickest = 14
 
 // Returns the minutes that were saved.
 pub fn arrange(edit state: State) -> Int {
@@ -37,7 +38,13 @@ fn propose(state: State) -> List<RunId> {
     }
   }
 
-  positions = search.by_moving_stretches(Course(state, count), stays_after)
+  course = Course(state, count)
+  positions = if waiting.size <= max_for_quickest {
+    search.quickest(course, stays_after)
+  } else {
+    search.by_moving_stretches(course, stays_after)
+  }
+
   positions.map(at => waiting[at]) + waiting[count..]
 }
 

@@ -46,6 +46,76 @@ test "the check refuses an order that breaks any one rule" {
   }
 }
 
+// ## The quickest order
+
+test "the runs on one floor are put together, and a second ARRANGE saves nothing" {
+  var state = fresh_state(typed_day)
+  expect send(edit state, "SHOW sheet").starts_with("left 366\n")
+  for reply in ["OK 14 saved:162", "OK 15 saved:0"] {
+    expect send(edit state, "ARRANGE") == reply
+    expect rows(state) == "base fb fb-wb fb-wc wc base#1 wb base#2"
+    expect send(edit state, "SHOW sheet").starts_with("left 204\n")
+  }
+}
+
+test "mechanics who are halfway through a change are told the same after ARRANGE" {
+  var state = fresh_state(typed_day + ["FITTED floor-a", "FITTED wing-a", "START base"])
+  accept(edit state, ["FINISH base", "MOVE wc FIRST", "REMOVED wing-a"])
+  garage = "running -\nnext wc change:3\nfit wing-c wing"
+  expect send(edit state, "SHOW garage") == garage
+  expect send(edit state, "ARRANGE") == "OK 20 saved:156"
+  expect rows(state) == "base wc fb fb-wb fb-wc base#1 wb base#2"
+  expect send(edit state, "SHOW garage") == garage
+}
+
+test "a run stays after those that it comes from, even through a dropped one" {
+  var state = fresh_state(
+    slow_floor_car + [
+      "RUN wb 10 from:base wing=wing-b",
+      "RUN fb 10 from:base floor=floor-b",
+      "RUN wc 10 from:fb floor=floor-a wing=wing-c",
+      "RUN fb-wb 10 from:wc floor=floor-b wing=wing-b",
+      "RUN fb-wc 10 from:fb-wb wing=wing-c",
+    ]
+  )
+  expect send(edit state, "ARRANGE") == "OK 14 saved:84"
+  expect rows(state) == "base fb wc fb-wb fb-wc base#1 wb base#2"
+
+  accept(edit state, ["DROP fb-wb"])
+  expect send(edit state, "ARRANGE") == "OK 16 saved:0"
+
+  // Now it stands before them, and may go on either side.
+  accept(edit state, ["MOVE fb-wc BEFORE fb"])
+  expect send(edit state, "ARRANGE") == "OK 18 saved:10"
+  expect rows(state) == "base fb fb-wc wc wb base#1"
+}
+
+test "a run with the reference's build saves a repeat, and a tie keeps the earlier run first" {
+  var state = fresh_state(slow_floor_car + ["RUN check 10 from:base"])
+  accept(edit state, ["RUN wb 10 from:base wing=wing-b", "RUN wc 10 from:base wing=wing-c"])
+  expect send(edit state, "ARRANGE") == "OK 12 saved:10"
+  expect rows(state) == "base wb wc check"
+}
+
+fn expect_quickest(day: SampleDay) {
+  var state = copy day.state, model = model_of(day)
+  expect send(edit state, "ARRANGE") == model.send("ARRANGE")
+  expect send(edit state, "SHOW sheet") == model.show_sheet(model.day())
+}
+
+test "a short day gets the order that the model finds by trying them all" {
+  seed = each(0..300)
+  expect_quickest(sample_day(seed, 1 + seed % 8))
+}
+
+// The pins are for the model's sake.
+test "so does a day of 14 runs" {
+  var day = sample_day(each(0..60), 14)
+  names = waiting_names(day.state)
+  for at in [5, 10] { day.send("PIN {names[at]}") }
+  expect_quickest(day)
+}
+
 // ## Long days
 
 test "only the first 60 runs are reordered" {

@@ -3,7 +3,7 @@ import tasks
 import server/scenarios {
   checkpoint, power_loss, send_sigterm, set_disk_fault, start, wait, write_bytes, write_bytes_until,
 }
-import ./helpers { base_run, build_base, car_parts, morning }
+import ./helpers { base_run, build_base, car_parts, morning, typed_day }
 
 with scenarios
 
@@ -229,6 +229,32 @@ test "a new day waits for the closing repeat, even after a restart" {
     expect send("bo", "SHOW sheet").contains("\nwaiting base#1 ")
     expect send("bo", "REMOVED flap-b\nFITTED flap-a\nSTART base#1\nFINISH base#1\nNEWDAY")
       == "OK 19\nOK 20\nOK 21\nOK 22\nOK 23"
+  })
+}
+
+// ## Arranging
+
+// The names of the rows in a reply to SHOW.
+fn rows_in(sheet: Str) -> Text {
+  sheet.lines()[3..].map(line => line.words().list()[1]).join(" ")
+}
+
+test "a pin survives a restart and binds ARRANGE, whose order survives one too" {
+  with_server(() => {
+    expect send("ann", typed_day.join("\n")).ends_with("OK 13")
+    expect send("ann", "PIN fb-wb") == "OK 14"
+
+    power_loss()
+    start([])
+    expect send("bo", "ARRANGE") == "OK 15 saved:152"
+    sheet = send("bo", "SHOW sheet")
+    expect rows_in(sheet) == "base wb fb fb-wb fb-wc base#1 wc base#2"
+    expect sheet.contains(" from:fb wing=wing-b pinned\nwaiting fb-wc ")
+    expect send("bo", "UNPIN fb-wb\nARRANGE") == "OK 16\nOK 17 saved:10"
+
+    power_loss()
+    start([])
+    expect rows_in(send("cy", "SHOW sheet")) == "base fb fb-wb fb-wc wc base#1 wb base#2"
   })
 }
 

@@ -57,6 +57,10 @@ pub fn Model.send(edit self, line: Str) -> Text? {
 
   draft.revision += 1
   var reply = "OK {draft.revision}"
+  if line == "ARRANGE" {
+    reply.add(" saved:{@minutes_with(@waiting) - @minutes_with(draft.waiting)}")
+  }
+
   for name in @runs.keys() {
     if line.starts_with("EDIT") and draft.build(name) != @build(name) { reply.add(" {name}") }
   }
@@ -91,6 +95,7 @@ fn Model.carry_out(edit self, words: [Str]) {
       insist(@waiting.has(name))
       @runs[name].is_pinned = words[0] == "PIN"
     }
+    ["ARRANGE"] => @waiting = @quickest_order()
     ["REFERENCE", name, "EVERY", interval] => {
       insist(@runs.has(name))
       @reference = name
@@ -338,6 +343,31 @@ pub fn Model.minutes_with(self, order: [Text]) -> Int {
   var minutes = 0
   for at in @started.size..day.size { minutes += model.change_minutes(day, at) + day[at].minutes }
   minutes
+}
+
+// Every order of these runs, sorted by where their runs stand in this one.
+fn orders_of(names: [Text]) -> List<List<Text>> {
+  if names.is_empty() { return [[]] }
+  names.flat_map(first => orders_of(names.filter(it => it != first)).map(rest => [first] + rest))
+}
+
+// This tries every order, so it's only for a few runs. Nothing can pass the first run or a pinned
+// one, which lets it take more if they have pins among them.
+pub fn Model.quickest_order(self) -> List<Text> {
+  var orders: List<List<Text>> = [[]], free = List<Text>()
+  for at, name in @waiting {
+    if at > 0 and not @runs[name].is_pinned {
+      free.push(name)
+      continue
+    }
+
+    orders = orders.flat_map(start => orders_of(free).map(middle => start + middle + [name]))
+    free.clear()
+  }
+
+  orders = orders.flat_map(start => orders_of(free).map(end => start + end))
+  orders.retain(order => @allows(order))
+  orders.min_by(order => @minutes_with(order)) else panic("the present order is allowed")
 }
 
 // ## What SHOW sends

@@ -63,7 +63,7 @@ fn maybe_unchecked() -> Str { sim.one_of(["", " UNCHECKED"]) }
 
 fn an_edit(model: Model) -> Text {
   base = if Sim.below(6) == 0 { "-" } else { a_run() }
-  match Sim.below(13) {
+  match Sim.below(14) {
     0..=3 => "RUN {a_run()} {Sim.below(20)} from:{base} {a_change(model)}"
     4 | 5 => "EDIT {a_run()} {a_change(model)}{maybe_unchecked()}"
     6 => "EDIT {a_run()} from:{base}{maybe_unchecked()}"
@@ -72,6 +72,7 @@ fn an_edit(model: Model) -> Text {
     9 => "MOVE {a_run()} {sim.one_of(["FIRST", "LAST"])}"
     10 => "DROP {a_run()}"
     11 => "{sim.one_of(["PIN", "UNPIN"])} {a_run()}"
+    12 => "ARRANGE"
     else => "REFERENCE {a_run()} EVERY {1 + Sim.below(3)}{maybe_unchecked()}"
   }
 }

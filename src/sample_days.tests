@@ -40,7 +40,7 @@ pub fn sample_day(seed: Int, waiting: Size) -> SampleDay {
 }
 
 // A command that's refused is left out.
-fn SampleDay.send(edit self, line: Str) {
+pub fn SampleDay.send(edit self, line: Str) {
   if send(edit @state, line).starts_with("OK") { @lines.push(line) }
 }
 

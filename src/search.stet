@@ -2,12 +2,61 @@
 // present order is 0, 1, 2 and so on. Run 0 stays first.
 //
 // `stays_after` has, for each run, the set of runs that have to come before it.
-import ./course { Course }
+import ./course { Course, Progress }
 
 // A bit for each run.
 pub type RunSet = u64
 
 pub fn just(run: Size) -> RunSet { u64(1) << run }
+
+// ## The quickest order
+
+// Of orders that are equally quick, this returns the one with the earlier run where they first
+// differ. Its time and memory double with each run.
+pub fn quickest(course: Course, stays_after: [RunSet]) -> List<Size> {
+  var known = Map<Point, Choice>()
+  var order: List<Size> = [0], placed = just(0), progress = course.start
+  while best_choice(course, stays_after, placed, progress, edit known).next is some(run) {
+    order.push(run)
+    placed |= just(run)
+    progress = course.after(progress, run)
+  }
+
+  order
+}
+
+// All that the rest of an order depends on.
+data Point { placed: RunSet, last: Size, unchecked: Size }
+
+// The run to take next, if any is left, and the least minutes from here to the end of the day.
+data Choice { next: Size?, minutes: Int }
+
+fn best_choice(
+  course: Course,
+  stays_after: [RunSet],
+  placed: RunSet,
+  progress: Progress,
+  edit known: Map<Point, Choice>,
+) -> Choice {
+  point = Point { placed, last: progress.last, unchecked: progress.unchecked }
+  if known.get(point) is some(choice) { return choice }
+
+  here = Progress { ..progress, minutes: 0 }
+  var best: Choice? = none
+  for run, earlier in stays_after {
+    if (placed & just(run)) != 0 or (earlier & ~placed) != 0 { continue }
+    next = course.after(here, run)
+    rest = best_choice(course, stays_after, placed | just(run), next, edit known)
+    minutes = next.minutes + rest.minutes
+    if best is not some(other) or minutes < other.minutes { best = Choice { next: run, minutes } }
+  }
+
+  choice = best else Choice { next: none, minutes: course.total(here) }
+  known[point] = choice
+  choice
+}
+
+// ## A good order of more runs
 
 // Moves stretches of runs, each time saving a minute or more, until no such move is left.
 pub fn by_moving_stretches(course: Course, stays_after: [RunSet]) -> List<Size> {
