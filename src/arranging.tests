@@ -19,6 +19,7 @@ fn model_of(day: SampleDay) -> Model {
 
 test "ARRANGE is accepted with nothing described, and takes no words" {
   var state = State.new()
+  expect send(edit state, "SHOW arranged") == "left 0\nreference - every:4"
   expect send(edit state, "ARRANGE") == "OK 1 saved:0"
   expect send(edit state, "ARRANGE UNCHECKED") == "ERR syntax write ARRANGE"
 }
@@ -153,12 +154,14 @@ fn with_a_stretch_moved(order: [Text], from: Size, to: Size) -> Set<List<Text>> 
 fn expect_no_quicker_move(day: SampleDay, from: Size, to: Size) {
   var state = copy day.state
   (model, garage) = (model_of(day), send(edit state, "SHOW garage"))
+  preview = send(edit state, "SHOW arranged")
   reply = send(edit state, "ARRANGE")
   order = waiting_names(state)
   minutes = model.minutes_with(order)
   saved = model.minutes_with(model.waiting) - minutes
 
   expect reply == "OK {model.revision + 1} saved:{saved}"
+  expect send(edit state, "SHOW sheet") == preview
   expect model.allows(order) and (saved > 0 or order == model.waiting)
   expect send(edit state, "SHOW garage") == garage
   for moved in with_a_stretch_moved(order, from, to) {

@@ -258,7 +258,53 @@ test "a pin survives a restart and binds ARRANGE, whose order survives one too" 
   })
 }
 
+test "SHOW arranged changes nothing, and is what the sheet and its mirror show after ARRANGE" {
+  with_server(() => {
+    expect send("ann", typed_day.join("\n")).ends_with("OK 13")
+    first = send("engineer", "WATCH sheet")
+    preview = send("ann", "SHOW arranged")
+    expect preview.starts_with("LINES 10\nleft 204\n")
+    expect rows_in(preview) == "base fb fb-wb fb-wc wc base#1 wb base#2"
+    expect send("ann", "SHOW sheet").contains("\nleft 366\n")
+    expect receive("engineer") == ""
+
+    expect send("ann", "ARRANGE") == "OK 14 saved:162"
+    expect send("ann", "SHOW sheet") == preview
+    expect_mirrors("sheet", "{first}\n{receive("engineer")}")
+    expect send("ann", "ARRANGE") == "OK 15 saved:0"
+    expect send("ann", "WATCH arranged") == "ERR syntax write WATCH sheet|garage"
+  })
+}
+
+test "SHOW arranged follows each change, and counts down during a run" {
+  with_server(() => {
+    expect send("ann", typed_day.join("\n")).ends_with("OK 13")
+    expect send("ann", "SHOW arranged").contains("\nleft 204\n")
+    expect send("bo", "PIN fb-wb\nFITTED floor-a\nFITTED wing-a\nSTART base").ends_with("OK 17")
+
+    // Now fb is first, so the pinned run has it and wb before it, in that order.
+    expect send("ann", "SHOW arranged").contains("\nleft 264\n")
+    wait(61s)
+    expect send("ann", "SHOW arranged").contains("\nleft 263\n")
+  })
+}
+
 // ## Races and failures
+
+test "when two ARRANGEs race a pin and a preview, each works from the day as it then is" {
+  with_server(() => {
+    expect send("setup", typed_day.join("\n")).ends_with("OK 13")
+    lines = ["ARRANGE", "ARRANGE ", "PIN fb-wb", "SHOW arranged"]
+    replies = simulate(only: [], () => tasks.map(lines, line => send(line, line)))
+    (saved, left) = if replies[2] == "OK 14" { (152, 214) } else { (162, 204) }
+    expect replies[..2].map(reply => reply.cut(':').1 else "").sorted() == ["0", "{saved}"]
+    expect send("checker", "SHOW sheet").contains("\nleft {left}\n")
+
+    // Before either, the preview has no pin.
+    preview = replies[3]
+    expect preview.contains("\nleft {if preview.contains(" pinned") { left } else { 204 }}\n")
+  })
+}
 
 test "when a start races a reorder and an edit, the run that starts is the car that's there" {
   with_server(() => {

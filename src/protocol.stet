@@ -13,7 +13,7 @@ pub type Request =
   | command(command: Command, is_unchecked: Bool)
 
 // These can be large or mirrored, so clients share one copy of each.
-pub type View = sheet | garage | parts
+pub type View = sheet | arranged | garage | parts
 
 // These have at most two lines for each slot.
 pub type Query = car | build(run: Name) | repeat_build(label: Text) | changes(label: Text)
@@ -50,6 +50,7 @@ pub fn parse(line: [u8]) -> Request {
   words = text.words().list()
   match words[..] {
     ["SHOW", "sheet"] => :show(:sheet)
+    ["SHOW", "arranged"] => :show(:arranged)
     ["SHOW", "garage"] => :show(:garage)
     ["SHOW", "parts"] => :show(:parts)
     ["SHOW", "car"] => :look_up(:car)
@@ -96,7 +97,7 @@ fn parse_command(words: [Str]) -> Command {
 }
 
 table usage(verb: Str) -> Str? {
-  "SHOW"      => "SHOW sheet|garage|car|parts, or SHOW build|changes run"
+  "SHOW"      => "SHOW sheet|arranged|garage|car|parts, or SHOW build|changes run"
   "SLOT"      => "SLOT name [ON slot]"
   "PART"      => "PART name slot minutes [needs:part|part]... [clashes:part]..."
   "RUN"       => "RUN name minutes [from:run] [slot=part]..."

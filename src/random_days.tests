@@ -26,6 +26,8 @@ fn Game.send(edit self, line: Str) -> Bool {
 fn Game.compare_views(edit self) {
   day = @model.day()
   expect send(edit @state, "SHOW sheet") == @model.show_sheet(day)
+  arranged = Model { ..@model, waiting: @model.quickest_order() }
+  expect send(edit @state, "SHOW arranged") == arranged.show_sheet(arranged.day())
   expect send(edit @state, "SHOW garage") == @model.show_garage(day)
   expect send(edit @state, "SHOW car") == @model.show_build(@model.car)
   expect send(edit @state, "SHOW parts") == @model.show_parts()

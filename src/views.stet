@@ -1,4 +1,5 @@
 // What clients are shown, as lines of text.
+import ./arranging { arrange }
 import ./builds { Build }
 import ./catalog { Catalog, Part, Slot }
 import ./change_list { minutes_for, Step }
@@ -12,6 +13,7 @@ import ./state { State }
 pub fn show(state: State, view: View, now: Moment) -> List<Text> {
   match view {
     :sheet => sheet_lines(state, now)
+    :arranged => sheet_lines(arranged(state), now)
     :garage => garage_lines(state)
     :parts => catalog_lines(state.catalog)
   }
@@ -55,6 +57,12 @@ fn sheet_lines(state: State, now: Moment) -> List<Text> {
 
   minutes_left = state.tunnel.minutes_left(now) + timing.to_come
   ["left {minutes_left}", reference_line(state)] + lines + dropped_lines(state)
+}
+
+fn arranged(state: State) -> State {
+  var draft = copy state
+  _ = arrange(edit draft)
+  draft
 }
 
 fn reference_line(state: State) -> Text {
