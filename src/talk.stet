@@ -21,6 +21,9 @@ pub const options: listener.Options = listener.Options {
   read_timeout: 1m,
   shutdown_timeout: 4s,
   memory_per_connection: 64 << 10,
+
+  // If a crowd were let in one at a time between changes, each would need its own SHOW arranged.
+  queues_new_callers: false,
 }
 
 pub fn handle_connection(edit connection: listener.Connection) {

@@ -1,8 +1,10 @@
 // Fills every quota of the built server, with the longest names and the most rules, and then
 // reorders the day while many mirrors watch, and shows it to many clients at once. The day before
-// that ends with the most drift checks owed. It prints how long each stage takes.
+// that ends with the most drift checks owed. It also arranges a day of 14 runs, and the largest
+// day. It prints how long each stage takes.
 import exec
 import net
+import random
 import settings
 import server/listener
 
@@ -132,6 +134,101 @@ fn show_to_crowd(port: net.Port, view: Str, size: Int) {
   sockets.clear()
 }
 
+fn build_with(version_for: fn(Int) -> Int) -> Text {
+  List
+    .filled_by(slot_count, slot => " {slot_name(slot)}={part_name(slot, version_for(slot))}")
+    .join("")
+}
+
+// Returns the minutes left, and all of the lines.
+fn read_sheet(edit client: listener.Connection, view: Str) -> (Int, List<Text>) {
+  client.send("SHOW {view}\n")
+  size = read_line(edit client).trim_prefix("LINES ").to_int() else panic("no size")
+  var lines = List<Text>()
+  for _ in 0..size { lines.push(read_line(edit client)) }
+  (lines[0].trim_prefix("left ").to_int() else panic("no time left"), lines)
+}
+
+fn preview_and_arrange(edit client: listener.Connection, port: net.Port) {
+  (before, _) = read_sheet(edit client, "sheet")
+  began = Clock.monotonic()
+  (after, preview) = read_sheet(edit client, "arranged")
+  check_quick("SHOW arranged", began)
+  preview_during_changes(edit client, port, preview.size)
+
+  sent = Clock.monotonic()
+  client.send("ARRANGE\n")
+  reply = read_line(edit client)
+  check_quick("ARRANGE", sent)
+  if after >= before or not reply.ends_with(" saved:{before - after}") {
+    panic("the day went from {before} to {after} minutes, and ARRANGE got {reply}")
+  }
+
+  if read_sheet(edit client, "sheet").1 != preview { panic("the sheet isn't what was shown") }
+}
+
+// A crowd of new clients asks while one change after another puts the shared copy out of date.
+fn preview_during_changes(edit client: listener.Connection, port: net.Port, size: Int) {
+  client.send("UNPIN {run_name(0)}\n".repeat(reader_count))
+  _ = read_line(edit client)
+
+  began = Clock.monotonic()
+  var sockets = List<net.Conn>(), readers = List<listener.Connection>()
+  for _ in 0..reader_count {
+    socket = net.connect("127.0.0.1", port)
+    var reader = listener.wrap_outgoing(socket.id(), 60s)
+    reader.send("SHOW arranged\n")
+    sockets.push(socket)
+    readers.push(reader)
+  }
+
+  for edit reader in readers {
+    if read_line(edit reader) != "LINES {size}" { panic("the preview has the wrong size") }
+  }
+
+  check_quick("SHOW arranged for 100 clients", began)
+  for edit reader in readers {
+    for _ in 0..size { _ = read_line(edit reader) }
+  }
+
+  for _ in 1..reader_count { _ = read_line(edit client) }
+  sockets.clear()
+}
+
+fn check_quick(request: Str, began: MonotonicTime) {
+  elapsed = Clock.monotonic() - began
+  Console.print("  {request}: {elapsed}")
+  if elapsed > 2s { panic("{request} took over two seconds") }
+}
+
+fn arrange_all_runs(edit client: listener.Connection, port: net.Port) {
+  ask(edit client, "MOVE {run_name(run_count - 1)} LAST", "OK")
+  ask(edit client, "REFERENCE {run_name(0)} EVERY 4", "OK")
+
+  // The first 60 no longer come from each other, and so may go in any order.
+  var rng = random.new(1)
+  for run in 1..60 {
+    changes = build_with(slot => if slot < run % 7 { 0 } else { rng.below(19) })
+    ask(edit client, "EDIT {run_name(run)} from:-{changes}", "OK")
+  }
+
+  preview_and_arrange(edit client, port)
+}
+
+// Runs with the reference's build leave the most ways for the repeats to fall.
+fn arrange_day_of_14(edit client: listener.Connection, port: net.Port) {
+  var rng = random.new(1)
+  for run in 0..14 {
+    changes = build_with(_ => if run < 4 { 0 } else { rng.below(19) })
+    ask(edit client, "RUN {run_name(run)} 1440{changes}", "OK")
+  }
+
+  ask(edit client, "REFERENCE {run_name(0)} EVERY 9", "OK")
+  preview_and_arrange(edit client, port)
+  for run in 0..14 { ask(edit client, "DROP {run_name(run)}", "OK") }
+  ask(edit client, "NEWDAY", "OK")
+}
+
 fn timed<E>(stage: Str, work: fn() fails E) {
   began = Clock.monotonic()
   work()
@@ -156,11 +253,13 @@ fn main() {
   var client = listener.wrap_outgoing(socket.id(), 60s)
   timed("2,000 parts", () => describe_car(edit client))
   timed("499 checks owed", () => owe_every_check(edit client))
+  timed("14 runs arranged", () => arrange_day_of_14(edit client, port))
   timed("500 runs", () => describe_runs(edit client))
   timed("a reorder, with 50 mirrors", () => reorder_under_mirrors(edit client, port))
   timed("the sheet, for 100 clients", () => show_to_crowd(port, "sheet", 2 * run_count + 1))
   catalog_size = slot_count + slot_count * parts_per_slot
   timed("the catalog, for 100 clients", () => show_to_crowd(port, "parts", catalog_size))
+  timed("500 runs arranged", () => arrange_all_runs(edit client, port))
 
   if exec.stop(server, :term, 10s) is not :exited(0) { panic("the server didn't stop cleanly") }
 }
