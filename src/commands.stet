@@ -1,11 +1,12 @@
 // The commands that write. Each one edits a draft of the State, which is discarded if the command
 // is rejected, so a command doesn't have to undo its earlier edits.
-import ./arranging { arrange }
+import ./arranging { arrange, keeps_the_rules, minutes_to_come }
 import ./builds { no_changes, PartId }
 import ./catalog { Catalog, keeps_meanings, Part, Slot }
 import ./change_list { Action, after_step, is_possible, Step }
 import ./drift { keeps_closing_checks }
 import ./fitting { find_misfit }
+import ./order { Order }
 import ./plan
 import ./protocol { Command, FitRules, Place, RunEdit }
 import ./rejection { Rejection }
@@ -46,21 +47,28 @@ pub fn run(edit state: State, command: Command, is_unchecked: Bool, now: Moment)
     succeeds
   }
 
+  // **Arranging.** It's never refused, and leaves an allowed order of the same runs.
+  claim if is_sound(old state) and command is :arrange { succeeds }
+  claim if command is :arrange { keeps_the_rules(old state, state.order.waiting) }
+
+  // The day is no longer, the reply says just what was saved, and only a saving changes the order.
+  claim if succeeds and command is :arrange {
+    saved = minutes_to_come(old state) - minutes_to_come(state)
+    saved >= 0
+      and result == "OK {state.revision}" + " saved:{saved}"
+      and (saved > 0 or state.order.waiting == old state.order.waiting)
+  }
+
   // **Pins.** PIN and UNPIN are accepted for just the waiting runs.
   claim if is_sound(old state) and command is :pin(name, _) {
     succeeds == is_waiting(old state, name)
   }
 
   // They mark only the run that they name. Otherwise a run keeps its pin as long as it's waiting.
-  claim if succeeds {
-    every id: RunId {
-      state.order.pinned.has(id)
-        == if command is :pin(name, is_pinned) and state.runs.id_of(name) == id {
-          is_pinned
-        } else {
-          (old state).order.pinned.has(id) and state.order.waiting.has(id)
-        }
-    }
+  claim if succeeds and command is :pin(name, is_pinned) {
+    is_pin_set(old state, state, name, is_pinned)
+  } else if succeeds {
+    pins_follow_runs(old state.order, state.order)
   }
 
   // **New runs.** RUN adds one to the end of the list, with the given name and length.
@@ -363,7 +371,24 @@ spec fn is_moved(before: State, after: State, name: Name, place: Place) -> Bool 
     }
 }
 
+// No run gains a pin, and one only loses it by leaving the list.
+spec fn pins_follow_runs(before: Order, after: Order) -> Bool {
+  every id: RunId {
+    after.pinned.has(id) == (before.pinned.has(id) and after.waiting.has(id))
+  }
+}
+
+// Only that run's pin changes.
+spec fn is_pin_set(before: State, after: State, name: Name, is_pinned: Bool) -> Bool {
+  every id: RunId {
+    after.order.pinned.has(id)
+      == if before.runs.id_of(name) == id { is_pinned } else { before.order.pinned.has(id) }
+  }
+}
+
 fn unlist(edit state: State, name: Name) -> RunId {
+  claim pins_follow_runs(old state.order, state.order)
+
   id = state.runs.named(name)
   state.runs.check_not_started(id)
   state.order.remove(id)
@@ -373,6 +398,7 @@ fn unlist(edit state: State, name: Name) -> RunId {
 // This also puts a dropped run back on the list.
 fn move(edit state: State, name: Name, place: Place) {
   claim if succeeds { is_moved(old state, state, name, place) }
+  claim if succeeds { pins_follow_runs(old state.order, state.order) }
   claim if succeeds and lists_agree(old state) { lists_agree(state) }
   claim if is_sound(old state) and is_plain_move(old state, name, place) {
     succeeds and all_fit(state)
@@ -454,6 +480,7 @@ spec fn is_next_started(before: State, after: State, label: Str) -> Bool {
 // The client names the run, so that a reorder which it hasn't seen can't start a different one.
 fn start(edit state: State, label: Str, now: Moment) {
   claim if succeeds { is_next_started(old state, state, label) }
+  claim if succeeds { pins_follow_runs(old state.order, state.order) }
   claim if plan.day(old state) returns rows {
     succeeds == is_startable(old state, rows, label)
       and (fails or state.tunnel.running() == rows[old state.tunnel.started.size])

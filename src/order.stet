@@ -14,9 +14,26 @@ pub Order is store.Row
 
 pub fn Order.new() -> Order { Order {} }
 
+// A run is found where it stands in any list that has the same runs as this.
+pub proof fn found_in_place(order: Order, runs: [RunId], at: Size) {
+  require is_permutation(runs, order.waiting) and at < runs.size
+  claim runs.find(runs[at]) == at
+
+  run = runs[at]
+  prove order.waiting.has(run)
+  prove order.waiting.count(each => each == run) == 1
+  prove runs.count(each => each == run) == 1 by { permutation_count_of(runs, order.waiting, run) }
+  prove runs == runs[..at] + [run] + runs[at + 1..]
+  prove runs[..at].count(each => each == run) == 0
+}
+
 // The run loses its pin. Does nothing if it isn't waiting.
 pub fn Order.remove(edit self, run: RunId) {
   claim @waiting == (old @waiting).filter(each => each != run)
+  claim every each: RunId {
+    @pinned.has(each) == (each != run and (old @pinned).has(each))
+  }
+
   claim if (old @waiting).first() == run { old @waiting == [run] + @waiting }
 
   prove if @waiting.first() == run { @waiting.filter(each => each != run) == @waiting[1..] }
@@ -40,6 +57,10 @@ pub fn Order.reorder(edit self, take waiting: List<RunId>) {
 
 pub fn Order.set_pin(edit self, run: RunId, is_pinned: Bool) {
   require @waiting.has(run)
+  claim @waiting == old @waiting
+  claim every each: RunId {
+    @pinned.has(each) == if each == run { is_pinned } else { (old @pinned).has(each) }
+  }
 
   if is_pinned { @pinned.push_unique(run) } else { @pinned.retain(each => each != run) }
 }

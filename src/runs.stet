@@ -60,10 +60,27 @@ pub fn Runs.named(self, name: Name) -> RunId {
   @all.find_where(run => run.name == name) else fail Rejection(:missing, "no run {name}")
 }
 
-// Whether a run comes from another, directly or through any others.
+// Whether `base` is that run, or comes from it, directly or through any others.
+pub spec fn Runs.leads_back_to(self, base: RunId?, ancestor: RunId) -> Bool {
+  decreases (base else -1) + 1
+  claim if result { base is some(later) and later >= ancestor }
+
+  id = base else return false
+  if id == ancestor { return true }
+  next = @all.get(id)?.description.base else return false
+  next < id and @leads_back_to(next, ancestor)
+}
+
 pub fn Runs.comes_from(self, id: RunId, ancestor: RunId) -> Bool {
+  claim result == @leads_back_to(@all[id].description.base, ancestor)
+
   var base = @all[id].description.base
-  while base is some(earlier) and earlier > ancestor { base = @all[earlier].description.base }
+  while base is some(earlier) and earlier > ancestor {
+    invariant @leads_back_to(base, ancestor) == @leads_back_to(@all[id].description.base, ancestor)
+
+    base = @all[earlier].description.base
+  }
+
   base == ancestor
 }
 

@@ -31,6 +31,7 @@ data Point { placed: RunSet, last: Size, unchecked: Size }
 // The run to take next, if any is left, and the least minutes from here to the end of the day.
 data Choice { next: Size?, minutes: Int }
 
+// allow(may-not-terminate): Each call places one more of the runs.
 fn best_choice(
   course: Course,
   stays_after: [RunSet],
