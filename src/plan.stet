@@ -4,7 +4,7 @@ import ./change_list { disturbed_slots, follow, minutes_for, Step, steps_between
 import ./fitting { fits, holds_together }
 import ./pairs { drift_pair }
 import ./rejection { Rejection }
-import ./repeats { is_covered, with_repeats }
+import ./repeats { is_covered, row_after, with_repeats }
 import ./rows { Row }
 import ./runs { keeps_names, RunId }
 import ./soundness { all_fit, is_sound, parts_are_known }
@@ -49,6 +49,13 @@ pub fn day(state: State) -> List<Row> {
 
   // The reference car ends the list.
   claim if result.last() is some(last) { last.build == state.runs.all[state.reference.run].build }
+
+  // Of the waiting runs, only the first has a say in which row is next.
+  claim if not state.runs.all.is_empty() and state.order.waiting.first() is some(first) {
+    (started, reference) = (state.tunnel.started, row_for(state, state.reference.run))
+    result.get(started.size)
+      == row_after(started, row_for(state, first), reference, state.reference.interval)
+  }
 
   if state.runs.all.is_empty() { return [] }
   with_repeats(

@@ -27,6 +27,15 @@ spec fn wastes_no_repeat(rows: [Row], from: Size) -> Bool {
   }
 }
 
+// What comes next depends on the first waiting row, and on none of the others.
+pub spec fn row_after(started: [Row], first: Row, reference: Row, interval: Int) -> Row {
+  is_fresh = any near in 0..started.size {
+    near >= started.size - interval and started[near].build == reference.build
+  }
+
+  if is_fresh or first.build == reference.build { first } else { next_repeat(started, reference) }
+}
+
 // Returns the whole day: the rows that have started, and then the waiting ones with repeats.
 pub fn with_repeats(
   started: [Row],
@@ -46,6 +55,10 @@ pub fn with_repeats(
   claim if result.last() is some(last) { last.build == reference.build }
   claim wastes_no_repeat(result, started.size)
 
+  claim if waiting.first() is some(first) {
+    result.get(started.size) == row_after(started, first, reference, interval)
+  }
+
   var rows = copy started
   for done, row in waiting {
     invariant rows.size >= started.size and rows[..started.size] == started
@@ -56,6 +69,11 @@ pub fn with_repeats(
 
     invariant every at in started.size..rows.size { comes_from(rows[at], waiting, reference) }
     invariant wastes_no_repeat(rows, started.size)
+    invariant if done == 0 {
+      rows == started
+    } else {
+      rows.get(started.size) == row_after(started, waiting[0], reference, interval)
+    }
 
     is_due = not rows.last_items(interval).any(each => each.build == reference.build)
     if is_due and row.build != reference.build { rows.push(next_repeat(rows, reference)) }

@@ -1,5 +1,5 @@
 // What clients are shown, as lines of text.
-import ./arranging { arrange }
+import ./arranging { arrange, keeps_the_rules }
 import ./builds { Build }
 import ./catalog { Catalog, Part, Slot }
 import ./change_list { minutes_for, Step }
@@ -8,6 +8,7 @@ import ./plan
 import ./protocol { Query, View }
 import ./rows { Row }
 import ./runs { Description }
+import ./soundness { is_sound }
 import ./state { State }
 
 pub fn show(state: State, view: View, now: Moment) -> List<Text> {
@@ -122,6 +123,22 @@ fn garage_lines(state: State) -> List<Text> {
   steps = plan.steps_before(state, day, position)
   [running, "next {next.label(state.runs)} change:{minutes_for(state.catalog, steps)}"]
     + steps.map(step => step_line(state.catalog, step))
+}
+
+// **Arranging.** The mechanics are told just the same if only the runs after the first are
+// reordered, which is all that ARRANGE does.
+pub proof fn garage_goes_by_first_run(before: State, after: State) {
+  require is_sound(before) and keeps_the_rules(before, after.order.waiting)
+  require identical(after, State { ..before, revision: after.revision, order: after.order })
+
+  claim if garage_lines(before) returns was and garage_lines(after) returns now { now == was }
+
+  position = before.tunnel.started.size
+  prove after.order.waiting.first() == before.order.waiting.first()
+  prove if before.order.waiting.is_empty() { identical(after.order.waiting, before.order.waiting) }
+  prove if plan.day(before) returns was and plan.day(after) returns now {
+    now.get(position) == was.get(position)
+  }
 }
 
 // A later row's change list, so that the mechanics can get its parts ready.
