@@ -20,10 +20,6 @@ pub proof fn found_in_place(order: Order, runs: [RunId], at: Size) {
   claim runs.find(runs[at]) == at
 
   run = runs[at]
-  prove order.waiting.has(run)
-  prove order.waiting.count(each => each == run) == 1
-  prove runs.count(each => each == run) == 1 by { permutation_count_of(runs, order.waiting, run) }
-  prove runs == runs[..at] + [run] + runs[at + 1..]
   prove runs[..at].count(each => each == run) == 0
 }
 
