@@ -1,6 +1,6 @@
 # Wind Tunnel Run Sheet
 
-A TCP server for a shared list of wind tunnel runs. Each run is an earlier run with a few parts changed. The server works out every full build, checks that its parts fit, and inserts repeats of the reference car. Whenever someone edits or reorders the list, it rewrites the mechanics' change list, the comparison pairs and the time left, and pushes them to everyone who is watching.
+A TCP server for a shared list of wind tunnel runs. Each run is an earlier run with a few parts changed. The server works out every full build, checks that its parts fit, and inserts repeats of the reference car. Whenever someone edits or reorders the list, it rewrites the mechanics' change list, the comparison pairs and the time left, and pushes them to everyone who is watching. It can also arrange the waiting runs to save tunnel time.
 
     stet build
     tmp/main --listen 127.0.0.1:7000 --data data
@@ -53,6 +53,54 @@ The mechanics build the car and the first run starts. Meanwhile, someone changes
     waiting big-flap change:14 minutes:8 against:base#1 drift:base,base#1 from:base flap=flap-b
     waiting base#1 change:3 minutes:10 against:- drift:base,-
 
+## Saving tunnel time
+On a fresh server, here's a day that was typed as it was thought of. It would take 366 minutes, mostly in floor changes.
+
+    SLOT floor
+    SLOT wing
+    PART floor-a floor 20
+    PART floor-b floor 20
+    PART wing-a wing 2
+    PART wing-b wing 2
+    PART wing-c wing 3
+    RUN base 10 floor=floor-a wing=wing-a
+    RUN fb 10 from:base floor=floor-b
+    RUN wb 10 from:base wing=wing-b
+    RUN fb-wb 10 from:fb wing=wing-b
+    RUN wc 10 from:base wing=wing-c
+    RUN fb-wc 10 from:fb wing=wing-c
+
+The result of fb-wb is urgent, so pin it, look at the order that the server finds, and take it.
+
+    > PIN fb-wb
+    OK 14
+    > SHOW arranged
+    LINES 10
+    left 214
+    reference base every:4
+    waiting base change:22 minutes:10 against:- drift:-,base#1 from:- floor=floor-a wing=wing-a
+    waiting wb change:4 minutes:10 against:base drift:base,base#1 from:base wing=wing-b
+    waiting fb change:44 minutes:10 against:base drift:base,base#1 from:base floor=floor-b
+    waiting fb-wb change:4 minutes:10 against:fb drift:base,base#1 from:fb wing=wing-b pinned
+    waiting fb-wc change:5 minutes:10 against:fb drift:base,base#1 from:fb wing=wing-c
+    waiting base#1 change:45 minutes:10 against:- drift:base,base#2
+    waiting wc change:5 minutes:10 against:base#1 drift:base#1,base#2 from:base wing=wing-c
+    waiting base#2 change:5 minutes:10 against:- drift:base#1,-
+    > ARRANGE
+    OK 15 saved:152
+
+ARRANGE only chooses among orders that keep these rules. "Runs" are the waiting ones, without repeats.
+1. The first run stays first, since the mechanics may be working toward it.
+2. A pinned run keeps the same runs before it, and the same runs after it.
+3. A run that now stands after one that it comes from, directly or through any others (dropped ones too), stays after it. If it now stands before that run, it may go on either side.
+4. Only the first 60 runs are reordered. Any others stay where they are.
+
+An order's time is the `left` that the sheet would show, repeats included, and the order changes only if that saves at least a minute. With up to 14 runs waiting, ARRANGE takes the quickest allowed order. Of two that are equally quick, it takes the one with the run that now stands earlier, at the first place where they differ.
+
+**With more than 14 runs waiting, the order may not be the quickest.** It's one in which no allowed move of one run, or of one unbroken stretch of runs, would save anything. The same day always gives the same order.
+
+Pins bind only ARRANGE. MOVE can still move a pinned run, which stays pinned, or take another past it. A run loses its pin when it starts or is dropped.
+
 ## The protocol
 A request is one line of words. A name is up to 32 letters, digits, `.`, `_` or `-`, and doesn't begin with `-`.
 
@@ -65,18 +113,21 @@ A request is one line of words. A name is up to 32 letters, digits, `.`, `_` or 
 | `EDIT run [minutes:n] [from:run] [slot=part]... [UNCHECKED]` | Revises a run. `slot=^` goes back to what its base has, and `from:-` to a bare car. The reply names each run whose build is altered. |
 | `MOVE run FIRST\|LAST`, `MOVE run BEFORE\|AFTER run` | Reorders the list, or puts a dropped run back on it. |
 | `DROP run` | Takes a run off the list. Other runs can still come from it. |
+| `PIN run`, `UNPIN run` | Marks or unmarks a waiting run, which ARRANGE won't take another past. |
+| `ARRANGE` | Reorders the waiting runs to save time, even during a run. The reply ends with `saved:n`, the minutes by which `left` fell. |
 | `REFERENCE run EVERY n [UNCHECKED]` | Chooses the reference car, and how many runs may pass between its measurements. |
 | `REMOVED part`, `FITTED part` | Reports what a mechanic has done. |
 | `START row`, `FINISH row` | Starts the next row, once the car is its build, and ends it. A repeat has a name like `base#1`. |
 | `NEWDAY [UNCHECKED]` | Forgets the runs, once none is waiting, running or owed a drift check. The parts and the car stay. |
 | `SHOW sheet\|garage\|car\|parts` | Shows the list, the next change list, the car as it stands, or the catalog. |
+| `SHOW arranged` | Shows the sheet that ARRANGE would leave now, and changes nothing. |
 | `SHOW build run\|repeat` | Shows a run's full build, or that of a repeat on the sheet. A repeat that has started shows what it measured, and one that's waiting shows the reference car. |
 | `SHOW changes row` | Shows the change list that leads to a row. |
 | `WATCH sheet\|garage` | Mirrors that view on this connection, in place of any other. Commands still work. |
 
 A command gets `OK revision` once it's on disk, and SHOW gets `LINES n` followed by n lines. A refusal is `ERR reason detail` and changes nothing ([the reasons](src/rejection.stet)). After `ERR down` or no reply, a command may have been saved, or may still be on its way to the disk, so look before you send it again. The server closes the connection after `ERR down`, a line that's too long, or one that isn't a command.
 
-**The sheet** begins with the minutes left and the reference. Then each row is `done`, `running` or `waiting`, and dropped runs come last. `change` is the minutes of part changes still to do before the row. `against` is the nearest measurement of the build that it came from, and `drift` is the reference car's measurements on either side of it. `-` means that there's none.
+**The sheet** begins with the minutes left and the reference. Then each row is `done`, `running` or `waiting`, and dropped runs come last. `change` is the minutes of part changes still to do before the row. `against` is the nearest measurement of the build that it came from, and `drift` is the reference car's measurements on either side of it. `-` means that there's none. A pinned run's line ends with `pinned`.
 
 **Closing drift checks.** A row that's running or done is *owed a check* if it started under the present reference car, isn't that car itself, and no row with that car's build has started since. The reference car is a build, whichever run has it. While any row is owed a check, NEWDAY is refused, and so is a REFERENCE or an EDIT after which the reference car would be another build. The reply is `ERR drift` and the owed rows, in the order that they started. Any other refusal comes first.
 
@@ -86,11 +137,17 @@ To change the reference in the middle of a day without losing a check, wait unti
 
 **Quotas:** 100 slots, 2,000 parts that each name up to 32 others, 500 runs and 2,000 started rows a day, 1,440 minutes for a run or a part, and 8,192 bytes in a line.
 
-Clients that stall at different revisions each hold a copy of the sheet for up to a minute, so with 100 of them on the largest day in 128 MiB, a new `SHOW sheet` has its connection reset, though edits and the garage still work.
+ARRANGE and `SHOW arranged` took about a tenth of a second on the largest days that were tried, and other requests wait meanwhile. Clients share one `SHOW arranged` for each change.
+
+Data that was saved before there were pins opens with none. An older server can't be counted on to open data that this one has saved.
+
+Clients that stall at different revisions each hold a copy of the sheet, or the arranged one, for up to a minute, so with 100 of them on the largest day in 128 MiB, a new `SHOW sheet` has its connection reset, though edits and the garage still work.
 
 ## What's proved
 - **Change lists.** Following the next change list turns the car as it stands into exactly the next build, and each later list does the same from the row before it. Each step is possible in its turn, and no part is touched unless it or something under it has to change. Between runs, a mechanic's report of such a step is accepted and is done to the car, which no other command changes.
-- **Reordering.** MOVE puts a run just where it's told to, and DROP takes just that run off. The others stay in their order, and nothing but the order changes. Any waiting run can be moved or dropped, and only RUN and START also touch the order. Wherever a waiting row is, it has its run's minutes and its run's build, which is its base's build with its own changes.
+- **Reordering.** MOVE puts a run just where it's told to, and DROP takes just that run off. The others stay in their order, and nothing but the order changes. Any waiting run can be moved or dropped, and only RUN, START and ARRANGE also touch the order. Wherever a waiting row is, it has its run's minutes and its run's build, which is its base's build with its own changes.
+- **Arranging.** ARRANGE is never refused, and changes nothing but the order of the waiting runs. `saved` is the fall in the minutes for the rows to come, by the sum that the sheet's `left` uses. If the first run stays first, as it has to, the garage's lines are just the same afterward. That the order is allowed and no slower is checked on every call, as below.
+- **Pins.** PIN and UNPIN are accepted for exactly the waiting runs, and change only that run's pin. Otherwise no run gains a pin, and one loses it exactly when it stops waiting.
 - **New runs.** RUN adds its run to the end of the list, with the name and the minutes that it was sent, and leaves the other runs as they were. After that, only an EDIT changes what it tests.
 - **Starting.** START is accepted exactly when it names the next row, the tunnel is idle, the car is that row's build and the day has room. It records that row, and unless it's a repeat, freezes that very run and takes it out of the order. Throughout a run, the car is exactly that row's build, and only a FINISH that names the row ends it.
 - **Started runs.** A run that has started is never waiting, and is recorded once, with its build. No command but NEWDAY changes it or that record, and NEWDAY is refused while a row is in progress or a run other than a repeat is waiting. The day's rows begin with the record, unchanged.
@@ -104,6 +161,8 @@ Clients that stall at different revisions each hold a copy of the sheet for up t
 
 **Checked on every command:** the parts of every waiting run and of the reference car fit together, or the command is refused. The check itself is proved to pass exactly the builds that fit, and to cover every row to come.
 
-**Where the proofs stop.** Apart from the one on batches, they begin at a parsed command, and end at rows, steps and pairs, before those become text. They say nothing of a call that panics. Many rest on [facts about the whole state](src/soundness.stet), which are proved of a new server and kept by every change that's saved, but aren't checked again when the data is read from disk.
+**Checked on every ARRANGE and `SHOW arranged`:** a new order has the same runs, keeps the four rules and saves at least a minute. Otherwise the request panics, which closes its connection and saves nothing. The check is proved to pass exactly the allowed orders, and it's proved that ARRANGE can't get around it. That the search always passes it is only tested.
 
-**Only tested:** parsing, including where `UNCHECKED` may stand, that RUN stores its base and its changes, that EDIT, REFERENCE, SLOT and PART store what they were sent, that those five and SCRAP, FINISH and NEWDAY are accepted when they should be, the text that's sent, the change minutes and the time left, how repeats are numbered and that there are no more than needed, that no request panics, that a refusal changes nothing, that SHOW and the mirrors get the latest shared copy of a view, that updates reach every mirror, and that confirmed commands survive a crash. Random days send every command that writes to both the code and a plain model, and compare every view after each turn. Other tests cover races, disk faults, and a day with the most slots, parts and runs on the built server, where 100 clients ask for it at once in 128 MiB.
+**Where the proofs stop.** Apart from those on batches, `saved` and the garage's lines, they begin at a parsed command, and end at rows, steps and pairs, before those become text. They say nothing of a call that panics. Many rest on [facts about the whole state](src/soundness.stet), which are proved of a new server and kept by every change that's saved, but aren't checked again when the data is read from disk.
+
+**Only tested:** parsing, including where `UNCHECKED` may stand, that RUN stores its base and its changes, that EDIT, REFERENCE, SLOT and PART store what they were sent, that those five and SCRAP, FINISH and NEWDAY are accepted when they should be, the text that's sent, the change minutes and the time left, that ARRANGE finds the quickest order of up to 14 runs and breaks ties as it should, that with more no move of a stretch would save time, that `SHOW arranged` is the sheet that ARRANGE leaves, that both answer within two seconds, how repeats are numbered and that there are no more than needed, that no request panics, that a refusal changes nothing, that SHOW and the mirrors get the latest shared copy of a view, that updates reach every mirror, and that confirmed commands survive a crash. Random days send every command that writes to both the code and a plain model, and compare every view after each turn. The model arranges a short day by trying every order. Other tests cover races, disk faults, and a day with the most slots, parts and runs on the built server, where 100 clients ask for it at once in 128 MiB.
