@@ -294,6 +294,7 @@ fn add_run(edit state: State, name: Name, minutes: Minutes, edits: [RunEdit]) {
 
   blank = Description { minutes, base: none, changes: no_changes }
   id = state.runs.add(name, with_edits(state, blank, edits))
+  prove if parts_are_known(old state) { state.catalog.has_parts_of(state.runs.all[id].build) }
 
   // allow(slow-guard): A day has at most 500 runs.
   state.order.insert(state.order.waiting.size, id)
