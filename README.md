@@ -165,4 +165,4 @@ Clients that stall at different revisions each hold a copy of the sheet, or the 
 
 **Where the proofs stop.** Apart from those on batches, `saved` and the garage's lines, they begin at a parsed command, and end at rows, steps and pairs, before those become text. They say nothing of a call that panics. Many rest on [facts about the whole state](src/soundness.stet), which are proved of a new server and kept by every change that's saved, but aren't checked again when the data is read from disk.
 
-**Only tested:** parsing, including where `UNCHECKED` may stand, that RUN stores its base and its changes, that EDIT, REFERENCE, SLOT and PART store what they were sent, that those five and SCRAP, FINISH and NEWDAY are accepted when they should be, the text that's sent, the change minutes and the time left, that ARRANGE finds the quickest order of up to 14 runs and breaks ties as it should, that with more no move of a stretch would save time, that `SHOW arranged` is the sheet that ARRANGE leaves, that both answer within two seconds, how repeats are numbered and that there are no more than needed, that no request panics, that a refusal changes nothing, that SHOW and the mirrors get the latest shared copy of a view, that updates reach every mirror, and that confirmed commands survive a crash. Random days send every command that writes to both the code and a plain model, and compare every view after each turn. The model arranges a short day by trying every order. Other tests cover races, disk faults, and a day with the most slots, parts and runs on the built server, where 100 clients ask for it at once in 128 MiB.
+**Only tested:** parsing, including where `UNCHECKED` may stand, that RUN stores its base and its changes, that EDIT, REFERENCE, SLOT and PART store what they were sent, that those five and SCRAP, FINISH and NEWDAY are accepted when they should be, the text that's sent, the change minutes and the time left, that ARRANGE finds the quickest order of up to 14 runs and breaks ties as it should, that with more no move of a stretch would save time, that `SHOW arranged` is the sheet that ARRANGE leaves, that both answer within two seconds, how repeats are numbered and that there are no more than needed, that no request panics, that a refusal changes nothing, that SHOW and the mirrors get the latest shared copy of a view, that updates reach every mirror, and that confirmed commands survive a crash. Random days send every command that writes to both the code and a plain model, and compare every view after each turn, or for `SHOW arranged`, each turn that saves a change. The model arranges a short day by trying every order. Other tests cover races, disk faults, and a day with the most slots, parts and runs on the built server, where 100 clients ask for it at once in 128 MiB.

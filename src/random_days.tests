@@ -26,8 +26,6 @@ fn Game.send(edit self, line: Str) -> Bool {
 fn Game.compare_views(edit self) {
   day = @model.day()
   expect send(edit @state, "SHOW sheet") == @model.show_sheet(day)
-  arranged = Model { ..@model, waiting: @model.quickest_order() }
-  expect send(edit @state, "SHOW arranged") == arranged.show_sheet(arranged.day())
   expect send(edit @state, "SHOW garage") == @model.show_garage(day)
   expect send(edit @state, "SHOW car") == @model.show_build(@model.car)
   expect send(edit @state, "SHOW parts") == @model.show_parts()
@@ -39,6 +37,11 @@ fn Game.compare_views(edit self) {
     expect send(edit @state, "SHOW build {row.label}") == @model.show_build(row.build)
     expect send(edit @state, "SHOW changes {row.label}") == @model.show_changes(day, at)
   }
+}
+
+fn Game.compare_arranged(edit self) {
+  arranged = Model { ..@model, waiting: @model.quickest_order() }
+  expect send(edit @state, "SHOW arranged") == arranged.show_sheet(arranged.day())
 }
 
 // ## Random commands
@@ -151,8 +154,10 @@ test "days of edits, reorders and part changes agree with the model" {
     for line in first_lines { expect game.send(line) }
     for _ in 0..2 {
       for _ in 0..100 {
+        revision = game.model.revision
         game.take_turn()
         game.compare_views()
+        if game.model.revision != revision { game.compare_arranged() }  // It's slow to work out.
       }
 
       game.begin_new_day()
