@@ -111,6 +111,7 @@ A request is one line of words. A name is up to 32 letters, digits, `.`, `_` or 
 | `SCRAP part` | Forgets a part that nothing refers to. |
 | `RUN name minutes [from:run] [slot=part]...` | Adds a run to the end of the list. `slot=-` leaves a slot empty. With no `from`, it starts from a bare car. |
 | `EDIT run [minutes:n] [from:run] [slot=part]... [UNCHECKED]` | Revises a run. `slot=^` goes back to what its base has, and `from:-` to a bare car. The reply names each run whose build is altered. |
+| `SWAP part spare [UNCHECKED]` | Puts the spare in that part's place in every run that hasn't started, even a dropped one. The reply names each run whose build is altered. |
 | `MOVE run FIRST\|LAST`, `MOVE run BEFORE\|AFTER run` | Reorders the list, or puts a dropped run back on it. |
 | `DROP run` | Takes a run off the list. Other runs can still come from it. |
 | `PIN run`, `UNPIN run` | Marks or unmarks a waiting run, which ARRANGE won't take another past. |
@@ -129,7 +130,7 @@ A command gets `OK revision` once it's on disk, and SHOW gets `LINES n` followed
 
 **The sheet** begins with the minutes left and the reference. Then each row is `done`, `running` or `waiting`, and dropped runs come last. `change` is the minutes of part changes still to do before the row. `against` is the nearest measurement of the build that it came from, and `drift` is the reference car's measurements on either side of it. `-` means that there's none. A pinned run's line ends with `pinned`.
 
-**Closing drift checks.** A row that's running or done is *owed a check* if it started under the present reference car, isn't that car itself, and no row with that car's build has started since. The reference car is a build, whichever run has it. While any row is owed a check, NEWDAY is refused, and so is a REFERENCE or an EDIT after which the reference car would be another build. The reply is `ERR drift` and the owed rows, in the order that they started. Any other refusal comes first.
+**Closing drift checks.** A row that's running or done is *owed a check* if it started under the present reference car, isn't that car itself, and no row with that car's build has started since. The reference car is a build, whichever run has it. While any row is owed a check, NEWDAY is refused, and so is a REFERENCE, an EDIT or a SWAP after which the reference car would be another build. The reply is `ERR drift` and the owed rows, in the order that they started. Any other refusal comes first.
 
 To change the reference in the middle of a day without losing a check, wait until the next measurement of the old car has started. To have that sooner, put a run with its build first, as with `RUN check 10 from:base` and `MOVE check FIRST`, and change the reference once that has started. If the old car can't be built again, end the command with `UNCHECKED`, which waives this refusal and no other.
 
@@ -148,7 +149,7 @@ Clients that stall at different revisions each hold a copy of the sheet, or the 
 - **Reordering.** MOVE puts a run just where it's told to, and DROP takes just that run off. The others stay in their order, and nothing but the order changes. Any waiting run can be moved or dropped, and only RUN, START and ARRANGE also touch the order. Wherever a waiting row is, it has its run's minutes and its run's build, which is its base's build with its own changes.
 - **Arranging.** ARRANGE is never refused, and changes nothing but the order of the waiting runs. `saved` is the fall in the minutes for the rows to come, by the sum that the sheet's `left` uses. If the first run stays first, as it has to, the garage's lines are just the same afterward. That the order is allowed and no slower is checked on every call, as below.
 - **Pins.** PIN and UNPIN are accepted for exactly the waiting runs, and change only that run's pin. Otherwise no run gains a pin, and one loses it exactly when it stops waiting.
-- **New runs.** RUN adds its run to the end of the list, with the name and the minutes that it was sent, and leaves the other runs as they were. After that, only an EDIT changes what it tests.
+- **New runs.** RUN adds its run to the end of the list, with the name and the minutes that it was sent, and leaves the other runs as they were. After that, only an EDIT or a SWAP changes what it tests.
 - **Starting.** START is accepted exactly when it names the next row, the tunnel is idle, the car is that row's build and the day has room. It records that row, and unless it's a repeat, freezes that very run and takes it out of the order. Throughout a run, the car is exactly that row's build, and only a FINISH that names the row ends it.
 - **Started runs.** A run that has started is never waiting, and is recorded once, with its build. No command but NEWDAY changes it or that record, and NEWDAY is refused while a row is in progress or a run other than a repeat is waiting. The day's rows begin with the record, unchanged.
 - **Repeats.** The list ends with the reference car. Every row to come either measures that car, or has both halves of its drift pair, with the first no more than the interval before it. Repeats don't disturb the order of the runs.

@@ -76,8 +76,12 @@ pub fn run(edit state: State, command: Command, is_unchecked: Bool, now: Moment)
     is_added(old state, state, name, minutes)
   }
 
-  // What a run tests changes only by an EDIT.
-  claim if command is not :add_run(_, _, _) | :edit_run(_, _, _) | :start(_) | :new_day {
+  // What a run tests changes only by an EDIT or a SWAP.
+  claim if command is not :add_run(_, _, _)
+      | :edit_run(_, _, _)
+      | :swap(_, _)
+      | :start(_)
+      | :new_day {
     state.runs == old state.runs
   }
 
@@ -168,6 +172,9 @@ fn carry_out(edit state: State, command: Command, now: Moment) -> Text {
       for id in edit_run(edit state, name, minutes, edits) {
         reply.add(" {state.runs.all[id].name}")
       }
+    }
+    :swap(part, spare) => {
+      for id in swap_part(edit state, part, spare) { reply.add(" {state.runs.all[id].name}") }
     }
     :move(name, place) => move(edit state, name, place)
     :drop(name) => _ = unlist(edit state, name)
@@ -316,6 +323,14 @@ fn edit_run(edit state: State, name: Name, minutes: Minutes?, edits: [RunEdit]) 
   }
 
   altered
+}
+
+// Returns the runs whose builds are altered.
+fn swap_part(edit state: State, part_name: Name, spare_name: Name) -> List<RunId> {
+  (part, spare) = (state.catalog.part_named(part_name), state.catalog.part_named(spare_name))
+  slot = state.catalog.part(part).slot
+  state.catalog.check_slot(spare, slot)
+  state.runs.swap_part(slot, part, spare)
 }
 
 fn with_edits(state: State, original: Description, edits: [RunEdit]) -> Description {

@@ -1,6 +1,7 @@
 import tasks
 import ./helpers {
-  accept, base_run, build_base, car_parts, example_day, morning, run_big_flap, send, state_after,
+  accept, base_run, build_base, car_parts, day_with_spare, example_day, morning, run_big_flap, send,
+  state_after,
 }
 
 // ## The catalog
@@ -459,7 +460,7 @@ test "every other refusal comes before drift, and UNCHECKED doesn't waive it" {
   expect send(edit state, "NEWDAY{word}") == "ERR busy a run is in progress"
 }
 
-test "UNCHECKED is only the last word of three commands, and can still be a name" {
+test "UNCHECKED is only the last word of four commands, and can still be a name" {
   var state = new_server_after(morning)
   for line in [
     "NEWDAY UNCHECKED UNCHECKED",
@@ -511,6 +512,170 @@ test "a repeat's build is found only by its whole name, and only during its day"
 
   accept(edit state, ["DROP new-wing", "DROP {name}", "NEWDAY"])
   expect build_of(edit state, "base#1").starts_with("ERR missing")
+}
+
+// ## Swapping a part
+
+// The sheet's line for a row or a dropped run.
+fn line_for(edit state: State, label: Str) -> Text {
+  sheet = send(edit state, "SHOW sheet")
+  sheet.lines()[2..].first_where(line => line.words().get(1) == label)
+    else panic("the sheet has no such row")
+}
+
+test "a swap reaches every run that has the part, whether it names it or not" {
+  var state = new_server_after(day_with_spare)
+  expect send(edit state, "SWAP wing-a spare") == "OK 12 base fb back"
+  expect send(edit state, "SHOW sheet") == """
+    left 153
+    reference base every:4
+    waiting base change:23 minutes:10 against:- drift:-,back from:- floor=floor-a wing=spare
+    waiting fb change:40 minutes:10 against:base drift:base,back from:base floor=floor-b
+    waiting wb change:45 minutes:10 against:back drift:base,back from:base wing=wing-b
+    waiting back change:5 minutes:10 against:wb drift:base,- from:wb wing=spare
+    """
+  expect_replies(edit state, [
+    ("SHOW build fb", "floor=floor-b\nwing=spare"),
+    ("SWAP wing-a spare", "OK 13"),
+    ("SCRAP wing-a", "OK 14"),
+  ])
+}
+
+test "a swap leaves the car to the mechanics, and isn't remembered" {
+  var state = new_server_after(day_with_spare + ["FITTED floor-a", "FITTED wing-a"])
+  expect_replies(edit state, [
+    ("SWAP wing-a spare", "OK 14 base fb back"),
+    ("SHOW car", "floor=floor-a\nwing=wing-a"),
+    ("SHOW garage", "running -\nnext base change:5\nremove wing-a wing\nfit spare wing"),
+    ("RUN late 10 from:base wing=wing-a", "OK 15"),
+    ("SHOW build late", "floor=floor-a\nwing=wing-a"),
+  ])
+}
+
+test "a swap reaches dropped runs, and keeps pins" {
+  var state = new_server_after(day_with_spare + ["DROP back", "PIN fb"])
+  expect send(edit state, "SWAP wing-a spare UNCHECKED") == "OK 14 base fb back"
+  expect line_for(edit state, "fb").ends_with(" from:base floor=floor-b pinned")
+  expect send(edit state, "SHOW sheet").ends_with("\ndropped back minutes:10 from:wb wing=spare")
+}
+
+test "a part that needs the broken one doesn't accept the spare until it's described again" {
+  var state = new_server_after(day_with_spare + ["PART floor-b floor 20 needs:wing-a"])
+  expect_replies(edit state, [
+    ("SWAP wing-a spare", "ERR misfit in fb, floor-b needs wing-a"),
+    ("SWAP wing-a spare UNCHECKED", "ERR misfit in fb, floor-b needs wing-a"),
+    ("SHOW build base", "floor=floor-a\nwing=wing-a"),
+    ("PART floor-b floor 20 needs:wing-a|spare", "OK 13"),
+    ("SWAP wing-a spare", "OK 14 base fb back"),
+  ])
+}
+
+test "a dropped run needn't fit with the spare until it's put back" {
+  var state = new_server_after(day_with_spare + ["PART floor-b floor 20 needs:wing-a", "DROP fb"])
+  expect_replies(edit state, [
+    ("SWAP wing-a spare", "OK 14 base fb back"),
+    ("MOVE fb LAST", "ERR misfit in fb, floor-b needs wing-a"),
+  ])
+}
+
+test "a bad swap is told why, and one with nothing to do leaves the sheet as it was" {
+  var state = new_server_after(day_with_spare)
+  sheet = send(edit state, "SHOW sheet")
+  usage = "ERR syntax write SWAP part spare [UNCHECKED]"
+  expect sheet.starts_with("left 150\n")
+  expect_replies(edit state, [
+    ("SWAP wing-a floor-b", "ERR slot floor-b goes in floor"),
+    ("SWAP spare floor-b", "ERR slot floor-b goes in floor"),
+    ("SWAP nope spare", "ERR missing no part nope"),
+    ("SWAP wing-a nope", "ERR missing no part nope"),
+    ("SWAP nope nope", "ERR missing no part nope"),
+    ("SWAP wing-a", usage),
+    ("SWAP wing-a spare wing-b", usage),
+    ("SWAP wing-a spare UNCHECKED UNCHECKED", usage),
+    ("SWAP wing-a wing-a", "OK 12"),
+    ("SWAP spare wing-b", "OK 13"),
+    ("SHOW sheet", sheet),
+  ])
+}
+
+test "a part or its spare can be called UNCHECKED" {
+  var state = new_server_after(day_with_spare)
+  expect_replies(edit state, [
+    ("SWAP wing-b UNCHECKED", "ERR missing no part UNCHECKED"),
+    ("PART UNCHECKED wing 1", "OK 12"),
+    ("SWAP wing-b UNCHECKED", "OK 13 wb"),
+    ("SWAP UNCHECKED spare", "OK 14 wb"),
+    ("SWAP spare UNCHECKED UNCHECKED", "OK 15 wb"),
+  ])
+}
+
+test "a swap can turn a run into the reference car" {
+  var state = new_server_after(day_with_spare)
+  expect send(edit state, "SWAP wing-b wing-a") == "OK 12 wb"
+  expect time_left(edit state) == "left 142"
+  expect line_for(edit state, "wb").ends_with(" from:base wing=wing-a")
+  expect pairs_of(edit state, "fb") == "against:base drift:base,wb"
+}
+
+// Revision 14.
+const base_running: List<Str> = day_with_spare + ["FITTED floor-a", "FITTED wing-a", "START base"]
+
+test "a part can be swapped during a run" {
+  var state = new_server_after(base_running)
+  expect_replies(edit state, [
+    ("SWAP wing-b spare", "OK 15 wb"),
+    ("SHOW build wb", "floor=floor-a\nwing=spare"),
+    ("SHOW build back", "floor=floor-a\nwing=wing-a"),
+  ])
+}
+
+test "a started run keeps the broken part, and only runs that have it from there gain the spare" {
+  var state = new_server_after(
+    base_running
+      + ["RUN child 5 from:fb", "RUN bare 5 from:base wing=-", "RUN off 5 from:base", "DROP off"]
+  )
+  sheet = send(edit state, "SHOW sheet")
+  expect_replies(edit state, [
+    ("SWAP wing-a wing-a", "OK 19"),
+    ("SHOW sheet", sheet),
+    ("SWAP wing-a spare", "OK 20 fb back child off"),
+    ("SHOW build base", "floor=floor-a\nwing=wing-a"),
+    ("SHOW build child", "floor=floor-b\nwing=spare"),
+    ("SCRAP wing-a", "ERR used wing-a is on the car or in one of the day's builds"),
+  ])
+  for (run, description) in [
+    ("base", "- floor=floor-a wing=wing-a"),
+    ("fb", "base floor=floor-b wing=spare"),
+    ("child", "fb"),
+    ("bare", "base wing=-"),
+    ("off", "base wing=spare"),
+  ] {
+    expect line_for(edit state, run).ends_with(" from:{description}")
+  }
+
+  expect pairs_of(edit state, "fb").starts_with("against:base ")
+}
+
+test "the repeats of a started reference keep the broken part until there's a new reference" {
+  var state = new_server_after(base_running + ["SWAP wing-a spare"])
+  expect rows(edit state, "waiting") == "fb wb back base#1"
+  expect build_of(edit state, "base#1") == "floor=floor-a wing=wing-a"
+  accept(edit state, ["RUN mended 10 from:base wing=spare", "REFERENCE mended EVERY 4"])
+  expect rows(edit state, "waiting") == "mended#1 fb wb back mended"
+  expect build_of(edit state, "mended#1") == "floor=floor-a wing=spare"
+}
+
+test "while a check is owed, a swap is refused just when it reaches the reference's build" {
+  var state = new_server_after(morning_on_a_repeat + ["PART flap-c flap 1", "PART wing-c wing 1"])
+  expect_replies(edit state, [
+    ("SWAP flap-a flap-b", "ERR misfit in new-wing, flap-b needs wing-a"),
+    ("SWAP flap-a flap-c", "ERR drift big-flap"),
+    ("SWAP flap-a flap-a", "OK 21"),
+    ("SWAP wing-b wing-c", "OK 22 new-wing"),
+    ("SWAP flap-a flap-c UNCHECKED", "OK 23 base new-wing"),
+    ("SHOW build base#1", "wing=wing-a\nflap=flap-a"),
+    ("SHOW build base#2", "wing=wing-a\nflap=flap-c"),
+  ])
 }
 
 // ## Time
@@ -586,6 +751,7 @@ test "every short line gets a reply, and leaves a sheet that can be shown" {
     "SCRAP",
     "RUN",
     "EDIT",
+    "SWAP",
     "MOVE",
     "DROP",
     "PIN",

@@ -24,6 +24,7 @@ pub type Command =
   | scrap(part: Name)
   | add_run(name: Name, minutes: Minutes, edits: List<RunEdit>)
   | edit_run(name: Name, minutes: Minutes?, edits: List<RunEdit>)
+  | swap(part: Name, spare: Name)
   | move(run: Name, place: Place)
   | drop(run: Name)
   | pin(run: Name, is_pinned: Bool)
@@ -59,7 +60,7 @@ pub fn parse(line: [u8]) -> Request {
     ["SHOW", "changes", label] => :look_up(:changes(label))
     ["WATCH", "sheet"] => :watch(:sheet)
     ["WATCH", "garage"] => :watch(:garage)
-    ["NEWDAY" | "REFERENCE" | "EDIT", .., "UNCHECKED"] =>
+    ["NEWDAY" | "REFERENCE" | "EDIT", .., "UNCHECKED"] | ["SWAP", _, _, "UNCHECKED"] =>
       :command(parse_command(words[..words.size - 1]), is_unchecked: true)
     else => :command(parse_command(words), is_unchecked: false)
   }
@@ -77,6 +78,7 @@ fn parse_command(words: [Str]) -> Command {
       (minutes, edits) = parse_edits(words[2..])
       :edit_run(parse_name(name), minutes, edits)
     }
+    ["SWAP", part, spare] => :swap(parse_name(part), parse_name(spare))
     ["MOVE", run, "FIRST"] => :move(parse_name(run), :first)
     ["MOVE", run, "LAST"] => :move(parse_name(run), :last)
     ["MOVE", run, "BEFORE", other] => :move(parse_name(run), :before(parse_name(other)))
@@ -102,6 +104,7 @@ table usage(verb: Str) -> Str? {
   "PART"      => "PART name slot minutes [needs:part|part]... [clashes:part]..."
   "RUN"       => "RUN name minutes [from:run] [slot=part]..."
   "EDIT"      => "EDIT run [minutes:n] [from:run] [slot=part]... [UNCHECKED]"
+  "SWAP"      => "SWAP part spare [UNCHECKED]"
   "MOVE"      => "MOVE run FIRST|LAST, or MOVE run BEFORE|AFTER run"
   "DROP"      => "DROP run"
   "PIN"       => "PIN run"

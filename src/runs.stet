@@ -1,7 +1,7 @@
 // The day's runs in the order that they were described, and the full build of each. The order that
 // they're run in is kept elsewhere, so it can't affect a build.
 import server/store
-import ./builds { bare_car, Build, Changes, with_changes }
+import ./builds { bare_car, Build, Changes, PartId, SlotId, with_changes }
 import ./rejection { Rejection }
 import ./terms { Minutes, Name }
 
@@ -120,6 +120,27 @@ pub fn Runs.revise(edit self, id: RunId, description: Description) -> List<RunId
     build = resolve(@all, @all[later].description)
     if build != @all[later].build { altered.push(later) }
     @all[later].build = build
+  }
+
+  altered
+}
+
+// Puts the spare in the part's place in every run that hasn't started, and returns the runs whose
+// builds that alters.
+pub fn Runs.swap_part(edit self, slot: SlotId, part: PartId, spare: PartId) -> List<RunId> {
+  if part == spare { return [] }
+  var altered = List<RunId>()
+  for id in 0..@all.size {
+    if @all[id].has_started or @all[id].build[slot] != part { continue }
+
+    // Its base has had its turn, so this run only needs to name the spare if it named the part, or
+    // has it from a run that has started.
+    if resolve(@all, @all[id].description)[slot] == part {
+      @all[id].description.changes[slot] = :fit(spare)
+    }
+
+    @all[id].build[slot] = spare
+    altered.push(id)
   }
 
   altered
