@@ -61,8 +61,9 @@ pub fn Model.send(edit self, line: Str) -> Text? {
     reply.add(" saved:{@minutes_with(@waiting) - @minutes_with(draft.waiting)}")
   }
 
+  names_builds = line.starts_with("EDIT") or line.starts_with("SWAP")
   for name in @runs.keys() {
-    if line.starts_with("EDIT") and draft.build(name) != @build(name) { reply.add(" {name}") }
+    if names_builds and draft.build(name) != @build(name) { reply.add(" {name}") }
   }
 
   self = draft
@@ -86,6 +87,7 @@ fn Model.carry_out(edit self, words: [Str]) {
       if @reference == "-" { @reference = name }
     }
     ["EDIT", name, ..] => @revise(name, words[2..])
+    ["SWAP", part, spare] => @swap_part(part, spare)
     ["MOVE", name, ..] => @move(name, words[2..])
     ["DROP", name] => {
       @unlist(name)
@@ -158,6 +160,17 @@ fn Model.revise(edit self, name: Str, edits: [Str]) {
       insist(@mounts.has(slot) and (part is "-" | "^" or @parts.get(part)?.slot == slot))
       @runs[name].changes[slot] = part
     }
+  }
+}
+
+fn Model.swap_part(edit self, part: Str, spare: Str) {
+  slot = @parts.get(part)?.slot else fail Refused {}
+  insist(@parts.get(spare)?.slot == slot)
+  for name, run in copy @runs {
+    if part == spare or run.frozen is not none { continue }
+    change = run.changes.get(slot) else "^"
+    has_it_from_frozen = change == "^" and @runs.get(run.base)?.frozen?.get(slot) == part
+    if change == part or has_it_from_frozen { @runs[name].changes[slot] = spare }
   }
 }
 

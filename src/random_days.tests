@@ -66,9 +66,15 @@ fn a_change(model: Model) -> Text {
 
 fn maybe_unchecked() -> Str { sim.one_of(["", " UNCHECKED"]) }
 
+fn a_swap(model: Model) -> Text {
+  slot = a_slot(model)
+  spare = if Sim.below(6) == 0 { a_part(model) } else { a_part_for(slot) }
+  "SWAP {a_part_for(slot)} {spare}{maybe_unchecked()}"
+}
+
 fn an_edit(model: Model) -> Text {
   base = if Sim.below(6) == 0 { "-" } else { a_run() }
-  match Sim.below(14) {
+  match Sim.below(16) {
     0..=3 => "RUN {a_run()} {Sim.below(20)} from:{base} {a_change(model)}"
     4 | 5 => "EDIT {a_run()} {a_change(model)}{maybe_unchecked()}"
     6 => "EDIT {a_run()} from:{base}{maybe_unchecked()}"
@@ -78,6 +84,7 @@ fn an_edit(model: Model) -> Text {
     10 => "DROP {a_run()}"
     11 => "{sim.one_of(["PIN", "UNPIN"])} {a_run()}"
     12 => "ARRANGE"
+    13 | 14 => a_swap(model)
     else => "REFERENCE {a_run()} EVERY {1 + Sim.below(3)}{maybe_unchecked()}"
   }
 }
