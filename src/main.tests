@@ -3,7 +3,7 @@ import tasks
 import server/scenarios {
   checkpoint, power_loss, send_sigterm, set_disk_fault, start, wait, write_bytes, write_bytes_until,
 }
-import ./helpers { base_run, build_base, car_parts, morning, typed_day }
+import ./helpers { base_run, build_base, car_parts, day_with_spare, morning, typed_day }
 
 with scenarios
 
@@ -289,7 +289,45 @@ test "SHOW arranged follows each change, and counts down during a run" {
   })
 }
 
+// ## Swapping a part
+
+test "a swap reaches the mirrors in one update, and survives a restart" {
+  with_server(() => {
+    expect send("ann", day_with_spare.join("\n")).ends_with("OK 11")
+    (first, garage) = (send("engineer", "WATCH sheet"), send("mechanic", "WATCH garage"))
+    expect send("ann", "SWAP wing-a spare") == "OK 12 base fb back"
+    update = receive("engineer")
+    expect update.count("UPDATE") == 1
+    expect_mirrors("sheet", "{first}\n{update}")
+    expect_mirrors("garage", "{garage}\n{receive("mechanic")}")
+    sheet = send("ann", "SHOW sheet")
+    expect sheet.starts_with("LINES 6\nleft 153\n")
+
+    power_loss()
+    start([])
+    expect send("bo", "SHOW sheet") == sheet
+    expect send("bo", "SHOW build fb") == "LINES 2\nfloor=floor-b\nwing=spare"
+  })
+}
+
 // ## Races and failures
+
+test "when a swap races a start, base either starts as it was or waits for the spare" {
+  with_server(() => {
+    expect send("setup", day_with_spare.join("\n")).ends_with("OK 11")
+    expect send("setup", "FITTED floor-a\nFITTED wing-a") == "OK 12\nOK 13"
+    lines = ["START base", "SWAP wing-a spare"]
+    replies = simulate(only: [], () => tasks.map(lines, line => send(line, line)))
+    if replies[0] == "OK 14" {
+      expect replies[1] == "OK 15 fb back"
+      expect send("checker", "SHOW build base") == send("checker", "SHOW car")
+    } else {
+      expect replies == ["ERR car the change list isn't finished", "OK 14 base fb back"]
+    }
+
+    expect send("checker", "SHOW build fb") == "LINES 2\nfloor=floor-b\nwing=spare"
+  })
+}
 
 test "when two ARRANGEs race a pin and a preview, each works from the day as it then is" {
   with_server(() => {

@@ -1,7 +1,7 @@
 // Fills every quota of the built server, with the longest names and the most rules, and then
 // reorders the day while many mirrors watch, and shows it to many clients at once. The day before
 // that ends with the most drift checks owed. It also arranges a day of 14 runs, and the largest
-// day. It prints how long each stage takes.
+// day, and swaps a part in all of its runs. It prints how long each stage takes.
 import exec
 import net
 import random
@@ -81,6 +81,19 @@ fn describe_runs(edit client: listener.Connection) {
 
   ask(edit client, "RUN extra 1", "ERR full")
   ask(edit client, "REFERENCE {run_name(0)} EVERY 1", "OK")
+}
+
+fn swap_in_every_run(edit client: listener.Connection) {
+  every_run = List.filled_by(run_count, run => run_name(run))
+  for (part, spare) in [(0, 1), (1, 0)] {
+    client.send("SWAP {part_name(0, part)} {part_name(0, spare)}\n")
+    reply = read_line(edit client)
+    if not reply.starts_with("OK") or reply.words().map(word => Text(word))[2..] != every_run {
+      panic("SWAP didn't name every run: {reply}")
+    }
+  }
+
+  ask(edit client, "SWAP {part_name(0, 0)} {part_name(0, 19)}", "ERR misfit")
 }
 
 // Reads an update, and returns the number of lines that the view now has.
@@ -255,6 +268,7 @@ fn main() {
   timed("499 checks owed", () => owe_every_check(edit client))
   timed("14 runs arranged", () => arrange_day_of_14(edit client, port))
   timed("500 runs", () => describe_runs(edit client))
+  timed("three swaps in 500 runs", () => swap_in_every_run(edit client))
   timed("a reorder, with 50 mirrors", () => reorder_under_mirrors(edit client, port))
   timed("the sheet, for 100 clients", () => show_to_crowd(port, "sheet", 2 * run_count + 1))
   catalog_size = slot_count + slot_count * parts_per_slot
