@@ -1,7 +1,7 @@
 // The commands that write. Each one edits a draft of the State, which is discarded if the command
 // is rejected, so a command doesn't have to undo its earlier edits.
 import ./arranging { arrange, keeps_the_rules, minutes_to_come }
-import ./builds { no_changes, PartId }
+import ./builds { max_slots, no_changes, PartId }
 import ./catalog { Catalog, keeps_meanings, Part, Slot }
 import ./change_list { Action, after_step, is_possible, Step }
 import ./drift { keeps_closing_checks }
@@ -11,7 +11,7 @@ import ./plan
 import ./protocol { Command, FitRules, Place, RunEdit }
 import ./rejection { Rejection }
 import ./rows { Row }
-import ./runs { Description, keeps_names, keeps_started, Run, RunId, Runs }
+import ./runs { Description, is_swapped, keeps_names, keeps_started, Run, RunId, Runs }
 import ./soundness {
   all_fit, changes_are_known, is_sound, lists_agree, parts_are_known, resolving_adds_no_part,
   run_fits,
@@ -74,6 +74,20 @@ pub fn run(edit state: State, command: Command, is_unchecked: Bool, now: Moment)
   // **New runs.** RUN adds one to the end of the list, with the given name and length.
   claim if succeeds and command is :add_run(name, minutes, _) {
     is_added(old state, state, name, minutes)
+  }
+
+  // **Swapping.** It changes only the runs, and puts the spare just where they had the part.
+  claim if command is :swap(_, _) {
+    identical(state, State { ..old state, revision: state.revision, runs: state.runs })
+  }
+
+  claim if succeeds and is_sound(old state) and command is :swap(part, spare) {
+    is_swapped_by_name(old state, state, part, spare)
+  }
+
+  // Nobody is left waiting to test a broken part.
+  claim if succeeds and is_sound(old state) and command is :swap(part, spare) and part != spare {
+    every id in state.order.waiting { lacks_part(state, id, part) }
   }
 
   // What a run tests changes only by an EDIT or a SWAP.
@@ -325,8 +339,29 @@ fn edit_run(edit state: State, name: Name, minutes: Minutes?, edits: [RunEdit]) 
   altered
 }
 
+spec fn is_swapped_by_name(before: State, after: State, part_name: Name, spare_name: Name) -> Bool {
+  any part, broken in before.catalog.parts {
+    broken.name == part_name and any spare, sound in before.catalog.parts {
+      sound.name == spare_name and is_swapped(before.runs, after.runs, part, spare)
+    }
+  }
+}
+
+spec fn lacks_part(state: State, id: RunId, name: Name) -> Bool {
+  state.runs.all.get(id) is some(found) and every slot in 0..max_slots {
+    if found.build[slot] is some(part) { state.catalog.name_of(part) != name }
+  }
+}
+
 // Returns the runs whose builds are altered.
 fn swap_part(edit state: State, part_name: Name, spare_name: Name) -> List<RunId> {
+  claim if succeeds and parts_are_known(old state) {
+    is_swapped_by_name(old state, state, part_name, spare_name)
+  }
+
+  claim if succeeds and lists_agree(old state) { lists_agree(state) }
+  claim if succeeds and parts_are_known(old state) { parts_are_known(state) }
+
   (part, spare) = (state.catalog.part_named(part_name), state.catalog.part_named(spare_name))
   slot = state.catalog.part(part).slot
   state.catalog.check_slot(spare, slot)

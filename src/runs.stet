@@ -1,7 +1,7 @@
 // The day's runs in the order that they were described, and the full build of each. The order that
 // they're run in is kept elsewhere, so it can't affect a build.
 import server/store
-import ./builds { bare_car, Build, Changes, PartId, SlotId, with_changes }
+import ./builds { bare_car, Build, Change, Changes, max_slots, PartId, SlotId, with_changes }
 import ./rejection { Rejection }
 import ./terms { Minutes, Name }
 
@@ -125,12 +125,63 @@ pub fn Runs.revise(edit self, id: RunId, description: Description) -> List<RunId
   altered
 }
 
+// The run has the spare wherever it had the part. It names the spare there unless it gets it from
+// a base that's swapped too, and nothing else about it changes.
+pub spec fn Runs.is_swapped_to(self, was: Run, now: Run, part: PartId, spare: PartId) -> Bool {
+  if was.has_started or part == spare { return now == was }
+  Description { minutes, base, changes } = was.description
+  has_open_base = base is some(id) and @all.get(id) is some(earlier) and not earlier.has_started
+  now.name == was.name
+    and not now.has_started
+    and now.description.minutes == minutes
+    and now.description.base == base
+    and every slot in 0..max_slots {
+      had_part = was.build[slot] == part
+      names_spare = had_part and not (changes[slot] is :keep and has_open_base)
+      now.build[slot] == (if had_part { some(spare) } else { was.build[slot] })
+        and now.description.changes[slot]
+          == (if names_spare { Change.fit(spare) } else { changes[slot] })
+    }
+}
+
+spec fn Runs.has_only_in(self, part: PartId, slot: SlotId) -> Bool {
+  every run in @all {
+    every other in 0..max_slots { other == slot or run.build[other] != part }
+  }
+}
+
+pub spec fn is_swapped(before: Runs, after: Runs, part: PartId, spare: PartId) -> Bool {
+  after.all.size == before.all.size
+    and every id, was in before.all { before.is_swapped_to(was, after.all[id], part, spare) }
+}
+
 // Puts the spare in the part's place in every run that hasn't started, and returns the runs whose
 // builds that alters.
 pub fn Runs.swap_part(edit self, slot: SlotId, part: PartId, spare: PartId) -> List<RunId> {
+  claim if (old self).has_only_in(part, slot) { is_swapped(old self, self, part, spare) }
+  claim every id in 0..@all.size { result.has(id) == (@all[id].build != (old @all)[id].build) }
+  claim every at in 1..result.size { result[at - 1] < result[at] }
+
   if part == spare { return [] }
   var altered = List<RunId>()
   for id in 0..@all.size {
+    invariant @all.size == old @all.size
+    invariant every each, was in old @all {
+      now = @all[each]
+      if each >= id or was.has_started or was.build[slot] != part {
+        now == was
+      } else {
+        now.build == was.build.with_item_at(slot, spare) and not now.has_started
+      }
+    }
+
+    invariant every each in 0..id { @all[each].has_started or is_up_to_date(@all, @all[each]) }
+    invariant if (old self).has_only_in(part, slot) {
+      every each in 0..id {
+        (old self).is_swapped_to((old @all)[each], @all[each], part, spare)
+      }
+    }
+
     if @all[id].has_started or @all[id].build[slot] != part { continue }
 
     // Its base has had its turn, so this run only needs to name the spare if it named the part, or
