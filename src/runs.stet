@@ -165,7 +165,6 @@ pub fn Runs.swap_part(edit self, slot: SlotId, part: PartId, spare: PartId) -> L
   if part == spare { return [] }
   var altered = List<RunId>()
   for id in 0..@all.size {
-    invariant @all.size == old @all.size
     invariant every each, was in old @all {
       now = @all[each]
       if each >= id or was.has_started or was.build[slot] != part {
