@@ -134,6 +134,10 @@ A command gets `OK revision` once it's on disk, and SHOW gets `LINES n` followed
 
 To change the reference in the middle of a day without losing a check, wait until the next measurement of the old car has started. To have that sooner, put a run with its build first, as with `RUN check 10 from:base` and `MOVE check FIRST`, and change the reference once that has started. If the old car can't be built again, end the command with `UNCHECKED`, which waives this refusal and no other.
 
+**A broken part.** `SWAP wing-a spare` is one change, and can be sent even during a run. The spare has to go in the same slot. A run that named the part now names the spare, and so does one that had it straight from a run that has started. The catalog, the car, the order and the pins stay as they are, and a later RUN or EDIT may name the part again.
+
+A run that has started keeps its build, so **if the reference run has started with the broken part, its repeats still call for that part.** Give the day a new reference, as with `RUN mended 10 from:base wing=spare` and `REFERENCE mended EVERY 4`, which needs `UNCHECKED` if a check is owed.
+
 **A mirror** gets `UPDATE view revision size count`, followed by `count` lines of `number text`. Cut or extend your copy to `size` lines, and replace those lines, which count from 1. The first update has them all. An update never comes in the middle of a reply.
 
 **Quotas:** 100 slots, 2,000 parts that each name up to 32 others, 500 runs and 2,000 started rows a day, 1,440 minutes for a run or a part, and 8,192 bytes in a line.
@@ -150,6 +154,7 @@ Clients that stall at different revisions each hold a copy of the sheet, or the 
 - **Arranging.** ARRANGE is never refused, and changes nothing but the order of the waiting runs. `saved` is the fall in the minutes for the rows to come, by the sum that the sheet's `left` uses. If the first run stays first, as it has to, the garage's lines are just the same afterward. That the order is allowed and no slower is checked on every call, as below.
 - **Pins.** PIN and UNPIN are accepted for exactly the waiting runs, and change only that run's pin. Otherwise no run gains a pin, and one loses it exactly when it stops waiting.
 - **New runs.** RUN adds its run to the end of the list, with the name and the minutes that it was sent, and leaves the other runs as they were. After that, only an EDIT or a SWAP changes what it tests.
+- **Swapping.** After a SWAP for another part is accepted, no waiting run has the broken one, though a repeat may. Each run that hasn't started, dropped or not, has the spare just where it had the part. It names the spare there unless it gets it from a base that's swapped too. Nothing else changes in any run, or in the catalog, the car, the order, the pins or the choice of reference. The runs picked for the reply are exactly those whose builds are altered, in the order that they were described.
 - **Starting.** START is accepted exactly when it names the next row, the tunnel is idle, the car is that row's build and the day has room. It records that row, and unless it's a repeat, freezes that very run and takes it out of the order. Throughout a run, the car is exactly that row's build, and only a FINISH that names the row ends it.
 - **Started runs.** A run that has started is never waiting, and is recorded once, with its build. No command but NEWDAY changes it or that record, and NEWDAY is refused while a row is in progress or a run other than a repeat is waiting. The day's rows begin with the record, unchanged.
 - **Repeats.** The list ends with the reference car. Every row to come either measures that car, or has both halves of its drift pair, with the first no more than the interval before it. Repeats don't disturb the order of the runs.
@@ -166,4 +171,4 @@ Clients that stall at different revisions each hold a copy of the sheet, or the 
 
 **Where the proofs stop.** Apart from those on batches, `saved` and the garage's lines, they begin at a parsed command, and end at rows, steps and pairs, before those become text. They say nothing of a call that panics. Many rest on [facts about the whole state](src/soundness.stet), which are proved of a new server and kept by every change that's saved, but aren't checked again when the data is read from disk.
 
-**Only tested:** parsing, including where `UNCHECKED` may stand, that RUN stores its base and its changes, that EDIT, REFERENCE, SLOT and PART store what they were sent, that those five and SCRAP, FINISH and NEWDAY are accepted when they should be, the text that's sent, the change minutes and the time left, that ARRANGE finds the quickest order of up to 14 runs and breaks ties as it should, that with more no move of a stretch would save time, that `SHOW arranged` is the sheet that ARRANGE leaves, that both answer within two seconds, how repeats are numbered and that there are no more than needed, that no request panics, that a refusal changes nothing, that SHOW and the mirrors get the latest shared copy of a view, that updates reach every mirror, and that confirmed commands survive a crash. Random days send every command that writes to both the code and a plain model, and compare every view after each turn, or for `SHOW arranged`, each turn that saves a change. The model arranges a short day by trying every order. Other tests cover races, disk faults, and a day with the most slots, parts and runs on the built server, where 100 clients ask for it at once in 128 MiB.
+**Only tested:** parsing, including where `UNCHECKED` may stand, that RUN stores its base and its changes, that EDIT, REFERENCE, SLOT and PART store what they were sent, that those five and SWAP, SCRAP, FINISH and NEWDAY are accepted when they should be, the text that's sent, the change minutes and the time left, that ARRANGE finds the quickest order of up to 14 runs and breaks ties as it should, that with more no move of a stretch would save time, that `SHOW arranged` is the sheet that ARRANGE leaves, that both answer within two seconds, how repeats are numbered and that there are no more than needed, that no request panics, that a refusal changes nothing, that SHOW and the mirrors get the latest shared copy of a view, that updates reach every mirror, and that confirmed commands survive a crash. Random days send every command that writes to both the code and a plain model, and compare every view after each turn, or for `SHOW arranged`, each turn that saves a change. The model arranges a short day by trying every order. Other tests cover races, disk faults, and a day with the most slots, parts and runs on the built server, where 100 clients ask for it at once in 128 MiB.
