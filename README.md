@@ -149,26 +149,38 @@ Data that was saved before there were pins opens with none. An older server can'
 Clients that stall at different revisions each hold a copy of the sheet, or the arranged one, for up to a minute, so with 100 of them on the largest day in 128 MiB, a new `SHOW sheet` has its connection reset, though edits and the garage still work.
 
 ## What's proved
-- **Change lists.** Following the next change list turns the car as it stands into exactly the next build, and each later list does the same from the row before it. Each step is possible in its turn, and no part is touched unless it or something under it has to change. Between runs, a mechanic's report of such a step is accepted and is done to the car, which no other command changes.
-- **Reordering.** MOVE puts a run just where it's told to, and DROP takes just that run off. The others stay in their order, and nothing but the order changes. Any waiting run can be moved or dropped, and only RUN, START and ARRANGE also touch the order. Wherever a waiting row is, it has its run's minutes and its run's build, which is its base's build with its own changes.
-- **Arranging.** ARRANGE is never refused, and changes nothing but the order of the waiting runs. `saved` is the fall in the minutes for the rows to come, by the sum that the sheet's `left` uses. If the first run stays first, as it has to, the garage's lines are just the same afterward. That the order is allowed and no slower is checked on every call, as below.
+- **Change lists.** Following the next change list turns the car as it stands into exactly the next build, and each later list does the same from the row before it. Each step is possible in its turn, and no part is touched unless it or something under it has to change. Between runs, a mechanic's report of any possible step is accepted and recorded. No other command changes the car.
+- **Reordering.** MOVE puts a run just where it's told to, and DROP takes just that run off. The others stay in their order, and nothing but the order changes. Any waiting run can be moved or dropped, and the only other commands that touch the order are RUN, START and ARRANGE. Wherever a waiting run stands, it keeps its minutes, and its build is its base's build with its own changes.
+- **Arranging.** ARRANGE is never refused, and changes nothing but the order of the waiting runs. An allowed order never changes what the mechanics are told to do next. `saved` is just the fall in the minutes for the rows to come, as the server counts them. That the order is allowed and no slower is checked on every call, as below.
 - **Pins.** PIN and UNPIN are accepted for exactly the waiting runs, and change only that run's pin. Otherwise no run gains a pin, and one loses it exactly when it stops waiting.
 - **New runs.** RUN adds its run to the end of the list, with the name and the minutes that it was sent, and leaves the other runs as they were. After that, only an EDIT or a SWAP changes what it tests.
-- **Swapping.** After a SWAP for another part is accepted, no waiting run has the broken one, though a repeat may. Each run that hasn't started, dropped or not, has the spare just where it had the part. It names the spare there unless it gets it from a base that's swapped too. Nothing else changes in any run, or in the catalog, the car, the order, the pins or the choice of reference. The runs picked for the reply are exactly those whose builds are altered, in the order that they were described.
+- **Swapping.** After a SWAP for another part is accepted, no waiting run has the broken one. **That doesn't cover repeats, which still call for the broken part if the reference run started with it.** Each run that hasn't started, dropped or not, has the spare just where it had the part. It names the spare there unless it gets it from a base that's swapped too. Nothing else changes in any run, or in the catalog, the car, the order, the pins or the choice of reference.
 - **Starting.** START is accepted exactly when it names the next row, the tunnel is idle, the car is that row's build and the day has room. It records that row, and unless it's a repeat, freezes that very run and takes it out of the order. Throughout a run, the car is exactly that row's build, and only a FINISH that names the row ends it.
-- **Started runs.** A run that has started is never waiting, and is recorded once, with its build. No command but NEWDAY changes it or that record, and NEWDAY is refused while a row is in progress or a run other than a repeat is waiting. The day's rows begin with the record, unchanged.
-- **Repeats.** The list ends with the reference car. Every row to come either measures that car, or has both halves of its drift pair, with the first no more than the interval before it. Repeats don't disturb the order of the runs.
-- **Closing drift checks.** A run that's owed a check is still on the sheet after any command without `UNCHECKED`, with a measurement of its reference car after it. A command that would otherwise be accepted gets `ERR drift` exactly when a row is owed a check and the reference car would be another build, or none. `UNCHECKED` lifts that refusal, and changes nothing else in what a command does or answers. Which rows the refusal names is only tested.
+- **Started runs.** A run that has started is never waiting again, and is recorded once, with its build. The sheet begins with the started rows, just as they were recorded. Only NEWDAY changes a started run or its record, and NEWDAY is refused while a row is in progress or a run other than a repeat is waiting.
+- **Repeats.** The list ends with the reference car. Every row to come either measures that car, or has a measurement of it on each side. With `EVERY n`, the earlier one is at most n rows before it. Repeats don't disturb the order of the runs.
+- **Closing drift checks.** After any command without `UNCHECKED`, a run that was owed a check is still on the sheet, with a measurement of its reference car after it. That measurement is only planned, and a broken part or a full day can still prevent it. A command that would otherwise be accepted gets `ERR drift` exactly when a row is owed a check and the reference car would be another build, or none. `UNCHECKED` lifts that refusal, and changes nothing else in what a command does or answers.
 - **Started repeats.** Once a repeat has started, its name finds the same recorded build until NEWDAY. That no two repeats share a name, and that `SHOW build` prints that build, are only tested.
-- **Pairs.** A run is paired with the nearest other row that has the build it came from, if there is one, and with the earlier on a tie. A drift pair is the nearest measurement of the reference car on each side.
+- **Pairs.** A run is paired with the nearest other row that has the build it came from, if there is one, and with the earlier on a tie. For a run that has started, that's the build that its base had at the time. A drift pair is the nearest measurement of the reference car on each side.
 - **Parts.** Every part in a build, a rule or the car is in the catalog, and each fitted one is in its own slot. No two parts share a name, and each keeps its name and its slot until it's scrapped. So SCRAP never takes a part that's in use, and a later part can't take its place in a build.
-- **Mirrors.** Every saved change raises the revision, and time alters a view only through the running row's minutes left, which are the two things that a mirror watches. The lines picked for an update are exactly those that differ between the old view and the new.
-- **Batches.** Whatever has been written to a client's connection is flushed before its next command waits for the disk. That each reply is written at once is only tested.
+- **Mirrors.** Every saved change raises the revision, and comparing two versions of a view finds exactly the lines that differ. That a mirror is sent those lines, and so ends up showing what the server has, is only tested.
+- **Several commands at once.** A reply or an update that has been written to a client isn't held back while its next command is being saved. That each reply is written promptly is only tested.
 
 **Checked on every command:** the parts of every waiting run and of the reference car fit together, or the command is refused. The check itself is proved to pass exactly the builds that fit, and to cover every row to come.
 
 **Checked on every ARRANGE and `SHOW arranged`:** a new order has the same runs, keeps the four rules and saves at least a minute. Otherwise the request panics, which closes its connection and saves nothing. The check is proved to pass exactly the allowed orders, and it's proved that ARRANGE can't get around it. That the search always passes it is only tested.
 
-**Where the proofs stop.** Apart from those on batches, `saved` and the garage's lines, they begin at a parsed command, and end at rows, steps and pairs, before those become text. They say nothing of a call that panics. Many rest on [facts about the whole state](src/soundness.stet), which are proved of a new server and kept by every change that's saved, but aren't checked again when the data is read from disk.
+**Where the proofs stop.** They're mostly about what a command does once it has been read, and not about reading it or wording the answer. They say nothing of a request that panics. Many rest on [facts about the whole state](src/soundness.stet), which are proved of a new server and kept by every change that's saved, but aren't checked again when the data is read from disk.
 
-**Only tested:** parsing, including where `UNCHECKED` may stand, that RUN stores its base and its changes, that EDIT, REFERENCE, SLOT and PART store what they were sent, that those five and SWAP, SCRAP, FINISH and NEWDAY are accepted when they should be, the text that's sent, the change minutes and the time left, that ARRANGE finds the quickest order of up to 14 runs and breaks ties as it should, that with more no move of a stretch would save time, that `SHOW arranged` is the sheet that ARRANGE leaves, that both answer within two seconds, how repeats are numbered and that there are no more than needed, that no request panics, that a refusal changes nothing, that SHOW and the mirrors get the latest shared copy of a view, that updates reach every mirror, and that confirmed commands survive a crash. Random days send every command that writes to both the code and a plain model, and compare every view after each turn, or for `SHOW arranged`, each turn that saves a change. The model arranges a short day by trying every order. Other tests cover races, disk faults, and a day with the most slots, parts and runs on the built server, where 100 clients ask for it at once in 128 MiB.
+**Only tested:**
+- Reading a command, including where `UNCHECKED` may stand.
+- The text that's sent, including which runs are named in the reply to an EDIT or a SWAP, or in `ERR drift`.
+- That RUN stores its base and its changes, and that EDIT, REFERENCE, SLOT and PART store what they were sent.
+- That RUN, EDIT, REFERENCE, SLOT, PART, SWAP, SCRAP, FINISH and NEWDAY are accepted when they should be, and so is a MOVE that puts a dropped run back.
+- The change minutes and the time left, which ARRANGE goes by too.
+- That ARRANGE finds the quickest order of up to 14 runs and breaks ties as it should, and that with more runs, no move of a stretch would save time.
+- That `SHOW arranged` is the sheet that ARRANGE leaves, and that both answer within two seconds.
+- How repeats are numbered, and that there are no more than needed.
+- That SHOW gives the latest view.
+- That no request panics, that a refusal changes nothing, and that confirmed commands survive a crash.
+
+Random days send every command that writes to both the code and a plain model, and compare every view after each turn (`SHOW arranged` only after a turn that saves a change). The model arranges a short day by trying every order. Other tests cover races, disk faults, and a day with the most slots, parts and runs on the built server, where 100 clients ask for it at once in 128 MiB.
