@@ -1,7 +1,7 @@
 import tasks
 import ./helpers {
-  accept, base_run, build_base, car_parts, day_with_spare, example_day, morning, run_big_flap, send,
-  state_after,
+  accept, add_base, add_fb, base_run, build_base, car_parts, car_with_spare, day_with_spare,
+  example_day, morning, run_big_flap, send, state_after,
 }
 
 // ## The catalog
@@ -663,6 +663,34 @@ test "the repeats of a started reference keep the broken part until there's a ne
   accept(edit state, ["RUN mended 10 from:base wing=spare", "REFERENCE mended EVERY 4"])
   expect rows(edit state, "waiting") == "mended#1 fb wb back mended"
   expect build_of(edit state, "mended#1") == "floor=floor-a wing=spare"
+}
+
+const run_base: List<Str> = ["FITTED floor-a", "FITTED wing-a", "START base", "FINISH base"]
+
+const needs_new_reference =
+  "ERR started base has started with wing-a, so choose a new reference first"
+
+test "a part that the reference run started with is only swapped once there's a new reference" {
+  var state = new_server_after(car_with_spare + [add_base, add_fb] + run_base)
+  expect_replies(edit state, [
+    ("SWAP wing-a spare", needs_new_reference),
+    ("SWAP wing-a spare UNCHECKED", needs_new_reference),
+    ("SHOW build fb", "floor=floor-b\nwing=wing-a"),
+    ("SWAP wing-a nope", "ERR missing no part nope"),
+    ("SWAP wing-a floor-b", "ERR slot floor-b goes in floor"),
+    ("SWAP wing-a wing-a", "OK 14"),
+    ("RUN mended 10 from:base wing=spare", "OK 15"),
+    ("REFERENCE mended EVERY 4", "OK 16"),
+    ("SWAP wing-a spare", "OK 17 fb"),
+  ])
+  expect send(edit state, "SHOW sheet") == """
+    left 115
+    reference mended every:4
+    done base change:0 minutes:10 against:- drift:-,- from:- floor=floor-a wing=wing-a
+    waiting mended#1 change:5 minutes:10 against:- drift:-,mended
+    waiting fb change:40 minutes:10 against:base drift:mended#1,mended from:base floor=floor-b wing=spare
+    waiting mended change:40 minutes:10 against:base drift:mended#1,- from:base wing=spare
+    """
 }
 
 test "while a check is owed, a swap is refused just when it reaches the reference's build" {

@@ -63,8 +63,8 @@ pub const typed_day: List<Str> = slow_floor_car + [
   "RUN fb-wc 10 from:fb wing=wing-c",
 ]
 
-// Three of these runs have wing-a, for which there's a spare. This ends at revision 11.
-pub const day_with_spare: List<Str> = [
+// A car with a spare wing, and no runs. This ends at revision 7.
+pub const car_with_spare: List<Str> = [
   "SLOT floor",
   "SLOT wing",
   "PART floor-a floor 20",
@@ -72,11 +72,14 @@ pub const day_with_spare: List<Str> = [
   "PART wing-a wing 2",
   "PART wing-b wing 2",
   "PART spare wing 3",
-  "RUN base 10 floor=floor-a wing=wing-a",
-  "RUN fb 10 from:base floor=floor-b",
-  "RUN wb 10 from:base wing=wing-b",
-  "RUN back 10 from:wb wing=wing-a",
 ]
+
+pub const add_base = "RUN base 10 floor=floor-a wing=wing-a"
+pub const add_fb = "RUN fb 10 from:base floor=floor-b"
+
+// Three of these runs have wing-a, for which there's a spare. This ends at revision 11.
+pub const day_with_spare: List<Str> = car_with_spare
+  + [add_base, add_fb, "RUN wb 10 from:base wing=wing-b", "RUN back 10 from:wb wing=wing-a"]
 
 // Handles a request as talk.stet does, but without a disk. A rejected request's draft is discarded.
 pub fn send(edit state: State, line: Str) -> Text {
