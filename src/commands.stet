@@ -1,7 +1,7 @@
 // The commands that write. Each one edits a draft of the State, which is discarded if the command
 // is rejected, so a command doesn't have to undo its earlier edits.
 import ./arranging { arrange, keeps_the_rules, minutes_to_come }
-import ./builds { max_slots, no_changes, PartId }
+import ./builds { Build, max_slots, no_changes, PartId }
 import ./catalog { Catalog, keeps_meanings, Part, Slot }
 import ./change_list { Action, after_step, is_possible, Step }
 import ./drift { keeps_closing_checks }
@@ -85,9 +85,15 @@ pub fn run(edit state: State, command: Command, is_unchecked: Bool, now: Moment)
     is_swapped_by_name(old state, state, part, spare)
   }
 
-  // Nobody is left waiting to test a broken part.
-  claim if succeeds and is_sound(old state) and command is :swap(part, spare) and part != spare {
-    every id in state.order.waiting { lacks_part(state, id, part) }
+  // No row that has yet to start has a broken part, whether it's a run or a repeat.
+  claim if succeeds
+      and is_sound(old state)
+      and command is :swap(part, spare)
+      and part != spare
+      and plan.day(state) returns rows {
+    every at in state.tunnel.started.size..rows.size {
+      lacks_part(state.catalog, rows[at].build, part)
+    }
   }
 
   // What a run tests changes only by an EDIT or a SWAP.
@@ -347,9 +353,9 @@ spec fn is_swapped_by_name(before: State, after: State, part_name: Name, spare_n
   }
 }
 
-spec fn lacks_part(state: State, id: RunId, name: Name) -> Bool {
-  state.runs.all.get(id) is some(found) and every slot in 0..max_slots {
-    if found.build[slot] is some(part) { state.catalog.name_of(part) != name }
+spec fn lacks_part(catalog: Catalog, build: Build, name: Name) -> Bool {
+  every slot in 0..max_slots {
+    if build[slot] is some(part) { catalog.name_of(part) != name }
   }
 }
 
