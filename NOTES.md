@@ -1,8 +1,7 @@
 # Notes
 
 ## Open questions
-1. **Should SWAP reach a run that has started?** Its ticket says "every one of the day's runs", but rule 3 says that a started run keeps its build. The rule wins: SWAP leaves a running or done run as it is, and its reply doesn't name it.
-2. **What should the repeats measure once the reference run has started with the broken part?** That run keeps its build, and SWAP doesn't choose a new reference. So the repeats still have the broken part, and the mechanics are told to fit it for them, until someone sends REFERENCE. Rule 15 is taken to cover runs, and not repeats.
+None.
 
 ## Rules that must always hold
 1. Following the change list turns the car as it stands into exactly the next build, even if the list was reordered halfway through a change.
@@ -23,7 +22,7 @@
     - Any run after the first 60 stays where it is.
 13. ARRANGE never makes the day longer, and `saved` is just what it saved.
 14. ARRANGE never changes what the mechanics are told to do next.
-15. After a SWAP for another part, no waiting run is left with the broken one.
+15. After a SWAP for another part, no row that has yet to start has the broken one, repeats included.
 16. SWAP changes nothing in any build except that part for its spare.
 
 ## Other rules
@@ -49,7 +48,7 @@
 - For ARRANGE, what a run comes from goes by each `from:` as it is now, even through a run that has started, and not by builds that happen to match.
 - A pin on the reference run doesn't mark or hold its repeats.
 - `SHOW arranged` reserves nothing, and can't be watched. ARRANGE works from the day as it is when the command arrives.
-- SWAP gives a run a new `slot=spare` only if it has the part straight from a run that has started. It's still compared with that run's frozen build, so the two then differ by the spare as well.
+- SWAP gives a run a new `slot=spare` only if it has the part straight from a run that has started.
 - In `SWAP part UNCHECKED`, the last word is the spare's name.
 - A blank line is ignored. A connection that isn't watching is closed after an hour of silence.
 - Any connection, even a mirror, is closed if it stops for a minute in the middle of a line, reads nothing for a minute while the server waits to send, or closes its own sending side.

@@ -136,7 +136,20 @@ To change the reference in the middle of a day without losing a check, wait unti
 
 **A broken part.** `SWAP wing-a spare` is one change, and can be sent even during a run. The spare has to go in the same slot. A run that named the part now names the spare, and so does one that had it straight from a run that has started. The catalog, the car, the order and the pins stay as they are, and a later RUN or EDIT may name the part again.
 
-A run that has started keeps its build, so **if the reference run has started with the broken part, its repeats still call for that part.** Give the day a new reference, as with `RUN mended 10 from:base wing=spare` and `REFERENCE mended EVERY 4`, which needs `UNCHECKED` if a check is owed.
+A run that has started keeps its build. So **if the reference run has started with the broken part, choose a new reference first.** Until then the SWAP is refused, with or without `UNCHECKED`. That refusal comes after `missing` and `slot`, and before `misfit` and `drift`. Here base has run with wing-a, and fb comes from it:
+
+    > SWAP wing-a spare
+    ERR started base has started with wing-a, so choose a new reference first
+    > RUN mended 10 from:base wing=spare
+    OK 14
+    > REFERENCE mended EVERY 4
+    OK 15
+    > SWAP wing-a spare
+    OK 16 fb
+
+That REFERENCE needs `UNCHECKED` if a check is owed. SWAP has two limits:
+- A run that's swapped under a started base is still compared with that base. So fb now differs from base by the spare, as well as by its own changes.
+- A later RUN from that base gets the broken part, unless it names the spare.
 
 **A mirror** gets `UPDATE view revision size count`, followed by `count` lines of `number text`. Cut or extend your copy to `size` lines, and replace those lines, which count from 1. The first update has them all. An update never comes in the middle of a reply.
 
@@ -154,7 +167,7 @@ Clients that stall at different revisions each hold a copy of the sheet, or the 
 - **Arranging.** ARRANGE is never refused, and changes nothing but the order of the waiting runs. An allowed order never changes what the mechanics are told to do next. `saved` is just the fall in the minutes for the rows to come, as the server counts them. That the order is allowed and no slower is checked on every call, as below.
 - **Pins.** PIN and UNPIN are accepted for exactly the waiting runs, and change only that run's pin. Otherwise no run gains a pin, and one loses it exactly when it stops waiting.
 - **New runs.** RUN adds its run to the end of the list, with the name and the minutes that it was sent, and leaves the other runs as they were. After that, only an EDIT or a SWAP changes what it tests.
-- **Swapping.** After a SWAP for another part is accepted, no waiting run has the broken one. **That doesn't cover repeats, which still call for the broken part if the reference run started with it.** Each run that hasn't started, dropped or not, has the spare just where it had the part. It names the spare there unless it gets it from a base that's swapped too. Nothing else changes in any run, or in the catalog, the car, the order, the pins or the choice of reference.
+- **Swapping.** After a SWAP for another part is accepted, no row that has yet to start has the broken one, repeats included. Each run that hasn't started, dropped or not, has the spare just where it had the part. It names the spare there unless it gets it from a base that's swapped too. Nothing else changes in any run, or in the catalog, the car, the order, the pins or the choice of reference.
 - **Starting.** START is accepted exactly when it names the next row, the tunnel is idle, the car is that row's build and the day has room. It records that row, and unless it's a repeat, freezes that very run and takes it out of the order. Throughout a run, the car is exactly that row's build, and only a FINISH that names the row ends it.
 - **Started runs.** A run that has started is never waiting again, and is recorded once, with its build. The sheet begins with the started rows, just as they were recorded. Only NEWDAY changes a started run or its record, and NEWDAY is refused while a row is in progress or a run other than a repeat is waiting.
 - **Repeats.** The list ends with the reference car. Every row to come either measures that car, or has a measurement of it on each side. With `EVERY n`, the earlier one is at most n rows before it. Repeats don't disturb the order of the runs.

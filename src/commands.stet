@@ -371,6 +371,18 @@ fn swap_part(edit state: State, part_name: Name, spare_name: Name) -> List<RunId
   (part, spare) = (state.catalog.part_named(part_name), state.catalog.part_named(spare_name))
   slot = state.catalog.part(part).slot
   state.catalog.check_slot(spare, slot)
+
+  // The repeats are of the reference run, which keeps its build once it has started.
+  if state.runs.all.get(state.reference.run) is some(reference)
+      and reference.has_started
+      and reference.build[slot] == part
+      and part != spare {
+    fail Rejection(
+      :started,
+      "{reference.name} has started with {part_name}, so choose a new reference first",
+    )
+  }
+
   state.runs.swap_part(slot, part, spare)
 }
 

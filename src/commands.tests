@@ -633,12 +633,13 @@ test "a started run keeps the broken part, and only runs that have it from there
   var state = new_server_after(
     base_running
       + ["RUN child 5 from:fb", "RUN bare 5 from:base wing=-", "RUN off 5 from:base", "DROP off"]
+      + ["REFERENCE wb EVERY 4"]
   )
   sheet = send(edit state, "SHOW sheet")
   expect_replies(edit state, [
-    ("SWAP wing-a wing-a", "OK 19"),
+    ("SWAP wing-a wing-a", "OK 20"),
     ("SHOW sheet", sheet),
-    ("SWAP wing-a spare", "OK 20 fb back child off"),
+    ("SWAP wing-a spare", "OK 21 fb back child off"),
     ("SHOW build base", "floor=floor-a\nwing=wing-a"),
     ("SHOW build child", "floor=floor-b\nwing=spare"),
     ("SCRAP wing-a", "ERR used wing-a is on the car or in one of the day's builds"),
@@ -654,15 +655,8 @@ test "a started run keeps the broken part, and only runs that have it from there
   }
 
   expect pairs_of(edit state, "fb").starts_with("against:base ")
-}
-
-test "the repeats of a started reference keep the broken part until there's a new reference" {
-  var state = new_server_after(base_running + ["SWAP wing-a spare"])
-  expect rows(edit state, "waiting") == "fb wb back base#1"
-  expect build_of(edit state, "base#1") == "floor=floor-a wing=wing-a"
-  accept(edit state, ["RUN mended 10 from:base wing=spare", "REFERENCE mended EVERY 4"])
-  expect rows(edit state, "waiting") == "mended#1 fb wb back mended"
-  expect build_of(edit state, "mended#1") == "floor=floor-a wing=spare"
+  accept(edit state, ["RUN late 5 from:base"])
+  expect build_of(edit state, "late") == "floor=floor-a wing=wing-a"
 }
 
 const run_base: List<Str> = ["FITTED floor-a", "FITTED wing-a", "START base", "FINISH base"]
@@ -691,6 +685,27 @@ test "a part that the reference run started with is only swapped once there's a 
     waiting fb change:40 minutes:10 against:base drift:mended#1,mended from:base floor=floor-b wing=spare
     waiting mended change:40 minutes:10 against:base drift:mended#1,- from:base wing=spare
     """
+}
+
+test "a reference run in progress holds up a swap too, and that comes before a misfit" {
+  var state = new_server_after(base_running + ["PART floor-b floor 20 needs:wing-a"])
+  expect send(edit state, "SWAP wing-a spare") == needs_new_reference
+  accept(edit state, ["RUN mended 10 from:base wing=spare", "REFERENCE mended EVERY 4"])
+  expect send(edit state, "SWAP wing-a spare") == "ERR misfit in fb, floor-b needs wing-a"
+  accept(edit state, ["PART floor-b floor 20", "SWAP wing-a spare"])
+  expect rows(edit state, "waiting") == "mended#1 fb wb back mended"
+  expect build_of(edit state, "mended#1") == "floor=floor-a wing=spare"
+}
+
+test "if a check is owed when the reference's part breaks, the new reference needs UNCHECKED" {
+  var state = new_server_after(morning + ["PART wing-c wing 1"])
+  expect_replies(edit state, [
+    ("SWAP wing-a wing-c", needs_new_reference),
+    ("RUN mended 10 from:base wing=wing-c", "OK 19"),
+    ("REFERENCE mended EVERY 4", "ERR drift big-flap"),
+    ("REFERENCE mended EVERY 4 UNCHECKED", "OK 20"),
+    ("SWAP wing-a wing-c", "OK 21"),
+  ])
 }
 
 test "while a check is owed, a swap is refused just when it reaches the reference's build" {

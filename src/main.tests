@@ -312,20 +312,21 @@ test "a swap reaches the mirrors in one update, and survives a restart" {
 
 // ## Races and failures
 
-test "when a swap races a start, base either starts as it was or waits for the spare" {
+test "when a swap races the start of the reference run, only one of them is accepted" {
   with_server(() => {
     expect send("setup", day_with_spare.join("\n")).ends_with("OK 11")
     expect send("setup", "FITTED floor-a\nFITTED wing-a") == "OK 12\nOK 13"
     lines = ["START base", "SWAP wing-a spare"]
     replies = simulate(only: [], () => tasks.map(lines, line => send(line, line)))
     if replies[0] == "OK 14" {
-      expect replies[1] == "OK 15 fb back"
+      expect replies[1]
+        == "ERR started base has started with wing-a, so choose a new reference first"
       expect send("checker", "SHOW build base") == send("checker", "SHOW car")
+      expect send("checker", "SHOW build fb") == "LINES 2\nfloor=floor-b\nwing=wing-a"
     } else {
       expect replies == ["ERR car the change list isn't finished", "OK 14 base fb back"]
+      expect send("checker", "SHOW build fb") == "LINES 2\nfloor=floor-b\nwing=spare"
     }
-
-    expect send("checker", "SHOW build fb") == "LINES 2\nfloor=floor-b\nwing=spare"
   })
 }
 

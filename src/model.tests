@@ -166,6 +166,7 @@ fn Model.revise(edit self, name: Str, edits: [Str]) {
 fn Model.swap_part(edit self, part: Str, spare: Str) {
   slot = @parts.get(part)?.slot else fail Refused {}
   insist(@parts.get(spare)?.slot == slot)
+  insist(part == spare or @runs.get(@reference)?.frozen?.get(slot) != part)
   for name, run in copy @runs {
     if part == spare or run.frozen is not none { continue }
     change = run.changes.get(slot) else "^"
