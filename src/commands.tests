@@ -1,7 +1,7 @@
 import tasks
 import ./helpers {
-  accept, add_base, add_fb, base_run, build_base, car_parts, car_with_spare, day_with_spare,
-  example_day, morning, run_big_flap, send, state_after,
+  accept, add_base, add_bsae, add_fb, base_run, build_base, car_parts, car_with_spare,
+  day_with_spare, example_day, morning, run_big_flap, send, state_after,
 }
 
 // ## The catalog
@@ -300,6 +300,21 @@ test "an edit to the reference car has it measured afresh, and it has to fit eve
   accept(edit state, ["EDIT base floor=-"])
   expect rows(edit state, "waiting") == "base#2 x y base#3"
   expect send(edit state, "EDIT base wing=-") == "ERR misfit in base, flap-a needs a part in wing"
+}
+
+// ## A reference that nobody has chosen
+
+test "a mistyped first run isn't built or measured once it's dropped" {
+  var state = new_server_after(car_with_spare + [add_bsae, "DROP bsae"])
+  expect send(edit state, add_base) == "OK 10"
+  expect send(edit state, "SHOW garage")
+    == "running -\nnext base change:22\nfit floor-a floor\nfit wing-a wing"
+  expect send(edit state, "SHOW sheet") == """
+    left 32
+    reference base every:4
+    waiting base change:22 minutes:10 against:- drift:-,- from:- floor=floor-a wing=wing-a
+    dropped bsae minutes:10 from:- floor=floor-b
+    """
 }
 
 // ## Comparison pairs

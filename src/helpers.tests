@@ -74,6 +74,7 @@ pub const car_with_spare: List<Str> = [
   "PART spare wing 3",
 ]
 
+pub const add_bsae = "RUN bsae 10 floor=floor-b"
 pub const add_base = "RUN base 10 floor=floor-a wing=wing-a"
 pub const add_fb = "RUN fb 10 from:base floor=floor-b"
 
