@@ -27,6 +27,7 @@ pub data Model {
   waiting: List<Text> = [],
   reference: Text = "-",
   interval: Int = 4,
+  is_reference_settled: Bool = false,  // Whether the day has had a START or a REFERENCE.
   car: Parts = Map(),
   started: List<ModelRow> = [],
   running_since: Moment? = none,
@@ -85,6 +86,7 @@ fn Model.carry_out(edit self, words: [Str]) {
       @revise(name, words[3..])
       @waiting.push(name)
       if @reference == "-" { @reference = name }
+      @review_reference()
     }
     ["EDIT", name, ..] => @revise(name, words[2..])
     ["SWAP", part, spare] => @swap_part(part, spare)
@@ -92,6 +94,7 @@ fn Model.carry_out(edit self, words: [Str]) {
     ["DROP", name] => {
       @unlist(name)
       @runs[name].is_pinned = false
+      @review_reference()
     }
     ["PIN" | "UNPIN", name] => {
       insist(@waiting.has(name))
@@ -102,6 +105,7 @@ fn Model.carry_out(edit self, words: [Str]) {
       insist(@runs.has(name))
       @reference = name
       @interval = number(interval)
+      @is_reference_settled = true
     }
     ["FITTED", part] => @fit(part)
     ["REMOVED", part] => @remove(part)
@@ -112,10 +116,16 @@ fn Model.carry_out(edit self, words: [Str]) {
     }
     ["NEWDAY"] => {
       insist(@running_since is none and @waiting.is_empty())
-      self = Model { ..self, runs: Map(), started: [], reference: "-" }
+      self = Model { ..self, runs: Map(), started: [], reference: "-", is_reference_settled: false }
     }
     else => panic("the model has no such command")
   }
+}
+
+fn Model.review_reference(edit self) {
+  if @is_reference_settled or @waiting.has(@reference) { return }
+  if @waiting.any(name => @comes_from(name, @reference)) { return }
+  if @runs.keys().first_where(name => @waiting.has(name)) is some(name) { @reference = name }
 }
 
 fn Model.put_part(edit self, name: Str, slot: Str, minutes: Int, rules: [Str]) {
@@ -215,6 +225,7 @@ fn Model.start(edit self, label: Str) {
   }
 
   @started.push(row)
+  @is_reference_settled = true
   @running_since = Clock.now()
 }
 

@@ -171,3 +171,26 @@ test "days of edits, reorders and part changes agree with the model" {
     }
   })
 }
+
+// In the days above, a START or a REFERENCE soon settles the reference. Here it's mostly still
+// open.
+test "days that are being typed, with many runs dropped, agree with the model" {
+  simulate(() => {
+    var game = Game {}
+    for line in first_lines { expect game.send(line) }
+    for _ in 0..6 {
+      for _ in 0..25 {
+        _ = game.send(match Sim.below(8) {
+          0 | 1 => "RUN {a_run()} 10 from:{sim.one_of(["-", a_run()])} floor={a_part_for("floor")}"
+          2..=4 => "DROP {a_run()}"
+          5 => "MOVE {a_run()} FIRST"
+          else => an_edit(game.model)
+        })
+
+        game.compare_views()
+      }
+
+      game.begin_new_day()
+    }
+  })
+}
