@@ -1,7 +1,7 @@
 # Notes
 
 ## Open questions
-None.
+1. **Should a dropped reference give way on a day that an older server began?** Older data doesn't record whether REFERENCE was sent, and only the engineers may replace a reference that they chose. So that day's reference is taken as chosen, and the rule applies from the next NEWDAY. If the older data has no runs, it applies at once.
 
 ## Rules that must always hold
 1. Following the change list turns the car as it stands into exactly the next build, even if the list was reordered halfway through a change.
@@ -24,6 +24,7 @@ None.
 14. ARRANGE never changes what the mechanics are told to do next.
 15. After a SWAP for another part, no row that has yet to start has the broken one, repeats included.
 16. SWAP changes nothing in any build except that part for its spare.
+17. After the day's first accepted START or REFERENCE, only REFERENCE makes another run the reference.
 
 ## Other rules
 - "An earlier run" means one that was described earlier, wherever it is on the list.
@@ -33,7 +34,8 @@ None.
 - There's no sign-in, so anyone who can reach the port may send any command.
 - A new rule or mount is accepted even if the run in progress breaks it, since that car is already built. The sheet doesn't flag that row.
 - A run can't be aborted. A spoiled one has to be finished, and still counts as a measurement.
-- Until REFERENCE is sent, the reference is the day's first run, repeated after every 4 runs. It stays the reference if it's dropped. The interval carries over to a new day.
+- The reference is repeated after every 4 runs until REFERENCE gives another interval, which carries over to a new day.
+- A DROP of a run that's already dropped is accepted, and can pass the reference on like any other. MOVE and EDIT never do.
 - Any run with the reference's build counts as a measurement of it, and saves a repeat.
 - A check that was waived is owed again if the reference car goes back to that build during the day. Otherwise nothing holds it: if a waiting run happens to have the old car's build, it shows in the drift pair, but can be dropped or edited like any other.
 - A run that comes from one that has started builds on that frozen build.

@@ -130,6 +130,8 @@ A command gets `OK revision` once it's on disk, and SHOW gets `LINES n` followed
 
 **The sheet** begins with the minutes left and the reference. Then each row is `done`, `running` or `waiting`, and dropped runs come last. `change` is the minutes of part changes still to do before the row. `against` is the nearest measurement of the build that it came from, and `drift` is the reference car's measurements on either side of it. `-` means that there's none. A pinned run's line ends with `pinned`.
 
+**The reference** begins as the day's first run. Until the day's first accepted START or REFERENCE, the server looks at it again after each DROP and RUN. If it's dropped, and no waiting run comes from it, directly or through others, then the waiting run that was described earliest takes its place. With none waiting it stays, and the interval always does. So a mistyped first run can just be dropped.
+
 **Closing drift checks.** A row that's running or done is *owed a check* if it started under the present reference car, isn't that car itself, and no row with that car's build has started since. The reference car is a build, whichever run has it. While any row is owed a check, NEWDAY is refused, and so is a REFERENCE, an EDIT or a SWAP after which the reference car would be another build. The reply is `ERR drift` and the owed rows, in the order that they started. Any other refusal comes first.
 
 To change the reference in the middle of a day without losing a check, wait until the next measurement of the old car has started. To have that sooner, put a run with its build first, as with `RUN check 10 from:base` and `MOVE check FIRST`, and change the reference once that has started. If the old car can't be built again, end the command with `UNCHECKED`, which waives this refusal and no other.
@@ -157,16 +159,17 @@ That REFERENCE needs `UNCHECKED` if a check is owed. SWAP has two limits:
 
 ARRANGE and `SHOW arranged` took about a tenth of a second on the largest days that were tried, and other requests wait meanwhile. Clients share one `SHOW arranged` for each change.
 
-Data that was saved before there were pins opens with none. An older server can't be counted on to open data that this one has saved.
+Data that was saved before there were pins opens with none. A day that was begun before a dropped reference could give way keeps its reference, as if that had been chosen. An older server can't be counted on to open data that this one has saved.
 
 Clients that stall at different revisions each hold a copy of the sheet, or the arranged one, for up to a minute, so with 100 of them on the largest day in 128 MiB, a new `SHOW sheet` has its connection reset, though edits and the garage still work.
 
 ## What's proved
 - **Change lists.** Following the next change list turns the car as it stands into exactly the next build, and each later list does the same from the row before it. Each step is possible in its turn, and no part is touched unless it or something under it has to change. Between runs, a mechanic's report of any possible step is accepted and recorded. No other command changes the car.
-- **Reordering.** MOVE puts a run just where it's told to, and DROP takes just that run off. The others stay in their order, and nothing but the order changes. Any waiting run can be moved or dropped, and the only other commands that touch the order are RUN, START and ARRANGE. Wherever a waiting run stands, it keeps its minutes, and its build is its base's build with its own changes.
+- **Reordering.** MOVE puts a run just where it's told to, and DROP takes just that run off. The others stay in their order, and nothing but the order changes, except that DROP may pass the reference to another run. Any waiting run can be moved or dropped, and the only other commands that touch the order are RUN, START and ARRANGE. Wherever a waiting run stands, it keeps its minutes, and its build is its base's build with its own changes.
 - **Arranging.** ARRANGE is never refused, and changes nothing but the order of the waiting runs. An allowed order never changes what the mechanics are told to do next. `saved` is just the fall in the minutes for the rows to come, as the server counts them. That the order is allowed and no slower is checked on every call, as below.
 - **Pins.** PIN and UNPIN are accepted for exactly the waiting runs, and change only that run's pin. Otherwise no run gains a pin, and one loses it exactly when it stops waiting.
 - **New runs.** RUN adds its run to the end of the list, with the name and the minutes that it was sent, and leaves the other runs as they were. After that, only an EDIT or a SWAP changes what it tests.
+- **The reference.** After the day's first accepted START or REFERENCE, only REFERENCE and NEWDAY change which run is the reference, or the interval. Before that, if any run is waiting after a DROP or a RUN, then the reference is waiting or a waiting run comes from it. Which run it passes to, and that it stays when it should, are only tested.
 - **Swapping.** After a SWAP for another part is accepted, no row that has yet to start has the broken one, repeats included. Each run that hasn't started, dropped or not, has the spare just where it had the part. It names the spare there unless it gets it from a base that's swapped too. Nothing else changes in any run, or in the catalog, the car, the order, the pins or the choice of reference.
 - **Starting.** START is accepted exactly when it names the next row, the tunnel is idle, the car is that row's build and the day has room. It records that row, and unless it's a repeat, freezes that very run and takes it out of the order. Throughout a run, the car is exactly that row's build, and only a FINISH that names the row ends it.
 - **Started runs.** A run that has started is never waiting again, and is recorded once, with its build. The sheet begins with the started rows, just as they were recorded. Only NEWDAY changes a started run or its record, and NEWDAY is refused while a row is in progress or a run other than a repeat is waiting.

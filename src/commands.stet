@@ -23,8 +23,14 @@ import ./tunnel { keeps_record }
 // Returns the reply. A command that ends with UNCHECKED may give up closing drift checks.
 pub fn run(edit state: State, command: Command, is_unchecked: Bool, now: Moment) -> Text {
   // **Reordering.** It changes nothing but the order, and so not what any run tests.
-  claim if command is :move(_, _) | :drop(_) | :pin(_, _) | :arrange {
+  claim if command is :move(_, _) | :pin(_, _) | :arrange {
     identical(state, State { ..old state, revision: state.revision, order: state.order })
+  }
+
+  // DROP may also pass the reference to another run.
+  claim if command is :drop(_) {
+    reference = Reference { ..old state.reference, run: state.reference.run }
+    identical(state, State { ..old state, revision: state.revision, order: state.order, reference })
   }
 
   // The run goes just where it's told to, and the others stay in their order.
@@ -74,6 +80,22 @@ pub fn run(edit state: State, command: Command, is_unchecked: Bool, now: Moment)
   // **New runs.** RUN adds one to the end of the list, with the given name and length.
   claim if succeeds and command is :add_run(name, minutes, _) {
     is_added(old state, state, name, minutes)
+  }
+
+  // **The reference.** One that was chosen, or that a row has started under, only changes by hand.
+  claim if succeeds and command is :reference(_, _) | :start(_) { is_reference_settled(state) }
+  claim if succeeds
+      and is_reference_settled(old state)
+      and not (old state).runs.all.is_empty()
+      and command is not :reference(_, _) | :new_day {
+    state.reference == old state.reference and is_reference_settled(state)
+  }
+
+  // Until then, no DROP or RUN leaves the waiting runs with a reference that none of them needs.
+  claim if succeeds
+      and command is :drop(_) | :add_run(_, _, _)
+      and not is_reference_settled(state) {
+    state.order.waiting.is_empty() or is_needed(state, state.reference.run)
   }
 
   // **Swapping.** It changes only the runs, and puts the spare just where they had the part.
@@ -187,7 +209,11 @@ fn carry_out(edit state: State, command: Command, now: Moment) -> Text {
     :slot(name, mount) => put_slot(edit state.catalog, name, mount)
     :part(name, slot, minutes, rules) => put_part(edit state.catalog, name, slot, minutes, rules)
     :scrap(name) => scrap(edit state, name)
-    :add_run(name, minutes, edits) => add_run(edit state, name, minutes, edits)
+    :add_run(name, minutes, edits) => {
+      if state.runs.all.is_empty() { state.reference.is_default = true }
+      add_run(edit state, name, minutes, edits)
+      review_reference(edit state)
+    }
     :edit_run(name, minutes, edits) => {
       for id in edit_run(edit state, name, minutes, edits) {
         reply.add(" {state.runs.all[id].name}")
@@ -197,12 +223,16 @@ fn carry_out(edit state: State, command: Command, now: Moment) -> Text {
       for id in swap_part(edit state, part, spare) { reply.add(" {state.runs.all[id].name}") }
     }
     :move(name, place) => move(edit state, name, place)
-    :drop(name) => _ = unlist(edit state, name)
+    :drop(name) => {
+      _ = unlist(edit state, name)
+      review_reference(edit state)
+    }
     :pin(name, is_pinned) => set_pin(edit state, name, is_pinned)
     :arrange => reply.add(" saved:{arrange(edit state)}")
     :reference(name, interval) => state.reference = Reference {
       run: state.runs.named(name),
       interval,
+      is_default: false,
     }
     :report(action, part) => report(edit state, action, part)
     :start(label) => start(edit state, label, now)
@@ -499,6 +529,28 @@ fn position_of(state: State, name: Name) -> Size {
     else fail Rejection(:unlisted, "{name} isn't another waiting run")
 }
 
+// ## The reference
+
+fn is_reference_settled(state: State) -> Bool {
+  not state.reference.is_default or not state.tunnel.started.is_empty()
+}
+
+// The run is waiting, or one that comes from it is.
+spec fn is_needed(state: State, id: RunId) -> Bool {
+  any waiting in state.order.waiting { state.runs.leads_back_to(waiting, id) }
+}
+
+// A reference that nobody chose may be a mistyped run, and gives way once nothing needs it.
+fn review_reference(edit state: State) {
+  if is_reference_settled(state) { return }
+  reference = state.reference.run
+  if state.order.waiting.any(id => id == reference or state.runs.comes_from(id, reference)) {
+    return
+  }
+
+  state.reference.run = state.order.waiting.min() else return
+}
+
 // ## The tunnel
 
 spec fn can_report(state: State, step: Step, action: Action, name: Name) -> Bool {
@@ -588,5 +640,5 @@ fn new_day(edit state: State) {
   }
 
   state.runs = Runs.new()
-  state.reference = Reference { interval: state.reference.interval }
+  state.reference.run = 0
 }

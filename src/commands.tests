@@ -317,6 +317,60 @@ test "a mistyped first run isn't built or measured once it's dropped" {
     """
 }
 
+// The time left and the reference.
+fn headings(edit state: State) -> Text { send(edit state, "SHOW sheet").lines()[..2].join(", ") }
+
+test "the reference passes to the earliest described run, and stays while a run comes from it" {
+  var state = new_server_after(car_with_spare + [add_bsae, add_base, add_fb, "MOVE fb FIRST"])
+  expect send(edit state, "DROP bsae") == "OK 12"
+  expect headings(edit state) == "left 132, reference base every:4"
+  for (line, reply) in [("DROP base", "OK 13"), ("MOVE bsae LAST", "OK 14")] {
+    expect send(edit state, line) == reply
+    expect headings(edit state).ends_with("reference base every:4")
+  }
+}
+
+test "a run keeps the reference through a dropped one, and only DROP and RUN pass it on" {
+  var state = new_server_after(
+    car_with_spare + [add_base, add_fb, "RUN other 5", "RUN late 5 from:fb", "DROP fb", "DROP base"]
+  )
+  expect headings(edit state).ends_with("reference base every:4")
+  accept(edit state, ["EDIT late from:-"])
+  expect headings(edit state).ends_with("reference base every:4")
+  for (line, reference) in [
+    ("DROP base", "other"),
+    ("DROP other", "late"),
+    ("DROP late", "late"),
+    ("MOVE fb LAST", "late"),
+    ("RUN last 5", "fb"),
+  ] {
+    accept(edit state, [line])
+    expect headings(edit state).ends_with("reference {reference} every:4")
+  }
+}
+
+test "an accepted START settles the reference, and a refused START or REFERENCE doesn't" {
+  day = car_with_spare + [add_bsae, add_base, add_fb, "MOVE bsae LAST"]
+  var state = new_server_after(day + ["FITTED floor-b", "START bsae#1"])
+  expect send(edit state, "DROP bsae") == "OK 14"
+  expect headings(edit state).ends_with("reference bsae every:4")
+
+  state = new_server_after(day)
+  expect send(edit state, "START bsae#1").starts_with("ERR car")
+  expect send(edit state, "REFERENCE nope EVERY 2").starts_with("ERR missing")
+  accept(edit state, ["DROP bsae"])
+  expect headings(edit state).ends_with("reference base every:4")
+}
+
+test "older data keeps its reference for the rest of the day, since that may have been chosen" {
+  var state = new_server_after(car_with_spare + [add_bsae, add_base])
+  state.reference = Reference {}  // As it's read, with the default for the field that it lacks.
+  accept(edit state, ["DROP bsae", add_fb])
+  expect headings(edit state).ends_with("reference bsae every:4")
+  accept(edit state, ["DROP base", "DROP fb", "NEWDAY", add_bsae, "DROP bsae", add_base])
+  expect headings(edit state) == "left 32, reference base every:4"
+}
+
 // ## Comparison pairs
 
 fn pairs_of(edit state: State, label: Str) -> Text {

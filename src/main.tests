@@ -3,7 +3,10 @@ import tasks
 import server/scenarios {
   checkpoint, power_loss, send_sigterm, set_disk_fault, start, wait, write_bytes, write_bytes_until,
 }
-import ./helpers { base_run, build_base, car_parts, day_with_spare, morning, typed_day }
+import ./helpers {
+  add_base, add_bsae, base_run, build_base, car_parts, car_with_spare, day_with_spare, morning,
+  typed_day,
+}
 
 with scenarios
 
@@ -212,6 +215,39 @@ test "a silent connection is closed after an hour, unless it's a mirror" {
 
     expect send("aero", "EDIT base flap=-") == "OK 16 base x"
     expect_mirrors("garage", "{garage}\n{receive("mechanic")}")
+  })
+}
+
+// ## The reference
+
+test "a dropped first run gives way after a restart too" {
+  with_server(() => {
+    expect send("ann", (car_with_spare + [add_bsae, "DROP bsae"]).join("\n")).ends_with("OK 9")
+
+    power_loss()
+    start([])
+    expect send("bo", add_base) == "OK 10"
+    expect send("bo", "SHOW sheet") == """
+      LINES 4
+      left 32
+      reference base every:4
+      waiting base change:22 minutes:10 against:- drift:-,- from:- floor=floor-a wing=wing-a
+      dropped bsae minutes:10 from:- floor=floor-b
+      """
+  })
+}
+
+test "a reference that was chosen stays through a DROP and a restart, but only for its day" {
+  with_server(() => {
+    lines = car_with_spare + [add_bsae, "REFERENCE bsae EVERY 2", "DROP bsae"]
+    expect send("ann", lines.join("\n")).ends_with("OK 10")
+
+    power_loss()
+    start([])
+    expect send("bo", add_base) == "OK 11"
+    expect send("bo", "SHOW sheet").contains("\nleft 134\nreference bsae every:2\n")
+    expect send("bo", "DROP base\nNEWDAY\nRUN x 10\nDROP x\nRUN y 10").ends_with("OK 16")
+    expect send("bo", "SHOW sheet").contains("\nleft 10\nreference y every:2\n")
   })
 }
 

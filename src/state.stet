@@ -8,8 +8,14 @@ import ./soundness { is_sound }
 import ./terms { Interval }
 import ./tunnel { keeps_record, Tunnel }
 
-// Until someone chooses, the reference is the day's first run.
-pub data Reference { run: RunId = 0, interval: Interval = 4 }
+// Until someone chooses, the reference begins as the day's first run.
+pub data Reference {
+  run: RunId = 0,
+  interval: Interval = 4,
+
+  // Whether it's known that nobody chose this run. Older data doesn't say, and so keeps its own.
+  is_default: Bool = false,
+}
 
 // Each field is saved whole, since quotas keep it small.
 pub type State {
