@@ -6,5 +6,6 @@ fn main() {
   stalling.with_server(port => {
     stalling.describe_day(port, rows_done: 900)
     stalling.check_small_edits(port, ["REMOVED", "FITTED"])
+    stalling.check_any_crowd(port, seed: 2)
   })
 }

@@ -2,6 +2,7 @@
 // and a crowd that stops reading while the day is edited.
 import exec
 import net
+import random
 import settings
 import tasks
 import server/listener
@@ -13,13 +14,13 @@ const crowd_size = 100
 
 fn padded(name: Str) -> Text { name.pad_end(32, '_') }
 fn slot_name(slot: Int) -> Text { padded("s{slot}") }
-pub fn part_name(slot: Int, version: Int) -> Text { padded("p{slot}-{version}") }
+fn part_name(slot: Int, version: Int) -> Text { padded("p{slot}-{version}") }
 
 // ## Clients
 
-pub type Client { socket: net.Conn, connection: listener.Connection }
+type Client { socket: net.Conn, connection: listener.Connection }
 
-pub fn Client.new(port: net.Port) -> Client {
+fn Client.new(port: net.Port) -> Client {
   socket = net.connect("127.0.0.1", port)
   connection = listener.wrap_outgoing(socket.id(), 30s)
   Client { socket, connection }
@@ -30,14 +31,14 @@ fn Client.read_line(edit self) -> Text { @connection.read_line(1 << 16).utf8_los
 fn number(word: Str) -> Int { word.to_int() else panic("expected a number, but got {word}") }
 
 // Sends a command that has to be accepted, and returns the revision.
-pub fn Client.command(edit self, line: Str) -> Int {
+fn Client.command(edit self, line: Str) -> Int {
   @connection.send("{line}\n")
   reply = @read_line() catch e { panic("{line.first_bytes(60)} got no reply: {e}") }
   ["OK", revision, ..] = reply.words().list() else panic("{line.first_bytes(60)} got {reply}")
   number(revision)
 }
 
-pub fn Client.show(edit self, view: Str) -> List<Text> {
+fn Client.show(edit self, view: Str) -> List<Text> {
   @connection.send("SHOW {view}\n")
   var lines = List<Text>()
   for _ in 0..number(@read_line().trim_prefix("LINES ")) { lines.push(@read_line()) }
@@ -60,7 +61,7 @@ fn Client.read_update(edit self, edit lines: List<Text>) -> Int {
 }
 
 // A client that sends this and never reads.
-pub fn stalled(port: net.Port, request: Str) -> Client {
+fn stalled(port: net.Port, request: Str) -> Client {
   var client = Client(port)
   client.connection.send("{request}\n")
   client
@@ -137,7 +138,7 @@ fn run_next_row(edit client: Client) {
 // Sends each command and then stalls one more client. While those are all still connected, each of
 // the last commands has to be accepted on a new connection, the garage has to answer, and a mirror
 // that reads all that it's sent has to end up with the latest sheet.
-pub fn check_crowd<E: Copy>(
+fn check_crowd<E: Copy>(
   port: net.Port,
   commands: [Text],
   stall: concurrent fn(Int) -> Client fails E,
@@ -184,4 +185,50 @@ pub fn check_small_edits(port: net.Port, reports: [Str]) {
     Console.print(request)
     check_crowd(port, edits, _ => stalled(port, request), last_commands)
   }
+}
+
+// Each of these leaves a client partway through something large, or with a mirror that's out of date.
+const stalling_requests: List<Str> = [
+  "SHOW sheet",
+  "SHOW arranged",
+  "SHOW parts",
+  "WATCH sheet",
+  "WATCH garage\nSHOW sheet",
+  "SHOW parts\nWATCH sheet\nSHOW sheet",
+]
+
+// Draws the commands and the ways to stall. Most of the commands rewrite nearly every line of the
+// sheet or the catalog, so that no two stalled clients were sent the same text.
+pub fn check_any_crowd(port: net.Port, seed: Int) {
+  var rng = random.new(seed), commands = List<Text>(), version = 1
+  for at in 0..crowd_size {
+    run = "r{460 + rng.below(40)}"
+    commands.push(match rng.below(10) {
+      0 => "EDIT {run} minutes:{rng.below(60)}"
+      1 => "MOVE {run} FIRST"
+      2 => ["PIN {run}", "ARRANGE", part_line(0, 0) + "0"][rng.below(3)]
+      3 | 4 => "SCRAP {part_name(at % 50, parts_per_slot - 1 - at / 50)}"
+      else => {
+        broken = replace(edit version, version % (parts_per_slot - 1) + 1)
+        "SWAP {part_name(slot_count - 1, broken)} {part_name(slot_count - 1, version)}"
+      }
+    })
+  }
+
+  ways = List.filled_by(crowd_size, _ => rng.below(stalling_requests.size + 1))
+  Console.print("any crowd, from seed {seed}")
+  check_crowd(
+    port,
+    commands,
+    at => stalled(port, stalling_requests.get(ways[at]) else return lapsed_mirror(port)),
+    ["DROP r499", "MOVE r499 LAST", "REFERENCE r0 EVERY 2"],
+  )
+}
+
+// A mirror that reads its first update, and no other.
+fn lapsed_mirror(port: net.Port) -> Client {
+  var client = Client(port), lines = List<Text>()
+  _ = client.command("WATCH sheet")
+  _ = client.read_update(edit lines)
+  client
 }
