@@ -25,6 +25,7 @@
 15. After a SWAP for another part, no row that has yet to start has the broken one, repeats included.
 16. SWAP changes nothing in any build except that part for its spare.
 17. After the day's first accepted START or REFERENCE, only REFERENCE makes another run the reference.
+18. Clients that stop reading never keep an edit or a mechanic's report from being saved and answered, within README.md's limit.
 
 ## Other rules
 - "An earlier run" means one that was described earlier, wherever it is on the list.
@@ -52,5 +53,6 @@
 - `SHOW arranged` reserves nothing, and can't be watched. ARRANGE works from the day as it is when the command arrives.
 - SWAP gives a run a new `slot=spare` only if it has the part straight from a run that has started.
 - In `SWAP part UNCHECKED`, the last word is the spare's name.
+- While a sheet mirror's update waits for memory, even its first, the client's commands are still answered. A SHOW that waits holds up the later requests on its own connection.
 - A blank line is ignored. A connection that isn't watching is closed after an hour of silence.
 - Any connection, even a mirror, is closed if it stops for a minute in the middle of a line, reads nothing for a minute while the server waits to send, or closes its own sending side.

@@ -9,7 +9,7 @@ pub fn send(
   edit connection: listener.Connection,
   header: Str,
   count: Size,
-  line_at: fn(Size) -> Text,
+  line_at: fn(Size) -> Text fails listener.EndReason,
 ) {
   var batch = "{header}\n"
   for at in 0..count {

@@ -1,4 +1,5 @@
 // These tests run the real main on a simulated network, disk and clock.
+import runtime
 import tasks
 import server/scenarios {
   checkpoint, power_loss, send_sigterm, set_disk_fault, start, wait, write_bytes, write_bytes_until,
@@ -215,6 +216,68 @@ test "a silent connection is closed after an hour, unless it's a mirror" {
 
     expect send("aero", "EDIT base flap=-") == "OK 16 base x"
     expect_mirrors("garage", "{garage}\n{receive("mechanic")}")
+  })
+}
+
+// ## Clients that stop reading
+
+// The sheet is some 200 KB, which is three times what a connection holds. That's revision 170.
+fn set_up_wide_day() {
+  names = List.filled_by(50, i => "{i}".pad_end(32, '_'))
+  build = names.map(name => " {name}={name}").join("")
+  lines = names.flat_map(name => ["SLOT {name}", "PART {name} {name} 1"])
+    + List.filled_by(70, i => "RUN r{i} 10{build}")
+  for line in lines { expect send("setup", line).starts_with("OK") }
+}
+
+// Sends a line, and reads none of the answer.
+fn stall(connection: Str, line: Str) { _ = write_bytes(connection, "{line}\n", 0ms) }
+
+test "with memory to spare, a client that pauses is sent all of the sheet that it asked for" {
+  with_server(() => {
+    set_up_wide_day()
+    sheet = send("ann", "SHOW sheet")
+    stall("paused", "SHOW sheet")
+    wait(1s)
+    expect send("ann", "EDIT r69 minutes:1") == "OK 171"
+    expect send("ann", "SHOW sheet") != sheet
+    wait(30s)
+    expect receive("paused").trim_end() == sheet
+  })
+}
+
+test "when memory is short, a stalled client loses an old sheet, and others wait only for that" {
+  request = each("SHOW sheet", "WATCH sheet")
+  with_server(() => {
+    set_up_wide_day()
+    first = send("engineer", "WATCH sheet")
+    stall("stalled", request)
+    wait(100ms)
+    expect send("ann", "EDIT r69 minutes:1") == "OK 171"
+    runtime.simulate_memory_shortage(true)
+
+    // The mirror's next update has to wait, but its commands and the garage don't.
+    updates = send("engineer", "DROP r68\nDROP r67")
+    expect updates.ends_with("\nOK 172\nOK 173")
+    expect write_bytes("mechanic", "SHOW garage\n", 200ms).bytes().starts_with("LINES 52\n")
+    expect write_bytes("bo", "SHOW sheet\n", 200ms).bytes().is_empty()
+
+    wait(3s)
+    expect receive("bo").contains("\ndropped r67 ")
+    expect_mirrors("sheet", "{first}\n{updates}\n{receive("engineer")}")
+    cut_off = write_bytes("stalled", "", 2s)
+    expect cut_off.is_closed() and not cut_off.bytes().contains(" r69 ")
+  })
+}
+
+test "a shortage of memory takes nothing from a client that's stalled on the newest sheet" {
+  with_server(() => {
+    set_up_wide_day()
+    sheet = send("ann", "SHOW sheet")
+    stall("paused", "SHOW sheet")
+    runtime.simulate_memory_shortage(true)
+    wait(30s)
+    expect receive("paused").trim_end() == sheet
   })
 }
 

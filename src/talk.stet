@@ -69,23 +69,27 @@ fn next_line(edit connection: listener.Connection, edit watching: Mirror?) -> Li
 
   connection.idle_timeout = forever  // A mirror may only listen. TCP keepalive drops a dead one.
   loop {
-    if mirror.is_behind() { mirror.catch_up(edit connection) }
+    if mirror.is_due() { mirror.catch_up(edit connection) }
     connection.mark_idle()
-    return connection.read_line_or(max_line_size, board.changed, () => mirror.is_behind())
+    return connection.read_line_or(max_line_size, board.changed, () => mirror.is_due())
       else continue
   }
 }
 
 fn respond(edit connection: listener.Connection, line: [u8], edit mirror: Mirror?) {
   match protocol.parse(line) {
-    :show(view) => send_lines(edit connection, board.latest(view).lines)
+    :show(view) => {
+      loan = board.latest(view)
+      send_lines(edit connection, loan.size, at => loan.line(at))
+    }
     :look_up(query) => {
       lines = views.look_up(database.state(), query)
-      send_lines(edit connection, lines)
+      send_lines(edit connection, lines.size, at => lines[at])
     }
     :watch(view) => {
       mirror = Mirror(view)
-      connection.send("OK {database.state().revision}\n")
+      revision = database.state().revision  // A send can stall, so it mustn't hold the State.
+      connection.send("OK {revision}\n")
     }
     :command(command, is_unchecked) => {
       reply = database.change(
@@ -98,8 +102,12 @@ fn respond(edit connection: listener.Connection, line: [u8], edit mirror: Mirror
   }
 }
 
-fn send_lines(edit connection: listener.Connection, lines: [Text]) {
-  batches.send(edit connection, "LINES {lines.size}", lines.size, at => lines[at])
+fn send_lines(
+  edit connection: listener.Connection,
+  count: Size,
+  line_at: fn(Size) -> Text fails listener.EndReason,
+) {
+  batches.send(edit connection, "LINES {count}", count, line_at)
 }
 
 pub fn send_goodbye(socket: net.Conn, reason: listener.EndReason) {

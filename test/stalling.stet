@@ -28,7 +28,9 @@ fn Client.new(port: net.Port) -> Client {
 
 fn Client.read_line(edit self) -> Text { @connection.read_line(1 << 16).utf8_lossy() }
 
-fn number(word: Str) -> Int { word.to_int() else panic("expected a number, but got {word}") }
+fn number(word: Str) -> Int {
+  word.to_int() else panic("expected a number, but got {word}")
+}
 
 // Sends a command that has to be accepted, and returns the revision.
 fn Client.command(edit self, line: Str) -> Int {
@@ -112,7 +114,8 @@ pub fn describe_day(port: net.Port, rows_done: Int) {
   _ = client.command("REFERENCE r0 EVERY 1")
   for _ in 0..rows_done { run_next_row(edit client) }
 
-  // The rules come last, and those of the runs' own parts last of all, since they slow each command.
+  // The rules come last, and those of the runs' own parts last of all, since they slow each
+  // command.
   for version in reverse 0..parts_per_slot {
     for slot in 0..slot_count {
       rules: Text = if slot == 0 { "" } else { " needs:{part_name(0, 0)}".repeat(32) }
@@ -179,15 +182,16 @@ fn check_crowd<E: Copy>(
 // Each edit changes one run's minutes. The reports are the mechanics', and leave the car as it was.
 pub fn check_small_edits(port: net.Port, reports: [Str]) {
   edits = List.filled_by(crowd_size, at => "EDIT r499 minutes:{11 + at}")
-  last_commands: List<Text> = ["EDIT r499 minutes:7", "MOVE r498 LAST"]
-    + reports.map(report => "{report} {part_name(0, 0)}")
+  last_commands: List<Text> =
+    ["EDIT r499 minutes:7", "MOVE r498 LAST"] + reports.map(report => "{report} {part_name(0, 0)}")
   for request in ["SHOW sheet", "WATCH sheet", "SHOW parts"] {
     Console.print(request)
     check_crowd(port, edits, _ => stalled(port, request), last_commands)
   }
 }
 
-// Each of these leaves a client partway through something large, or with a mirror that's out of date.
+// Each of these leaves a client partway through something large, or with a mirror that's out of
+// date.
 const stalling_requests: List<Str> = [
   "SHOW sheet",
   "SHOW arranged",
