@@ -21,11 +21,22 @@ pub const changed = tasks.Notify.new()
 // All that the views depend on.
 pub data Stamp { revision: Int, running_minutes_left: Int }
 
-data Snapshot { view: View, stamp: Stamp, lines: List<Text> }
+// A line that hasn't changed is shared with the version before, so most old versions cost little.
+data Snapshot { view: View, stamp: Stamp, lines: List<Frozen<Text>> }
 
 data Lent { snapshot: Frozen<Snapshot>, last_read: MonotonicTime }
 
-pub shared port Board = Cache { has, put, lend, peek, read, give_back, is_lending_old, recall }
+pub shared port Board = Cache {
+  has,
+  newest,
+  put,
+  lend,
+  peek,
+  read,
+  give_back,
+  is_lending_old,
+  recall,
+}
 
 // Nothing else holds a Snapshot across a wait, so one is freed as soon as it leaves this.
 pub type Cache {
@@ -37,6 +48,8 @@ pub type Cache {
 pub fn Cache.new() -> Cache { Cache {} }
 
 fn Cache.has(self, view: View, stamp: Stamp) -> Bool { @snapshots.get(view)?.stamp == stamp }
+
+fn Cache.newest(self, view: View) -> Frozen<Snapshot>? { @snapshots.get(view) }
 
 fn Cache.put(edit self, take snapshot: Frozen<Snapshot>) { @snapshots[snapshot.view] = snapshot }
 
@@ -99,10 +112,25 @@ pub fn latest(view: View) -> Loan {
   (state, now) = (database.state(), Clock.now())
   stamp = stamp_of(state, now)
   if not Board.has(view, stamp) {
-    Board.put(Frozen.of(Snapshot { view, stamp, lines: views.show(state, view, now) }))
+    previous = Board.newest(view)
+    lines =
+      share_lines(if previous is some(was) { was.lines } else { [] }, views.show(state, view, now))
+    Board.put(Frozen.of(Snapshot { view, stamp, lines }))
   }
 
   Board.lend(view, Clock.monotonic()) else panic("the view has been worked out")
+}
+
+fn share_lines(previous: [Frozen<Text>], lines: [Text]) -> List<Frozen<Text>> {
+  claim result.size == lines.size and every at, line in lines { result[at].value == line }
+
+  List.filled_by(lines.size, at => {
+    if previous.get(at) is some(same) and same.value == lines[at] {
+      same
+    } else {
+      Frozen.of(lines[at])
+    }
+  })
 }
 
 // Keeps the time left counting down, and takes memory back from stalled clients. It also announces
@@ -123,7 +151,7 @@ pub unique type Loan { id: Int, pub readonly stamp: Stamp, pub readonly size: Si
 // A reply can't be finished once its view has been taken back, so that ends the connection.
 pub fn Loan.line(self, at: Size) -> Text {
   snapshot = Board.read(@id, Clock.monotonic()) else fail listener.EndReason.aborted
-  snapshot.lines[at]
+  snapshot.lines[at].value
 }
 
 // Where this differs from what a client was last sent, or everywhere if that has been taken back.
@@ -133,7 +161,7 @@ pub fn Loan.changes_since(self, earlier: Loan?) -> List<Size> {
   changed_positions(if shown is some(was) { was.lines } else { [] }, snapshot.lines)
 }
 
-fn changed_positions(shown: [Text], lines: [Text]) -> List<Size> {
+fn changed_positions(shown: [Frozen<Text>], lines: [Frozen<Text>]) -> List<Size> {
   // **Mirrors.** A line is left out exactly when the client already has it.
   claim every at in 0..lines.size {
     result.has(at) == (at >= shown.size or shown[at] != lines[at])

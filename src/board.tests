@@ -1,10 +1,12 @@
+import sim
 import tasks
 
 with Board = Cache.new()
 
 fn put_sheet(revision: Int) {
   stamp = Stamp { revision, running_minutes_left: 0 }
-  Board.put(Frozen.of(Snapshot { view: :sheet, stamp, lines: ["left 0", "revision {revision}"] }))
+  lines = share_lines([], ["left 0", "revision {revision}"])
+  Board.put(Frozen.of(Snapshot { view: :sheet, stamp, lines }))
 }
 
 fn borrow_sheet() -> Loan {
@@ -42,4 +44,14 @@ test "a view is given back when its loan is dropped" {
   _ = borrow_sheet()
   put_sheet(2)
   expect not Board.is_lending_old()
+}
+
+test "a new version takes memory only for the lines that changed" {
+  var lines = List.filled_by(100, at => "{at}".pad_end(5_000, '_'))
+  previous = share_lines([], lines)
+  lines[7] = "changed"
+
+  var next = List<Frozen<Text>>()
+  expect sim.bytes_allocated(() => { next = share_lines(previous, lines) }) < 5_000
+  expect next.map(line => line.value) == lines
 }
