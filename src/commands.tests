@@ -328,6 +328,8 @@ test "the reference passes to the earliest described run, and stays while a run 
     expect send(edit state, line) == reply
     expect headings(edit state).ends_with("reference base every:4")
   }
+
+  expect send(edit state, "REFERENCE bsae EVERY 4") == "OK 15 unpaired:fb"
 }
 
 test "a run keeps the reference through a dropped one, and only DROP and RUN pass it on" {
@@ -414,6 +416,39 @@ test "a run that has started isn't compared with what its base has since become"
   accept(edit state, ["REFERENCE x EVERY 4 UNCHECKED"])
   expect rows(edit state, "waiting") == "x"
   expect pairs_of(edit state, "y") == "against:base drift:base,-"
+}
+
+const add_fbw = "RUN fbw 10 from:fb wing=wing-b"
+
+test "a command that takes away a finished run's comparison says so" {
+  var state = new_server_after(
+    car_with_spare
+      + [add_base, add_fb, add_fbw, "MOVE fbw BEFORE fb"]
+      + run_base
+      + ["REMOVED floor-a", "REMOVED wing-a", "FITTED floor-b", "FITTED wing-b"]
+      + ["START fbw", "FINISH fbw"]
+  )
+  expect_replies(edit state, [
+    ("EDIT fb wing=spare", "OK 22 fb unpaired:fbw"),
+    ("EDIT fb minutes:12", "OK 23"),
+    ("EDIT fb wing=^", "OK 24 fb"),
+    ("DROP fb", "OK 25 unpaired:fbw"),
+    ("MOVE fb LAST", "OK 26"),
+    ("SWAP floor-b floor-a", "OK 27 fb unpaired:fbw"),
+  ])
+}
+
+test "unpaired runs are named in the sheet's order, unless another row has their base's build" {
+  var state = new_server_after(
+    car_with_spare
+      + [add_base, add_fb, add_fbw, "RUN fbs 10 from:fb wing=spare", "MOVE fbs BEFORE fbw"]
+  )
+  expect send(edit state, "DROP fb") == "OK 13 unpaired:fbs,fbw"
+  accept(edit state, ["MOVE fb LAST", "RUN twin 10 from:base floor=floor-b"])
+  expect send(edit state, "DROP fb") == "OK 16"
+  for run in ["fbs", "fbw"] {
+    expect pairs_of(edit state, run).starts_with("against:twin ")
+  }
 }
 
 // ## Closing drift checks
