@@ -67,6 +67,10 @@ pub fn Model.send(edit self, line: Str) -> Text? {
     if names_builds and draft.build(name) != @build(name) { reply.add(" {name}") }
   }
 
+  had_one = @runs_where(has_comparison: true)
+  unpaired = draft.runs_where(has_comparison: false).filter(name => had_one.has(name))
+  if not unpaired.is_empty() { reply.add(" unpaired:{unpaired.join(",")}") }
+
   self = draft
   reply
 }
@@ -337,6 +341,18 @@ fn nearest(day: [ModelRow], at: Int, directions: [Int], build: Parts?) -> Text {
   }
 
   "-"
+}
+
+// The runs on the sheet that have a comparison, or those that have none, in its order.
+fn Model.runs_where(self, has_comparison: Bool) -> List<Text> {
+  day = @day()
+  var names = List<Text>()
+  for at, row in day {
+    against = nearest(day, at, [-1, 1], row.baseline)
+    if @runs.has(row.label) and (against != "-") == has_comparison { names.push(row.label) }
+  }
+
+  names
 }
 
 // ## Arranging
