@@ -26,6 +26,7 @@
 16. SWAP changes nothing in any build except that part for its spare.
 17. After the day's first accepted START or REFERENCE, only REFERENCE makes another run the reference.
 18. Clients that stop reading never keep an edit or a mechanic's report from being saved and answered, within README.md's limit.
+19. A command that takes away a run's comparison says so in its reply.
 
 ## Other rules
 - "An earlier run" means one that was described earlier, wherever it is on the list.
@@ -41,6 +42,7 @@
 - A check that was waived is owed again if the reference car goes back to that build during the day. Otherwise nothing holds it: if a waiting run happens to have the old car's build, it shows in the drift pair, but can be dropped or edited like any other.
 - A run that comes from one that has started builds on that frozen build.
 - Of two measurements that are equally near, a run is paired with the earlier. If its base's build isn't on the list, it has no pair, and none is inserted.
+- `unpaired:` goes by the sheet after the command. It names a run that was itself edited to `from:-`, or to a base that isn't measured, and not one whose comparison only moved to another row.
 - A dropped run needn't fit until it's put back.
 - Describing a slot or a part again replaces it. A part can't move to another slot, and a slot can't be removed.
 - A part can't be scrapped while a started row has it in its own build, its base's or its reference car's.

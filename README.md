@@ -132,6 +132,8 @@ A command gets `OK revision` once it's on disk, and SHOW gets `LINES n` followed
 
 **The reference** begins as the day's first run. Until the day's first accepted START or REFERENCE, the server looks at it again after each DROP and RUN. If it's dropped, and no waiting run comes from it, directly or through others, then the waiting run that was described earliest takes its place. With none waiting it stays, and the interval always does. So a mistyped first run can just be dropped.
 
+**Lost comparisons.** A command that takes away a run's comparison is still accepted, but its reply ends with one more word, as in `OK 22 fb unpaired:fbs,fbw`. That lists, in the sheet's order, each run that's done, running or waiting both before and after the command, and whose `against` has become `-`. With no such run, the word is left out. Any command's reply may have it.
+
 **Closing drift checks.** A row that's running or done is *owed a check* if it started under the present reference car, isn't that car itself, and no row with that car's build has started since. The reference car is a build, whichever run has it. While any row is owed a check, NEWDAY is refused, and so is a REFERENCE, an EDIT or a SWAP after which the reference car would be another build. The reply is `ERR drift` and the owed rows, in the order that they started. Any other refusal comes first.
 
 To change the reference in the middle of a day without losing a check, wait until the next measurement of the old car has started. To have that sooner, put a run with its build first, as with `RUN check 10 from:base` and `MOVE check FIRST`, and change the reference once that has started. If the old car can't be built again, end the command with `UNCHECKED`, which waives this refusal and no other.
@@ -179,6 +181,7 @@ Data that was saved before there were pins opens with none. A day that was begun
 - **Closing drift checks.** After any command without `UNCHECKED`, a run that was owed a check is still on the sheet, with a measurement of its reference car after it. That measurement is only planned, and a broken part or a full day can still prevent it. A command that would otherwise be accepted gets `ERR drift` exactly when a row is owed a check and the reference car would be another build, or none. `UNCHECKED` lifts that refusal, and changes nothing else in what a command does or answers.
 - **Started repeats.** Once a repeat has started, its name finds the same recorded build until NEWDAY. That no two repeats share a name, and that `SHOW build` prints that build, are only tested.
 - **Pairs.** A run is paired with the nearest other row that has the build it came from, if there is one, and with the earlier on a tie. For a run that has started, that's the build that its base had at the time. A drift pair is the nearest measurement of the reference car on each side.
+- **Lost comparisons.** For every command that's accepted, the runs that are picked out for `unpaired:` are exactly those that lost their comparison. Their order, and writing them in the reply, are only tested.
 - **Parts.** Every part in a build, a rule or the car is in the catalog, and each fitted one is in its own slot. No two parts share a name, and each keeps its name and its slot until it's scrapped. So SCRAP never takes a part that's in use, and a later part can't take its place in a build.
 - **Mirrors.** Every saved change raises the revision, and comparing two versions of a view finds exactly the lines that differ. That a mirror is sent those lines, and so ends up showing what the server has, is only tested.
 - **Several commands at once.** A reply or an update that has been written to a client isn't held back while its next command is being saved. That each reply is written promptly is only tested.

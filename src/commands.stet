@@ -7,6 +7,7 @@ import ./change_list { Action, after_step, is_possible, Step }
 import ./drift { keeps_closing_checks }
 import ./fitting { find_misfit }
 import ./order { Order }
+import ./pairs { loses_comparison }
 import ./plan
 import ./protocol { Command, FitRules, Place, RunEdit }
 import ./rejection { Rejection }
@@ -20,8 +21,16 @@ import ./state { Reference, State }
 import ./terms { Minutes, Name }
 import ./tunnel { keeps_record }
 
-// Returns the reply. A command that ends with UNCHECKED may give up closing drift checks.
-pub fn run(edit state: State, command: Command, is_unchecked: Bool, now: Moment) -> Text {
+// What an accepted command is told: what it did, and which runs lost their comparison by it.
+pub data Reply { summary: Text, unpaired: List<RunId> }
+
+pub fn Reply.line(self, runs: Runs) -> Text {
+  if @unpaired.is_empty() { return @summary }
+  "{@summary} unpaired:{@unpaired.map(id => runs.all[id].name[..]).join(",")}"
+}
+
+// A command that ends with UNCHECKED may give up closing drift checks.
+pub fn run(edit state: State, command: Command, is_unchecked: Bool, now: Moment) -> Reply {
   // **Reordering.** It changes nothing but the order, and so not what any run tests.
   claim if command is :move(_, _) | :pin(_, _) | :arrange {
     identical(state, State { ..old state, revision: state.revision, order: state.order })
@@ -61,7 +70,7 @@ pub fn run(edit state: State, command: Command, is_unchecked: Bool, now: Moment)
   claim if succeeds and command is :arrange {
     saved = minutes_to_come(old state) - minutes_to_come(state)
     saved >= 0
-      and result == "OK {state.revision}" + " saved:{saved}"
+      and result.summary == "OK {state.revision}" + " saved:{saved}"
       and (saved > 0 or state.order.waiting == old state.order.waiting)
   }
 
@@ -165,6 +174,13 @@ pub fn run(edit state: State, command: Command, is_unchecked: Bool, now: Moment)
     keeps_closing_checks(old state.tunnel.started, before, after)
   }
 
+  // **Pairs.** Whatever the command, the reply has just the runs whose comparison it took away.
+  claim if succeeds and plan.day(old state) returns before and plan.day(state) returns after {
+    every id: RunId {
+      result.unpaired.has(id) == loses_comparison(before, after, id)
+    }
+  }
+
   // With UNCHECKED, this adds no refusal to the command's own.
   claim if is_unchecked and fails { carry_out failed }
 
@@ -192,14 +208,15 @@ pub fn run(edit state: State, command: Command, is_unchecked: Bool, now: Moment)
   claim if succeeds and is_sound(old state) { is_sound(state) }
 
   (reference, owed) = (drift.reference_build(state), drift.owed(state))
-  reply = carry_out(edit state, command, now)
+  rows_before = plan.day(state)
+  summary = carry_out(edit state, command, now)
 
   // Only the car that they started under can check these rows. Every other refusal comes first.
   if not is_unchecked and not owed.is_empty() and drift.reference_build(state) != reference {
     fail Rejection(:drift, owed.join(" "))
   }
 
-  reply
+  Reply { summary, unpaired: pairs.unpaired(rows_before, plan.day(state)) }
 }
 
 fn carry_out(edit state: State, command: Command, now: Moment) -> Text {
@@ -264,7 +281,7 @@ pub fn unchecked_waives_only_drift(state: State, command: Command, now: Moment) 
   )
 }
 
-type Outcome = replied(Text) | refused(Rejection)
+type Outcome = replied(Reply) | refused(Rejection)
 
 fn outcome(edit state: State, command: Command, is_unchecked: Bool, now: Moment) -> Outcome {
   :replied(run(edit state, command, is_unchecked, now) catch e { return :refused(e) })

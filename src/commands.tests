@@ -73,7 +73,7 @@ test "an edit reaches every later build that keeps the slot, and the reply names
   expect send(edit state, "EDIT y flap=^ from:base") == "OK 15 y"
   expect build_of(edit state, "y") == "wing=wing-a flap=flap-b floor=floor-a"
   expect send(edit state, "EDIT x minutes:5") == "OK 16"
-  expect send(edit state, "EDIT x from:-") == "OK 17 x z"
+  expect send(edit state, "EDIT x from:-") == "OK 17 x z unpaired:x"
   expect build_of(edit state, "z") == "floor=floor-b"
 }
 
@@ -248,7 +248,7 @@ test "a run that has started keeps its build, and so do the runs that come from 
       "START child",
     ]
   )
-  expect send(edit state, "EDIT base floor=floor-b") == "OK 19 base parent"
+  expect send(edit state, "EDIT base floor=floor-b") == "OK 19 base parent unpaired:child"
   expect build_of(edit state, "child") == "wing=wing-a flap=flap-a floor=floor-a"
   expect build_of(edit state, "grandchild") == "wing=wing-a floor=floor-a"
   for line in ["EDIT child flap=-", "MOVE child LAST", "DROP child"] {
@@ -506,7 +506,7 @@ test "while a check is owed, an edit is refused just when it reaches the referen
     ("EDIT base flap=-", "ERR drift big-flap"),
     ("EDIT check from:new-wing", "ERR drift big-flap"),
     ("EDIT check flap=flap-a", "OK 22"),
-    ("EDIT base flap=-", "OK 23 base new-wing"),
+    ("EDIT base flap=-", "OK 23 base new-wing unpaired:new-wing,check"),
   ])
 }
 

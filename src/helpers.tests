@@ -98,7 +98,8 @@ fn respond(edit state: State, line: Str) -> Text {
     :show(view) => views.show(state, view, Clock.now()).join("\n")
     :look_up(query) => views.look_up(state, query).join("\n")
     :watch(_) => panic("only a connection can watch")
-    :command(command, is_unchecked) => commands.run(edit state, command, is_unchecked, Clock.now())
+    :command(command, is_unchecked) =>
+      commands.run(edit state, command, is_unchecked, Clock.now()).line(state.runs)
   }
 }
 

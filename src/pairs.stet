@@ -2,6 +2,7 @@
 // name can stand for different builds in the course of a day.
 import ./builds { Build }
 import ./rows { Row }
+import ./runs { RunId }
 
 // Returns the nearest other measurement of the build that this row came from, since that leaves the
 // least time for drift. Of two that are as near, it's the earlier, whose result is in first.
@@ -61,4 +62,48 @@ fn neighbors(rows: [Row], at: Size, build: Build) -> (Size?, Size?) {
   before = rows[..at].find_last_where(row => row.build == build)
   offset = rows[at + 1..].find_where(row => row.build == build) else return (before, none)
   (before, at + 1 + offset)
+}
+
+// ## Comparisons that are lost
+
+spec fn has_comparison(rows: [Row], at: Size) -> Bool {
+  rows.get(at) is some(row)
+    and any other in 0..rows.size { other != at and rows[other].build == row.baseline }
+}
+
+// The run is on this sheet, with a comparison or else without one.
+spec fn is_listed(rows: [Row], id: RunId, is_paired: Bool) -> Bool {
+  any at, row in rows {
+    row.run == id and row.repeat is none and has_comparison(rows, at) == is_paired
+  }
+}
+
+pub spec fn loses_comparison(before: [Row], after: [Row], id: RunId) -> Bool {
+  is_listed(before, id, true) and is_listed(after, id, false)
+}
+
+// Returns the runs that have a comparison on the first sheet and none on the second, in its order.
+pub fn unpaired(before: [Row], after: [Row]) -> List<RunId> {
+  claim every id: RunId { result.has(id) == loses_comparison(before, after, id) }
+
+  were_paired = Set.of(listed_runs(before, is_paired: true))
+  listed_runs(after, is_paired: false).filter(id => were_paired.has(id))
+}
+
+// Every command asks this, so it counts the builds once, where `comparison` would search for each.
+fn listed_runs(rows: [Row], is_paired: Bool) -> List<RunId> {
+  claim every id: RunId { result.has(id) == is_listed(rows, id, is_paired) }
+
+  var counts = Map<Build, Int>()
+  for row in rows { counts.increment(row.build) }
+
+  var runs = List<RunId>()
+  for row in rows {
+    if row.repeat is not none { continue }
+    has_pair = row.baseline is some(baseline)
+      and (counts.get(baseline) else 0) > (if row.build == baseline { 1 } else { 0 })
+    if has_pair == is_paired { runs.push(row.run) }
+  }
+
+  runs
 }

@@ -94,7 +94,7 @@ fn respond(edit connection: listener.Connection, line: [u8], edit mirror: Mirror
     :command(command, is_unchecked) => {
       reply = database.change(
         rules.no_caller(),
-        (state, tx) => commands.run(edit state, command, is_unchecked, tx.now),
+        (state, tx) => commands.run(edit state, command, is_unchecked, tx.now).line(state.runs),
       )
       board.changed.wake_all()
       connection.send("{reply}\n")
