@@ -90,20 +90,31 @@ pub fn unpaired(before: [Row], after: [Row]) -> List<RunId> {
   listed_runs(after, is_paired: false).filter(id => were_paired.has(id))
 }
 
-// Every command asks this, so it counts the builds once, where `comparison` would search for each.
+// Every command asks this, so it indexes the rows once, where `comparison` would search for each.
 fn listed_runs(rows: [Row], is_paired: Bool) -> List<RunId> {
   claim every id: RunId { result.has(id) == is_listed(rows, id, is_paired) }
 
-  var counts = Map<Build, Int>()
-  for row in rows { counts.increment(row.build) }
+  var positions = Map<u64, List<Size>>()
+  for at, row in rows { positions.get_or_insert(digest(row.build), []).push(at) }
 
   var runs = List<RunId>()
-  for row in rows {
+  for at, row in rows {
     if row.repeat is not none { continue }
     has_pair = row.baseline is some(baseline)
-      and (counts.get(baseline) else 0) > (if row.build == baseline { 1 } else { 0 })
+      and positions.get(digest(baseline)) is some(alike)
+      and alike.any(other => other != at and rows[other].build == baseline)
     if has_pair == is_paired { runs.push(row.run) }
   }
 
   runs
+}
+
+// This is several times quicker than a Map's own hash of a Build. Two builds may share a digest.
+fn digest(build: Build) -> u64 {
+  var sum: u64 = 0
+  for part in build {
+    sum = sum *% 1_000_003 +% (if part is some(id) { u64(u16(id)) + 1 } else { 0 })
+  }
+
+  sum
 }

@@ -33,7 +33,11 @@ pub spec fn row_after(started: [Row], first: Row, reference: Row, interval: Int)
     near >= started.size - interval and started[near].build == reference.build
   }
 
-  if is_fresh or first.build == reference.build { first } else { next_repeat(started, reference) }
+  if is_fresh or first.build == reference.build {
+    first
+  } else {
+    next_repeat(count_repeats(started), reference)
+  }
 }
 
 // Returns the whole day: the rows that have started, and then the waiting ones with repeats.
@@ -59,8 +63,9 @@ pub fn with_repeats(
     result.get(started.size) == row_after(started, first, reference, interval)
   }
 
-  var rows = copy started
+  var rows = copy started, repeats = count_repeats(started)
   for done, row in waiting {
+    invariant repeats == count_repeats(rows)
     invariant rows.size >= started.size and rows[..started.size] == started
     invariant rows[started.size..].filter(each => each.repeat is none) == waiting[..done]
     invariant every at in started.size..rows.size {
@@ -76,17 +81,23 @@ pub fn with_repeats(
     }
 
     is_due = not rows.last_items(interval).any(each => each.build == reference.build)
-    if is_due and row.build != reference.build { rows.push(next_repeat(rows, reference)) }
+    if is_due and row.build != reference.build {
+      rows.push(next_repeat(repeats, reference))
+      repeats += 1
+    }
+
     rows.push(row)
   }
 
   if rows.last() is some(last) and last.build != reference.build {
-    rows.push(next_repeat(rows, reference))
+    rows.push(next_repeat(repeats, reference))
   }
 
   rows
 }
 
-fn next_repeat(rows: [Row], reference: Row) -> Row {
-  Row { ..reference, repeat: rows.count(row => row.repeat is not none) + 1, baseline: none }
+fn count_repeats(rows: [Row]) -> Size { rows.count(row => row.repeat is not none) }
+
+fn next_repeat(repeats: Size, reference: Row) -> Row {
+  Row { ..reference, repeat: repeats + 1, baseline: none }
 }
