@@ -220,6 +220,9 @@ pub fn run(edit state: State, command: Command, is_unchecked: Bool, now: Moment)
 }
 
 fn carry_out(edit state: State, command: Command, now: Moment) -> Text {
+  claim if succeeds and lists_agree(old state) { lists_agree(state) }
+  claim if succeeds and parts_are_known(old state) { parts_are_known(state) }
+
   state.revision += 1
   var reply = "OK {state.revision}"
   match command {
@@ -227,7 +230,6 @@ fn carry_out(edit state: State, command: Command, now: Moment) -> Text {
     :part(name, slot, minutes, rules) => put_part(edit state.catalog, name, slot, minutes, rules)
     :scrap(name) => scrap(edit state, name)
     :add_run(name, minutes, edits) => {
-      if state.runs.all.is_empty() { state.reference.is_default = true }
       add_run(edit state, name, minutes, edits)
       review_reference(edit state)
     }
@@ -366,6 +368,7 @@ fn add_run(edit state: State, name: Name, minutes: Minutes, edits: [RunEdit]) {
   claim if succeeds and lists_agree(old state) { lists_agree(state) }
   claim if succeeds and parts_are_known(old state) { parts_are_known(state) }
 
+  if state.runs.all.is_empty() { state.reference.is_default = true }
   blank = Description { minutes, base: none, changes: no_changes }
   id = state.runs.add(name, with_edits(state, blank, edits))
   prove if parts_are_known(old state) { state.catalog.has_parts_of(state.runs.all[id].build) }
@@ -410,6 +413,14 @@ spec fn lacks_part(catalog: Catalog, build: Build, name: Name) -> Bool {
 fn swap_part(edit state: State, part_name: Name, spare_name: Name) -> List<RunId> {
   claim if succeeds and parts_are_known(old state) {
     is_swapped_by_name(old state, state, part_name, spare_name)
+  }
+
+  claim if succeeds and parts_are_known(old state) and part_name != spare_name {
+    every id, each in state.runs.all {
+      if id == state.reference.run or not each.has_started {
+        lacks_part(state.catalog, each.build, part_name)
+      }
+    }
   }
 
   claim if succeeds and lists_agree(old state) { lists_agree(state) }
@@ -559,6 +570,9 @@ spec fn is_needed(state: State, id: RunId) -> Bool {
 
 // A reference that nobody chose may be a mistyped run, and gives way once nothing needs it.
 fn review_reference(edit state: State) {
+  claim if lists_agree(old state) { lists_agree(state) }
+  claim if parts_are_known(old state) { parts_are_known(state) }
+
   if is_reference_settled(state) { return }
   reference = state.reference.run
   if state.order.waiting.any(id => id == reference or state.runs.comes_from(id, reference)) {

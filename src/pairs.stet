@@ -95,14 +95,33 @@ fn listed_runs(rows: [Row], is_paired: Bool) -> List<RunId> {
   claim every id: RunId { result.has(id) == is_listed(rows, id, is_paired) }
 
   var positions = Map<u64, List<Size>>()
-  for at, row in rows { positions.get_or_insert(digest(row.build), []).push(at) }
+  for at, row in rows {
+    invariant every done in 0..at {
+      positions.get(digest(rows[done].build)) is some(alike) and alike.has(done)
+    }
+
+    invariant every _, alike in positions {
+      every each in alike { each < at }
+    }
+
+    positions.get_or_insert(digest(row.build), []).push(at)
+  }
 
   var runs = List<RunId>()
   for at, row in rows {
+    invariant every id: RunId {
+      runs.has(id) == any done in 0..at {
+        rows[done].run == id
+          and rows[done].repeat is none
+          and has_comparison(rows, done) == is_paired
+      }
+    }
+
     if row.repeat is not none { continue }
     has_pair = row.baseline is some(baseline)
       and positions.get(digest(baseline)) is some(alike)
       and alike.any(other => other != at and rows[other].build == baseline)
+    prove has_pair == has_comparison(rows, at)
     if has_pair == is_paired { runs.push(row.run) }
   }
 
