@@ -100,7 +100,17 @@ pub fn run(edit state: State, command: Command, is_unchecked: Bool, now: Moment)
     state.reference == old state.reference and is_reference_settled(state)
   }
 
-  // Until then, no DROP or RUN leaves the waiting runs with a reference that none of them needs.
+  // It's open from the day's first RUN until then.
+  claim if succeeds
+      and is_sound(old state)
+      and command is not :reference(_, _) | :start(_)
+      and (not is_reference_settled(old state)
+        or (command is :add_run(_, _, _) and (old state).runs.all.is_empty())) {
+    not is_reference_settled(state)
+  }
+
+  // While it's open, no DROP or RUN leaves the waiting runs with a reference that none of them
+  // needs.
   claim if succeeds
       and command is :drop(_) | :add_run(_, _, _)
       and not is_reference_settled(state) {
