@@ -163,9 +163,9 @@ ARRANGE and `SHOW arranged` took about a tenth of a second on the largest days t
 
 Data that was saved before there were pins opens with none. A day that was begun before a dropped reference could give way keeps its reference, as if that had been chosen. An older server can't be counted on to open data that this one has saved.
 
-**Clients that stop reading.** With 100 of them in 128 MiB (`STET_MEMORY=128M`), on any day within the quotas, every command gets its usual reply, the garage answers at once, and a mirror that keeps up stays connected. A stalled client holds on to the version of the view that it was being sent, for up to a minute. Versions share the lines that are the same, so it's mostly edits that rewrite the whole sheet that use memory up. Memory counts as short when the data and those versions come within 32 MiB of 70% of the limit, and then:
+**Clients that stop reading.** With 100 of them in 128 MiB (`STET_MEMORY=128M`), on any day within the quotas, every command gets its usual reply, the garage answers at once, and a mirror that keeps up stays connected. A stalled client holds on to the version of the view that it was being sent, for up to a minute. Versions share the lines that are the same, so it's mostly edits that rewrite the whole sheet that use memory up. Memory counts as short when the data and those versions come within 40 MiB of 70% of the limit, and then:
 - A client that has read nothing for two seconds loses its version, if there's a newer one. It gets no more of that reply or update, and its connection is reset. A link slower than about 200 KB a second can look like this too.
-- A request or an update that needs a new version of the sheet, the arranged sheet or the catalog waits until there's room. That's about three seconds at most for clients that have stopped, or as long as slow ones take to finish. A mirror then skips to the latest sheet, and may be sent every line.
+- A request or an update that needs a new version of the sheet, the arranged sheet or the catalog waits until there's room. That takes a few seconds for clients that have stopped, or as long as slow ones take to finish. A mirror then skips to the latest sheet, and may be sent every line.
 
 ## What's proved
 - **Change lists.** Following the next change list turns the car as it stands into exactly the next build, and each later list does the same from the row before it. Each step is possible in its turn, and no part is touched unless it or something under it has to change. Between runs, a mechanic's report of any possible step is accepted and recorded. No other command changes the car.

@@ -10,7 +10,7 @@ import ./state { database, State }
 import ./views
 
 // Views leave this much memory free. It's enough for one more of the largest, and for commands.
-const headroom = 32 << 20
+const headroom = 40 << 20
 
 // When memory is short, a client that has read nothing for this long loses an out-of-date view.
 const stall_limit = 2s
