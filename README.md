@@ -202,6 +202,13 @@ Data that was saved before there were pins opens with none. A day that was begun
 - That `SHOW arranged` is the sheet that ARRANGE leaves, and that both answer within two seconds.
 - How repeats are numbered, and that there are no more than needed.
 - That SHOW gives the latest view.
+- That clients that stop reading hold nobody up for long, and that the memory they use stays in bounds.
 - That no request panics, that a refusal changes nothing, and that confirmed commands survive a crash.
 
-Random days send every command that writes to both the code and a plain model, and compare every view after each turn (`SHOW arranged` only after a turn that saves a change). The model arranges a short day by trying every order. Other tests cover races, disk faults, and a day with the most slots, parts and runs on the built server, where 100 clients ask for it at once in 128 MiB.
+Random days send every command that writes to both the code and a plain model, and compare every view after each turn (`SHOW arranged` only after a turn that saves a change). The model arranges a short day by trying every order. Other tests cover races, disk faults, and a day with the most slots, parts and runs on the built server, where 100 clients ask for it at once in 128 MiB, and crowds of 100 stop reading while it's edited.
+
+slow/ stalls the same crowds after 900 rows have been run. `stet test` leaves it out, since it takes over a minute. To run it:
+
+    stet build
+    stet build slow/stalled_late_in_the_day.stet --dev -o tmp/slow
+    (cd "$(mktemp -d)" && PROGRAM="$OLDPWD/tmp/main" PORT=7001 "$OLDPWD/tmp/slow")
