@@ -207,7 +207,7 @@ Data that was saved before there were pins opens with none. A day that was begun
 
 Random days send every command that writes to both the code and a plain model, and compare every view after each turn (`SHOW arranged` only after a turn that saves a change). The model arranges a short day by trying every order. Other tests cover races, disk faults, and a day with the most slots, parts and runs on the built server, where 100 clients ask for it at once in 128 MiB, and crowds of 100 stop reading while it's edited.
 
-slow/ stalls the same crowds after 900 rows have been run. `stet test` leaves it out, since it takes over a minute. To run it:
+The scripts in slow/ stall more crowds, and do so after 900 rows have been run too. `stet test` leaves them out, to save time. To run one:
 
     stet build
     stet build slow/stalled_late_in_the_day.stet --dev -o tmp/slow

@@ -5,7 +5,11 @@ import ../test/stalling
 fn main() {
   stalling.with_server(port => {
     stalling.describe_day(port, rows_done: 900)
-    stalling.check_small_edits(port, ["REMOVED", "FITTED"])
+    stalling.check_small_edits(
+      port,
+      ["SHOW sheet", "WATCH sheet", "SHOW parts"],
+      ["REMOVED", "FITTED"],
+    )
     stalling.check_any_crowd(port, seed: 2)
   })
 }

@@ -4,7 +4,7 @@ import ./stalling
 fn main() {
   stalling.with_server(port => {
     stalling.describe_day(port, rows_done: 0)
-    stalling.check_small_edits(port, ["FITTED", "REMOVED"])
+    stalling.check_small_edits(port, ["SHOW sheet"], ["FITTED", "REMOVED"])
     stalling.check_any_crowd(port, seed: 1)
   })
 }

@@ -180,11 +180,11 @@ fn check_crowd<E: Copy>(
 }
 
 // Each edit changes one run's minutes. The reports are the mechanics', and leave the car as it was.
-pub fn check_small_edits(port: net.Port, reports: [Str]) {
+pub fn check_small_edits(port: net.Port, requests: [Str], reports: [Str]) {
   edits = List.filled_by(crowd_size, at => "EDIT r499 minutes:{11 + at}")
   last_commands: List<Text> =
     ["EDIT r499 minutes:7", "MOVE r498 LAST"] + reports.map(report => "{report} {part_name(0, 0)}")
-  for request in ["SHOW sheet", "WATCH sheet", "SHOW parts"] {
+  for request in requests {
     Console.print(request)
     check_crowd(port, edits, _ => stalled(port, request), last_commands)
   }
