@@ -1,4 +1,5 @@
-import ./helpers { accept, fresh_state, send, slow_floor_car, typed_day }
+import ./cars/floor_car
+import ./helpers { accept, fresh_state, send }
 import ./model { Model }
 import ./sample_days { sample_day, SampleDay }
 
@@ -26,7 +27,7 @@ test "ARRANGE is accepted with nothing described, and takes no words" {
 
 test "the check refuses an order that breaks any one rule" {
   // The runs are base, fb, wb, fb-wb, wc and fb-wc, and then 56 more.
-  var state = fresh_state(typed_day + ["PIN wc"])
+  var state = fresh_state(floor_car.typed_day + ["PIN wc"])
   expect is_allowed(state, [0, 2, 1, 3, 4, 5])
   wrong: List<List<RunId>> = [
     [0, 1, 2, 3, 4],     // A run is lost.
@@ -50,7 +51,7 @@ test "the check refuses an order that breaks any one rule" {
 // ## The quickest order
 
 test "the runs on one floor are put together, and a second ARRANGE saves nothing" {
-  var state = fresh_state(typed_day)
+  var state = fresh_state(floor_car.typed_day)
   expect send(edit state, "SHOW sheet").starts_with("left 366\n")
   for reply in ["OK 14 saved:162", "OK 15 saved:0"] {
     expect send(edit state, "ARRANGE") == reply
@@ -60,7 +61,7 @@ test "the runs on one floor are put together, and a second ARRANGE saves nothing
 }
 
 test "mechanics who are halfway through a change are told the same after ARRANGE" {
-  var state = fresh_state(typed_day + ["FITTED floor-a", "FITTED wing-a", "START base"])
+  var state = fresh_state(floor_car.typed_day + floor_car.fit_base + ["START base"])
   accept(edit state, ["FINISH base", "MOVE wc FIRST", "REMOVED wing-a"])
   garage = "running -\nnext wc change:3\nfit wing-c wing"
   expect send(edit state, "SHOW garage") == garage
@@ -71,7 +72,9 @@ test "mechanics who are halfway through a change are told the same after ARRANGE
 
 test "a run stays after those that it comes from, even through a dropped one" {
   var state = fresh_state(
-    slow_floor_car + [
+    floor_car.parts + [
+      "PART wing-c wing 3",
+      floor_car.add_base,
       "RUN wb 10 from:base wing=wing-b",
       "RUN fb 10 from:base floor=floor-b",
       "RUN wc 10 from:fb floor=floor-a wing=wing-c",
@@ -92,7 +95,9 @@ test "a run stays after those that it comes from, even through a dropped one" {
 }
 
 test "a run with the reference's build saves a repeat, and a tie keeps the earlier run first" {
-  var state = fresh_state(slow_floor_car + ["RUN check 10 from:base"])
+  var state = fresh_state(
+    floor_car.parts + ["PART wing-c wing 3", floor_car.add_base, "RUN check 10 from:base"]
+  )
   accept(edit state, ["RUN wb 10 from:base wing=wing-b", "RUN wc 10 from:base wing=wing-c"])
   expect send(edit state, "ARRANGE") == "OK 12 saved:10"
   expect rows(state) == "base wb wc check"
@@ -120,13 +125,13 @@ test "so does a day of 14 runs" {
 // ## Long days
 
 test "only the first 60 runs are reordered" {
-  var state = fresh_state(slow_floor_car + ["REFERENCE base EVERY 500"])
+  var state = fresh_state(floor_car.parts + [floor_car.add_base, "REFERENCE base EVERY 500"])
   for number in 1..=69 {
     change = if number % 2 == 1 { "floor=floor-b" } else { "wing=wing-b" }
     accept(edit state, ["RUN r{number} 10 from:base {change}"])
   }
 
-  expect send(edit state, "ARRANGE") == "OK 79 saved:2552"
+  expect send(edit state, "ARRANGE") == "OK 78 saved:2552"
   expect send(edit state, "SHOW sheet").starts_with("left 1252\n")
   names = waiting_names(state)
   expect Set.of(names[1..31]) == Set.of(List.filled_by(30, at => "r{1 + 2 * at}"))

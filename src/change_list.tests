@@ -1,13 +1,10 @@
-import ./helpers { base_run, state_after }
+import ./cars/flap_car
+import ./helpers { accept, fresh_state }
 
 // The steps from the base run to one with these changes.
 fn steps_to(changes: Str) -> List<Text> {
-  state = state_after([
-    "SLOT gurney ON flap",
-    "PART gurney-a gurney 1",
-    "{base_run} gurney=gurney-a",
-    "RUN x 10 from:base {changes}",
-  ])
+  var state = fresh_state(flap_car.parts + ["SLOT gurney ON flap", "PART gurney-a gurney 1"])
+  accept(edit state, ["{flap_car.add_base} gurney=gurney-a", "RUN x 10 from:base {changes}"])
   steps = steps_between(state.catalog, state.runs.all[0].build, state.runs.all[1].build)
   steps.map(step => "{step.action.name} {state.catalog.part(step.part).name}")
 }

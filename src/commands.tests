@@ -1,26 +1,28 @@
 import tasks
-import ./helpers {
-  accept, add_base, add_bsae, add_fb, base_run, build_base, car_parts, car_with_spare,
-  day_with_spare, example_day, morning, run_big_flap, send, state_after,
-}
+import ./cars/example_car
+import ./cars/flap_car
+import ./cars/floor_car
+import ./helpers { accept, expect_replies, fresh_state, send }
 
 // ## The catalog
 
 test "the catalog is shown as it was described" {
-  var state = state_after(["PART flap-c flap 0 needs:wing-a|wing-b needs:floor-a clashes:floor-b"])
+  var state = fresh_state(
+    flap_car.parts + ["PART flap-c flap 0 needs:wing-a|wing-b needs:floor-a clashes:floor-b"]
+  )
   expect send(edit state, "SHOW parts")
-    == car_parts.join("\n")
+    == flap_car.parts.join("\n")
       + "\nPART flap-c flap 0 needs:wing-a|wing-b needs:floor-a clashes:floor-b"
 }
 
 test "a slot or a part that's described again is replaced" {
-  var state = state_after(["SLOT flap", "PART wing-a wing 7 needs:flap-b"])
+  var state = fresh_state(flap_car.parts + ["SLOT flap", "PART wing-a wing 7 needs:flap-b"])
   expect send(edit state, "SHOW parts")
     .starts_with("SLOT wing\nSLOT flap\nSLOT floor\nPART wing-a wing 7 needs:flap-b\nPART wing-b")
 }
 
 test "a bad slot or part is told why" {
-  var state = state_after([])
+  var state = fresh_state(flap_car.parts)
   for (line, reply) in [
     ("SLOT", "ERR syntax write SLOT name [ON slot]"),
     ("SLOT -", "ERR syntax a name is"),
@@ -40,7 +42,7 @@ test "a bad slot or part is told why" {
 }
 
 test "the catalog has quotas" {
-  var state = state_after([])
+  var state = fresh_state(flap_car.parts)
   for number in 3..100 { accept(edit state, ["SLOT s{number}"]) }
   expect send(edit state, "SLOT extra") == "ERR full the car has 100 slots"
   accept(edit state, ["SLOT s99 ON s98", "PART x wing 1{" clashes:floor-a".repeat(32)}"])
@@ -55,19 +57,24 @@ fn build_of(edit state: State, run: Str) -> Text {
 }
 
 test "a run is the run that it came from, with its changes" {
-  var state = state_after([base_run, "RUN x 10 from:base floor=floor-b", "RUN y 10 from:x flap=-"])
+  var state = fresh_state(
+    flap_car.parts
+      + [flap_car.add_base, "RUN x 10 from:base floor=floor-b", "RUN y 10 from:x flap=-"]
+  )
   expect build_of(edit state, "base") == "wing=wing-a flap=flap-a floor=floor-a"
   expect build_of(edit state, "x") == "wing=wing-a flap=flap-a floor=floor-b"
   expect build_of(edit state, "y") == "wing=wing-a floor=floor-b"
 }
 
 test "an edit reaches every later build that keeps the slot, and the reply names them" {
-  var state = state_after([
-    base_run,
-    "RUN x 10 from:base floor=floor-b",
-    "RUN y 10 from:x flap=-",
-    "RUN z 10 from:x",
-  ])
+  var state = fresh_state(
+    flap_car.parts + [
+      flap_car.add_base,
+      "RUN x 10 from:base floor=floor-b",
+      "RUN y 10 from:x flap=-",
+      "RUN z 10 from:x",
+    ]
+  )
   expect send(edit state, "EDIT base flap=flap-b") == "OK 14 base x z"
   expect build_of(edit state, "z") == "wing=wing-a flap=flap-b floor=floor-b"
   expect send(edit state, "EDIT y flap=^ from:base") == "OK 15 y"
@@ -78,7 +85,7 @@ test "an edit reaches every later build that keeps the slot, and the reply names
 }
 
 test "a bad run or edit is told why" {
-  var state = state_after([base_run, "RUN x 10 from:base"])
+  var state = fresh_state(flap_car.parts + [flap_car.add_base, "RUN x 10 from:base"])
   for (line, reply) in [
     ("RUN x 10", "ERR exists"),
     ("RUN y 10 from:y", "ERR missing no run y"),
@@ -106,10 +113,8 @@ fn rows(edit state: State, status: Str) -> Text {
   lines.filter_map(line => line.strip_prefix("{status} ")?.cut(' ').0).join(" ")
 }
 
-const three_runs: List<Str> = [base_run, "RUN x 12 from:base wing=wing-b", "RUN y 8 from:x flap=-"]
-
 test "the sheet lists each run with its description" {
-  var state = state_after(three_runs + ["DROP x"])
+  var state = fresh_state(flap_car.three_runs + ["DROP x"])
   expect send(edit state, "SHOW sheet") == """
     left 78
     reference base every:4
@@ -121,7 +126,7 @@ test "the sheet lists each run with its description" {
 }
 
 test "a run can be moved anywhere, even ahead of its base, and keeps its build" {
-  var state = state_after(three_runs)
+  var state = fresh_state(flap_car.three_runs)
   for (line, order) in [
     ("MOVE y FIRST", "base#1 y base x base#2"),
     ("MOVE y AFTER base", "base y x base#1"),
@@ -138,7 +143,7 @@ test "a run can be moved anywhere, even ahead of its base, and keeps its build" 
 }
 
 test "a run can only be placed beside another that's waiting" {
-  var state = state_after(three_runs + ["DROP x"])
+  var state = fresh_state(flap_car.three_runs + ["DROP x"])
   expect send(edit state, "MOVE y BEFORE x") == "ERR unlisted x isn't another waiting run"
   expect send(edit state, "MOVE y AFTER y") == "ERR unlisted y isn't another waiting run"
   expect send(edit state, "MOVE y AFTER z") == "ERR missing no run z"
@@ -148,7 +153,9 @@ test "a run can only be placed beside another that's waiting" {
 // ## Fit
 
 test "a run is refused if its parts don't fit together" {
-  var state = state_after([base_run, "PART flap-c flap 1 needs:floor-a|floor-b needs:wing-b"])
+  var state = fresh_state(
+    flap_car.parts + [flap_car.add_base, "PART flap-c flap 1 needs:floor-a|floor-b needs:wing-b"]
+  )
   for (changes, why) in [
     ("wing=-", "flap-a needs a part in wing"),
     ("wing=wing-b flap=flap-b", "flap-b needs wing-a"),
@@ -163,7 +170,7 @@ test "a run is refused if its parts don't fit together" {
 }
 
 test "an edit to a run, a part or a slot is refused if it would spoil a later build" {
-  var state = state_after(three_runs)
+  var state = fresh_state(flap_car.three_runs)
   expect send(edit state, "EDIT base floor=floor-b")
     == "ERR misfit in x, floor-b clashes with wing-b"
   expect build_of(edit state, "base") == "wing=wing-a flap=flap-a floor=floor-a"
@@ -173,7 +180,7 @@ test "an edit to a run, a part or a slot is refused if it would spoil a later bu
 }
 
 test "a dropped run needn't fit until it's put back" {
-  var state = state_after(three_runs + ["DROP x", "DROP y", "EDIT base floor=floor-b"])
+  var state = fresh_state(flap_car.three_runs + ["DROP x", "DROP y", "EDIT base floor=floor-b"])
   expect send(edit state, "MOVE x LAST") == "ERR misfit in x, floor-b clashes with wing-b"
   accept(edit state, ["EDIT x floor=floor-a", "MOVE x LAST"])
 }
@@ -186,9 +193,9 @@ fn garage(edit state: State) -> Text {
 }
 
 test "the change list shrinks as the mechanics report each step" {
-  var state = state_after([])
+  var state = fresh_state(flap_car.parts)
   expect garage(edit state) == "next -"
-  accept(edit state, [base_run])
+  accept(edit state, [flap_car.add_base])
   expect garage(edit state)
     == "next base change:26, fit wing-a wing, fit flap-a flap, fit floor-a floor"
   accept(edit state, ["FITTED floor-a", "FITTED wing-a"])
@@ -197,7 +204,7 @@ test "the change list shrinks as the mechanics report each step" {
 }
 
 test "a reorder halfway through a change starts from the car as it stands" {
-  var state = state_after(three_runs + build_base)
+  var state = fresh_state(flap_car.three_runs + flap_car.fit_base)
   accept(edit state, ["MOVE x FIRST", "REMOVED flap-a", "REMOVED wing-a", "MOVE base FIRST"])
   expect garage(edit state) == "next base change:6, fit wing-a wing, fit flap-a flap"
 
@@ -208,9 +215,9 @@ test "a reorder halfway through a change starts from the car as it stands" {
 }
 
 test "a report of something impossible is refused" {
-  var state = state_after([])
+  var state = fresh_state(flap_car.parts)
   expect send(edit state, "FITTED flap-a") == "ERR car flap-a needs a part in wing"
-  accept(edit state, build_base)
+  accept(edit state, flap_car.fit_base)
   expect send(edit state, "FITTED wing-b") == "ERR car wing-a is in wing"
   expect send(edit state, "REMOVED wing-b") == "ERR car wing-b isn't on the car"
   expect send(edit state, "REMOVED wing-a") == "ERR car flap-a is mounted on wing-a"
@@ -219,11 +226,11 @@ test "a report of something impossible is refused" {
 // ## Starting and finishing
 
 test "a run starts only in its turn, on its own build, and in an idle tunnel" {
-  var state = state_after([])
+  var state = fresh_state(flap_car.parts)
   expect send(edit state, "START base") == "ERR turn no run is waiting"
-  accept(edit state, [base_run, "RUN same 5 from:base"])
+  accept(edit state, [flap_car.add_base, "RUN same 5 from:base"])
   expect send(edit state, "START base") == "ERR car the change list isn't finished"
-  accept(edit state, build_base)
+  accept(edit state, flap_car.fit_base)
   expect send(edit state, "START same") == "ERR turn base is next"
   expect send(edit state, "FINISH base") == "ERR turn no run is in progress"
 
@@ -238,9 +245,9 @@ test "a run starts only in its turn, on its own build, and in an idle tunnel" {
 }
 
 test "a run that has started keeps its build, and so do the runs that come from it" {
-  var state = state_after(
-    build_base + [
-      base_run,
+  var state = fresh_state(
+    flap_car.parts + flap_car.fit_base + [
+      flap_car.add_base,
       "RUN parent 5 from:base",
       "RUN child 5 from:parent",
       "RUN grandchild 5 from:child flap=-",
@@ -257,7 +264,7 @@ test "a run that has started keeps its build, and so do the runs that come from 
 }
 
 test "a new rule is checked against the reference car, but not against a run that has started" {
-  var state = state_after(build_base + three_runs + ["START base", "DROP x"])
+  var state = fresh_state(flap_car.three_runs + flap_car.fit_base + ["START base", "DROP x"])
   rule = "PART flap-a flap 1 clashes:floor-a"
   expect send(edit state, rule) == "ERR misfit in base, flap-a clashes with floor-a"
   accept(edit state, ["REFERENCE y EVERY 4", rule, "FINISH base"])
@@ -270,7 +277,7 @@ fn numbered_runs(count: Int) -> List<Text> {
 }
 
 test "the reference car opens and closes the day, and comes round at its interval" {
-  var state = state_after([base_run])
+  var state = fresh_state(flap_car.parts + [flap_car.add_base])
   expect rows(edit state, "waiting") == "base"
   for line in numbered_runs(5) { accept(edit state, [line]) }
   expect rows(edit state, "waiting") == "base r1 r2 r3 r4 base#1 r5 base#2"
@@ -284,7 +291,8 @@ test "the reference car opens and closes the day, and comes round at its interva
 }
 
 test "runs that have started count toward the next repeat" {
-  var state = state_after(build_base + [base_run, "REFERENCE base EVERY 2"])
+  var state =
+    fresh_state(flap_car.parts + flap_car.fit_base + [flap_car.add_base, "REFERENCE base EVERY 2"])
   for line in numbered_runs(3) { accept(edit state, [line]) }
   accept(edit state, ["START base", "FINISH base", "REMOVED flap-a", "START r1", "MOVE r3 FIRST"])
   expect rows(edit state, "waiting") == "r3 base#1 r2 base#2"
@@ -295,7 +303,7 @@ test "runs that have started count toward the next repeat" {
 }
 
 test "an edit to the reference car has it measured afresh, and it has to fit even if it's dropped" {
-  var state = state_after(build_base + three_runs + ["DROP base", "START base#1"])
+  var state = fresh_state(flap_car.three_runs + flap_car.fit_base + ["DROP base", "START base#1"])
   expect rows(edit state, "waiting") == "x y base#2"
   accept(edit state, ["EDIT base floor=-"])
   expect rows(edit state, "waiting") == "base#2 x y base#3"
@@ -305,8 +313,8 @@ test "an edit to the reference car has it measured afresh, and it has to fit eve
 // ## A reference that nobody has chosen
 
 test "a mistyped first run isn't built or measured once it's dropped" {
-  var state = new_server_after(car_with_spare + [add_bsae, "DROP bsae"])
-  expect send(edit state, add_base) == "OK 10"
+  var state = fresh_state(floor_car.parts + [floor_car.add_bsae, "DROP bsae"])
+  expect send(edit state, floor_car.add_base) == "OK 9"
   expect send(edit state, "SHOW garage")
     == "running -\nnext base change:22\nfit floor-a floor\nfit wing-a wing"
   expect send(edit state, "SHOW sheet") == """
@@ -321,20 +329,29 @@ test "a mistyped first run isn't built or measured once it's dropped" {
 fn headings(edit state: State) -> Text { send(edit state, "SHOW sheet").lines()[..2].join(", ") }
 
 test "the reference passes to the earliest described run, and stays while a run comes from it" {
-  var state = new_server_after(car_with_spare + [add_bsae, add_base, add_fb, "MOVE fb FIRST"])
-  expect send(edit state, "DROP bsae") == "OK 12"
+  var state = fresh_state(
+    floor_car.parts + [floor_car.add_bsae, floor_car.add_base, floor_car.add_fb, "MOVE fb FIRST"]
+  )
+  expect send(edit state, "DROP bsae") == "OK 11"
   expect headings(edit state) == "left 132, reference base every:4"
-  for (line, reply) in [("DROP base", "OK 13"), ("MOVE bsae LAST", "OK 14")] {
+  for (line, reply) in [("DROP base", "OK 12"), ("MOVE bsae LAST", "OK 13")] {
     expect send(edit state, line) == reply
     expect headings(edit state).ends_with("reference base every:4")
   }
 
-  expect send(edit state, "REFERENCE bsae EVERY 4") == "OK 15 unpaired:fb"
+  expect send(edit state, "REFERENCE bsae EVERY 4") == "OK 14 unpaired:fb"
 }
 
 test "a run keeps the reference through a dropped one, and only DROP and RUN pass it on" {
-  var state = new_server_after(
-    car_with_spare + [add_base, add_fb, "RUN other 5", "RUN late 5 from:fb", "DROP fb", "DROP base"]
+  var state = fresh_state(
+    floor_car.parts + [
+      floor_car.add_base,
+      floor_car.add_fb,
+      "RUN other 5",
+      "RUN late 5 from:fb",
+      "DROP fb",
+      "DROP base",
+    ]
   )
   expect headings(edit state).ends_with("reference base every:4")
   accept(edit state, ["EDIT late from:-"])
@@ -352,12 +369,13 @@ test "a run keeps the reference through a dropped one, and only DROP and RUN pas
 }
 
 test "an accepted START settles the reference, and a refused START or REFERENCE doesn't" {
-  day = car_with_spare + [add_bsae, add_base, add_fb, "MOVE bsae LAST"]
-  var state = new_server_after(day + ["FITTED floor-b", "START bsae#1"])
-  expect send(edit state, "DROP bsae") == "OK 14"
+  day = floor_car.parts
+    + [floor_car.add_bsae, floor_car.add_base, floor_car.add_fb, "MOVE bsae LAST"]
+  var state = fresh_state(day + ["FITTED floor-b", "START bsae#1"])
+  expect send(edit state, "DROP bsae") == "OK 13"
   expect headings(edit state).ends_with("reference bsae every:4")
 
-  state = new_server_after(day)
+  state = fresh_state(day)
   expect send(edit state, "START bsae#1").starts_with("ERR car")
   expect send(edit state, "REFERENCE nope EVERY 2").starts_with("ERR missing")
   accept(edit state, ["DROP bsae"])
@@ -365,11 +383,18 @@ test "an accepted START settles the reference, and a refused START or REFERENCE 
 }
 
 test "older data keeps its reference for the rest of the day, since that may have been chosen" {
-  var state = new_server_after(car_with_spare + [add_bsae, add_base])
+  var state = fresh_state(floor_car.parts + [floor_car.add_bsae, floor_car.add_base])
   state.reference = Reference {}  // As it's read, with the default for the field that it lacks.
-  accept(edit state, ["DROP bsae", add_fb])
+  accept(edit state, ["DROP bsae", floor_car.add_fb])
   expect headings(edit state).ends_with("reference bsae every:4")
-  accept(edit state, ["DROP base", "DROP fb", "NEWDAY", add_bsae, "DROP bsae", add_base])
+  accept(edit state, [
+    "DROP base",
+    "DROP fb",
+    "NEWDAY",
+    floor_car.add_bsae,
+    "DROP bsae",
+    floor_car.add_base,
+  ])
   expect headings(edit state) == "left 32, reference base every:4"
 }
 
@@ -390,7 +415,7 @@ fn pairs_of(edit state: State, label: Str) -> Text {
 }
 
 test "a reorder rewrites the pairs" {
-  var state = state_after(three_runs)
+  var state = fresh_state(flap_car.three_runs)
   expect rows(edit state, "waiting") == "base x y base#1"
   expect pairs_of(edit state, "x") == "against:base drift:base,base#1"
   expect pairs_of(edit state, "y") == "against:x drift:base,base#1"
@@ -405,7 +430,11 @@ test "a reorder rewrites the pairs" {
 }
 
 test "a run that has started isn't compared with what its base has since become" {
-  var state = state_after(build_base + [base_run, "RUN x 5 from:base", "RUN y 5 from:x flap=-"])
+  var state = fresh_state(
+    flap_car.parts
+      + flap_car.fit_base
+      + [flap_car.add_base, "RUN x 5 from:base", "RUN y 5 from:x flap=-"]
+  )
   accept(edit state, [
     "MOVE y AFTER base", "START base", "FINISH base", "REMOVED flap-a", "START y",
   ])
@@ -421,10 +450,11 @@ test "a run that has started isn't compared with what its base has since become"
 const add_fbw = "RUN fbw 10 from:fb wing=wing-b"
 
 test "a command that takes away a finished run's comparison says so" {
-  var state = new_server_after(
-    car_with_spare
-      + [add_base, add_fb, add_fbw, "MOVE fbw BEFORE fb"]
-      + run_base
+  var state = fresh_state(
+    floor_car.parts
+      + ["PART spare wing 3", floor_car.add_base, floor_car.add_fb, add_fbw, "MOVE fbw BEFORE fb"]
+      + floor_car.fit_base
+      + ["START base", "FINISH base"]
       + ["REMOVED floor-a", "REMOVED wing-a", "FITTED floor-b", "FITTED wing-b"]
       + ["START fbw", "FINISH fbw"]
   )
@@ -439,9 +469,15 @@ test "a command that takes away a finished run's comparison says so" {
 }
 
 test "unpaired runs are named in the sheet's order, unless another row has their base's build" {
-  var state = new_server_after(
-    car_with_spare
-      + [add_base, add_fb, add_fbw, "RUN fbs 10 from:fb wing=spare", "MOVE fbs BEFORE fbw"]
+  var state = fresh_state(
+    floor_car.parts + [
+      "PART spare wing 3",
+      floor_car.add_base,
+      floor_car.add_fb,
+      add_fbw,
+      "RUN fbs 10 from:fb wing=spare",
+      "MOVE fbs BEFORE fbw",
+    ]
   )
   expect send(edit state, "DROP fb") == "OK 13 unpaired:fbs,fbw"
   accept(edit state, ["MOVE fb LAST", "RUN twin 10 from:base floor=floor-b"])
@@ -453,23 +489,8 @@ test "unpaired runs are named in the sheet's order, unless another row has their
 
 // ## Closing drift checks
 
-fn new_server_after(lines: [Str]) -> State {
-  var state = State.new()
-  accept(edit state, lines)
-  state
-}
-
-fn expect_replies(edit state: State, exchanges: [(Str, Str)]) {
-  for (line, reply) in exchanges { expect (line, send(edit state, line)) == (line, Text(reply)) }
-}
-
-// As in the morning, but base is measured by a repeat, so it can still be edited. Revision 18.
-const morning_on_a_repeat: List<Str> = example_day
-  + ["DROP base", "FITTED wing-a", "FITTED flap-a", "START base#1", "FINISH base#1"]
-  + run_big_flap
-
 test "the reference keeps its build while a check is owed, and a waiting row doesn't settle that" {
-  var state = new_server_after(morning)
+  var state = fresh_state(example_car.morning)
   expect_replies(edit state, [
     ("REFERENCE big-flap EVERY 4", "ERR drift big-flap"),
     ("REFERENCE base EVERY 2", "OK 18"),
@@ -481,8 +502,8 @@ test "the reference keeps its build while a check is owed, and a waiting row doe
 }
 
 test "a run is owed a check from when it starts until the reference car starts" {
-  var state = new_server_after(
-    morning
+  var state = fresh_state(
+    example_car.morning
       + ["REMOVED flap-b", "REMOVED wing-a", "FITTED wing-b", "FITTED flap-a", "START new-wing"]
   )
   expect send(edit state, "REFERENCE new-wing EVERY 4") == "ERR drift big-flap new-wing"
@@ -497,7 +518,7 @@ test "a run is owed a check from when it starts until the reference car starts" 
 }
 
 test "while a check is owed, an edit is refused just when it reaches the reference's build" {
-  var state = new_server_after(morning_on_a_repeat)
+  var state = fresh_state(example_car.morning_on_a_repeat)
   expect_replies(edit state, [
     ("EDIT base flap=-", "ERR drift big-flap"),
     ("EDIT base minutes:12", "OK 19"),
@@ -511,7 +532,7 @@ test "while a check is owed, an edit is refused just when it reaches the referen
 }
 
 test "UNCHECKED lets a new day begin without the check, but not while a run is waiting" {
-  var state = new_server_after(morning)
+  var state = fresh_state(example_car.morning)
   expect_replies(edit state, [
     ("NEWDAY", "ERR used new-wing is still waiting"),
     ("NEWDAY UNCHECKED", "ERR used new-wing is still waiting"),
@@ -523,7 +544,7 @@ test "UNCHECKED lets a new day begin without the check, but not while a run is w
 }
 
 test "a check that was waived isn't owed under the new reference" {
-  var state = new_server_after(morning)
+  var state = fresh_state(example_car.morning)
   expect send(edit state, "REFERENCE big-flap EVERY 4 UNCHECKED") == "OK 18"
   expect pairs_of(edit state, "big-flap") == "against:base drift:base,-"
   expect rows(edit state, "waiting") == "new-wing big-flap#1"
@@ -533,7 +554,7 @@ test "a check that was waived isn't owed under the new reference" {
 }
 
 test "a check that was waived is owed again if its reference car comes back" {
-  var state = new_server_after(morning_on_a_repeat)
+  var state = fresh_state(example_car.morning_on_a_repeat)
   expect_replies(edit state, [
     ("EDIT base flap=- UNCHECKED", "OK 19 base new-wing"),
     ("EDIT base flap=flap-a", "OK 20 base new-wing"),
@@ -543,8 +564,9 @@ test "a check that was waived is owed again if its reference car comes back" {
 
 test "every other refusal comes before drift, and UNCHECKED doesn't waive it" {
   word = each("", " UNCHECKED")
-  var state =
-    new_server_after(morning_on_a_repeat + ["RUN bad 5 from:base", "DROP bad", "EDIT bad wing=-"])
+  var state = fresh_state(
+    example_car.morning_on_a_repeat + ["RUN bad 5 from:base", "DROP bad", "EDIT bad wing=-"]
+  )
   for (line, reply) in [
     ("EDIT base wing=-", "ERR misfit in base, flap-a needs a part in wing"),
     ("EDIT base flap=wing-a", "ERR slot wing-a goes in wing"),
@@ -565,7 +587,7 @@ test "every other refusal comes before drift, and UNCHECKED doesn't waive it" {
 }
 
 test "UNCHECKED is only the last word of four commands, and can still be a name" {
-  var state = new_server_after(morning)
+  var state = fresh_state(example_car.morning)
   for line in [
     "NEWDAY UNCHECKED UNCHECKED",
     "NEWDAY unchecked",
@@ -588,7 +610,7 @@ test "UNCHECKED is only the last word of four commands, and can still be a name"
 }
 
 test "a repeat shows the build that it measured, or the reference car if it's waiting" {
-  var state = new_server_after(morning_on_a_repeat)
+  var state = fresh_state(example_car.morning_on_a_repeat)
   expect_replies(edit state, [
     ("EDIT base flap=-", "ERR drift big-flap"),
     ("EDIT base minutes:12", "OK 19"),
@@ -601,8 +623,9 @@ test "a repeat shows the build that it measured, or the reference car if it's wa
 
 test "a repeat's build is found only by its whole name, and only during its day" {
   name = "n".repeat(32)
-  var state =
-    new_server_after(morning_on_a_repeat + ["RUN {name} 5", "REFERENCE {name} EVERY 4 UNCHECKED"])
+  var state = fresh_state(
+    example_car.morning_on_a_repeat + ["RUN {name} 5", "REFERENCE {name} EVERY 4 UNCHECKED"]
+  )
   expect rows(edit state, "waiting") == "{name}#2 new-wing {name}"
   expect build_of(edit state, "{name}#2") == ""
   expect build_of(edit state, "base#1") == "wing=wing-a flap=flap-a"
@@ -628,7 +651,7 @@ fn line_for(edit state: State, label: Str) -> Text {
 }
 
 test "a swap reaches every run that has the part, whether it names it or not" {
-  var state = new_server_after(day_with_spare)
+  var state = fresh_state(floor_car.day_with_spare)
   expect send(edit state, "SWAP wing-a spare") == "OK 12 base fb back"
   expect send(edit state, "SHOW sheet") == """
     left 153
@@ -646,7 +669,7 @@ test "a swap reaches every run that has the part, whether it names it or not" {
 }
 
 test "a swap leaves the car to the mechanics, and isn't remembered" {
-  var state = new_server_after(day_with_spare + ["FITTED floor-a", "FITTED wing-a"])
+  var state = fresh_state(floor_car.day_with_spare + floor_car.fit_base)
   expect_replies(edit state, [
     ("SWAP wing-a spare", "OK 14 base fb back"),
     ("SHOW car", "floor=floor-a\nwing=wing-a"),
@@ -657,14 +680,14 @@ test "a swap leaves the car to the mechanics, and isn't remembered" {
 }
 
 test "a swap reaches dropped runs, and keeps pins" {
-  var state = new_server_after(day_with_spare + ["DROP back", "PIN fb"])
+  var state = fresh_state(floor_car.day_with_spare + ["DROP back", "PIN fb"])
   expect send(edit state, "SWAP wing-a spare UNCHECKED") == "OK 14 base fb back"
   expect line_for(edit state, "fb").ends_with(" from:base floor=floor-b pinned")
   expect send(edit state, "SHOW sheet").ends_with("\ndropped back minutes:10 from:wb wing=spare")
 }
 
 test "a part that needs the broken one doesn't accept the spare until it's described again" {
-  var state = new_server_after(day_with_spare + ["PART floor-b floor 20 needs:wing-a"])
+  var state = fresh_state(floor_car.day_with_spare + ["PART floor-b floor 20 needs:wing-a"])
   expect_replies(edit state, [
     ("SWAP wing-a spare", "ERR misfit in fb, floor-b needs wing-a"),
     ("SWAP wing-a spare UNCHECKED", "ERR misfit in fb, floor-b needs wing-a"),
@@ -675,7 +698,8 @@ test "a part that needs the broken one doesn't accept the spare until it's descr
 }
 
 test "a dropped run needn't fit with the spare until it's put back" {
-  var state = new_server_after(day_with_spare + ["PART floor-b floor 20 needs:wing-a", "DROP fb"])
+  var state =
+    fresh_state(floor_car.day_with_spare + ["PART floor-b floor 20 needs:wing-a", "DROP fb"])
   expect_replies(edit state, [
     ("SWAP wing-a spare", "OK 14 base fb back"),
     ("MOVE fb LAST", "ERR misfit in fb, floor-b needs wing-a"),
@@ -683,7 +707,7 @@ test "a dropped run needn't fit with the spare until it's put back" {
 }
 
 test "a bad swap is told why, and one with nothing to do leaves the sheet as it was" {
-  var state = new_server_after(day_with_spare)
+  var state = fresh_state(floor_car.day_with_spare)
   sheet = send(edit state, "SHOW sheet")
   usage = "ERR syntax write SWAP part spare [UNCHECKED]"
   expect sheet.starts_with("left 150\n")
@@ -703,7 +727,7 @@ test "a bad swap is told why, and one with nothing to do leaves the sheet as it 
 }
 
 test "a part or its spare can be called UNCHECKED" {
-  var state = new_server_after(day_with_spare)
+  var state = fresh_state(floor_car.day_with_spare)
   expect_replies(edit state, [
     ("SWAP wing-b UNCHECKED", "ERR missing no part UNCHECKED"),
     ("PART UNCHECKED wing 1", "OK 12"),
@@ -714,7 +738,7 @@ test "a part or its spare can be called UNCHECKED" {
 }
 
 test "a swap can turn a run into the reference car" {
-  var state = new_server_after(day_with_spare)
+  var state = fresh_state(floor_car.day_with_spare)
   expect send(edit state, "SWAP wing-b wing-a") == "OK 12 wb"
   expect time_left(edit state) == "left 142"
   expect line_for(edit state, "wb").ends_with(" from:base wing=wing-a")
@@ -722,10 +746,10 @@ test "a swap can turn a run into the reference car" {
 }
 
 // Revision 14.
-const base_running: List<Str> = day_with_spare + ["FITTED floor-a", "FITTED wing-a", "START base"]
+const base_running: List<Str> = floor_car.day_with_spare + floor_car.fit_base + ["START base"]
 
 test "a part can be swapped during a run" {
-  var state = new_server_after(base_running)
+  var state = fresh_state(base_running)
   expect_replies(edit state, [
     ("SWAP wing-b spare", "OK 15 wb"),
     ("SHOW build wb", "floor=floor-a\nwing=spare"),
@@ -734,7 +758,7 @@ test "a part can be swapped during a run" {
 }
 
 test "a started run keeps the broken part, and only runs that have it from there gain the spare" {
-  var state = new_server_after(
+  var state = fresh_state(
     base_running
       + ["RUN child 5 from:fb", "RUN bare 5 from:base wing=-", "RUN off 5 from:base", "DROP off"]
       + ["REFERENCE wb EVERY 4"]
@@ -763,13 +787,16 @@ test "a started run keeps the broken part, and only runs that have it from there
   expect build_of(edit state, "late") == "floor=floor-a wing=wing-a"
 }
 
-const run_base: List<Str> = ["FITTED floor-a", "FITTED wing-a", "START base", "FINISH base"]
-
 const needs_new_reference =
   "ERR started base has started with wing-a, so choose a new reference first"
 
 test "a part that the reference run started with is only swapped once there's a new reference" {
-  var state = new_server_after(car_with_spare + [add_base, add_fb] + run_base)
+  var state = fresh_state(
+    floor_car.parts
+      + ["PART spare wing 3", floor_car.add_base, floor_car.add_fb]
+      + floor_car.fit_base
+      + ["START base", "FINISH base"]
+  )
   expect_replies(edit state, [
     ("SWAP wing-a spare", needs_new_reference),
     ("SWAP wing-a spare UNCHECKED", needs_new_reference),
@@ -792,7 +819,7 @@ test "a part that the reference run started with is only swapped once there's a 
 }
 
 test "a reference run in progress holds up a swap too, and that comes before a misfit" {
-  var state = new_server_after(base_running + ["PART floor-b floor 20 needs:wing-a"])
+  var state = fresh_state(base_running + ["PART floor-b floor 20 needs:wing-a"])
   expect send(edit state, "SWAP wing-a spare") == needs_new_reference
   accept(edit state, ["RUN mended 10 from:base wing=spare", "REFERENCE mended EVERY 4"])
   expect send(edit state, "SWAP wing-a spare") == "ERR misfit in fb, floor-b needs wing-a"
@@ -802,7 +829,7 @@ test "a reference run in progress holds up a swap too, and that comes before a m
 }
 
 test "if a check is owed when the reference's part breaks, the new reference needs UNCHECKED" {
-  var state = new_server_after(morning + ["PART wing-c wing 1"])
+  var state = fresh_state(example_car.morning + ["PART wing-c wing 1"])
   expect_replies(edit state, [
     ("SWAP wing-a wing-c", needs_new_reference),
     ("RUN mended 10 from:base wing=wing-c", "OK 19"),
@@ -813,7 +840,8 @@ test "if a check is owed when the reference's part breaks, the new reference nee
 }
 
 test "while a check is owed, a swap is refused just when it reaches the reference's build" {
-  var state = new_server_after(morning_on_a_repeat + ["PART flap-c flap 1", "PART wing-c wing 1"])
+  var state =
+    fresh_state(example_car.morning_on_a_repeat + ["PART flap-c flap 1", "PART wing-c wing 1"])
   expect_replies(edit state, [
     ("SWAP flap-a flap-b", "ERR misfit in new-wing, flap-b needs wing-a"),
     ("SWAP flap-a flap-c", "ERR drift big-flap"),
@@ -830,7 +858,7 @@ test "while a check is owed, a swap is refused just when it reaches the referenc
 fn time_left(edit state: State) -> Text { send(edit state, "SHOW sheet").cut('\n').0 }
 
 test "the time left counts the runs, the repeats and the changes, and so depends on the order" {
-  var state = state_after(three_runs + build_base)
+  var state = fresh_state(flap_car.three_runs + flap_car.fit_base)
   expect time_left(edit state) == "left 66"  // 10 + (13 + 12) + (1 + 8) + (12 + 10)
   expect send(edit state, "SHOW changes y") == "remove flap-a flap"
   accept(edit state, ["REFERENCE base EVERY 1"])
@@ -841,7 +869,9 @@ test "the time left counts the runs, the repeats and the changes, and so depends
 }
 
 test "a run in progress counts down, and one that overruns takes nothing from the rest" {
-  var state = state_after(build_base + [base_run, "RUN same 5 from:base", "START base"])
+  var state = fresh_state(
+    flap_car.parts + flap_car.fit_base + [flap_car.add_base, "RUN same 5 from:base", "START base"]
+  )
   for (pause, expected) in [(59s, "left 15"), (1s, "left 14"), (9m, "left 5"), (3h, "left 5")] {
     _ = tasks.sleep(pause)
     expect time_left(edit state) == expected
@@ -853,7 +883,9 @@ test "a run in progress counts down, and one that overruns takes nothing from th
 // ## Clearing up
 
 test "a new day waits for the list to end, and begins from the car that was left" {
-  var state = state_after(three_runs + build_base + ["START base", "REFERENCE y EVERY 2", "DROP x"])
+  var state = fresh_state(
+    flap_car.three_runs + flap_car.fit_base + ["START base", "REFERENCE y EVERY 2", "DROP x"]
+  )
   expect send(edit state, "NEWDAY") == "ERR busy a run is in progress"
   accept(edit state, ["FINISH base"])
   expect send(edit state, "NEWDAY") == "ERR used y is still waiting"
@@ -865,7 +897,8 @@ test "a new day waits for the list to end, and begins from the car that was left
 }
 
 test "a part can be scrapped once nothing refers to it" {
-  var state = state_after(build_base + ["RUN base 10 wing=wing-b", "DROP base"])
+  var state =
+    fresh_state(flap_car.parts + flap_car.fit_base + ["RUN base 10 wing=wing-b", "DROP base"])
   for part in ["floor-a", "wing-b"] {
     expect send(edit state, "SCRAP {part}").ends_with("on the car or in one of the day's builds")
   }
@@ -877,7 +910,9 @@ test "a part can be scrapped once nothing refers to it" {
 }
 
 test "a part that only a finished repeat had can't be scrapped" {
-  var state = state_after(build_base + three_runs + ["DROP base", "START base#1", "FINISH base#1"])
+  var state = fresh_state(
+    flap_car.three_runs + flap_car.fit_base + ["DROP base", "START base#1", "FINISH base#1"]
+  )
   accept(edit state, ["EDIT base floor=-", "REMOVED floor-a"])
   expect send(edit state, "SCRAP floor-a").starts_with("ERR used")
 }
@@ -911,7 +946,7 @@ test "every short line gets a reply, and leaves a sheet that can be shown" {
     "FINISH",
     "NEWDAY",
   )
-  before = state_after(three_runs + build_base)
+  before = fresh_state(flap_car.three_runs + flap_car.fit_base)
   for first in vocabulary {
     for rest in ["", "1", "wing 1", "BEFORE", "EVERY"] {
       for last in vocabulary + [""] {

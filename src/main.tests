@@ -4,10 +4,9 @@ import tasks
 import server/scenarios {
   checkpoint, power_loss, send_sigterm, set_disk_fault, start, wait, write_bytes, write_bytes_until,
 }
-import ./helpers {
-  add_base, add_bsae, base_run, build_base, car_parts, car_with_spare, day_with_spare, morning,
-  typed_day,
-}
+import ./cars/example_car
+import ./cars/flap_car
+import ./cars/floor_car
 
 with scenarios
 
@@ -77,10 +76,11 @@ test "a shutdown doesn't wait for an idle client" {
 
 fn receive(connection: Str) -> Text { write_bytes(connection, "", 2s).bytes().utf8_lossy() }
 
-// Describes the small car, builds it, and lists the runs base, x and y. That's revision 15.
+// Describes the flap car, builds it, and lists the runs base, x and y. That's revision 15.
 fn set_up_day() {
-  var lines = car_parts + [base_run, "RUN x 12 from:base wing=wing-b", "RUN y 8 from:base flap=-"]
-  for line in build_base { lines.push(line) }
+  lines = flap_car.parts
+    + [flap_car.add_base, "RUN x 12 from:base wing=wing-b", "RUN y 8 from:base flap=-"]
+    + flap_car.fit_base
   expect send("setup", lines.join("\n")).ends_with("OK 15")
 }
 
@@ -285,11 +285,12 @@ test "a shortage of memory takes nothing from a client that's stalled on the new
 
 test "a dropped first run gives way after a restart too" {
   with_server(() => {
-    expect send("ann", (car_with_spare + [add_bsae, "DROP bsae"]).join("\n")).ends_with("OK 9")
+    expect send("ann", (floor_car.parts + [floor_car.add_bsae, "DROP bsae"]).join("\n"))
+      .ends_with("OK 8")
 
     power_loss()
     start([])
-    expect send("bo", add_base) == "OK 10"
+    expect send("bo", floor_car.add_base) == "OK 9"
     expect send("bo", "SHOW sheet") == """
       LINES 4
       left 32
@@ -302,14 +303,14 @@ test "a dropped first run gives way after a restart too" {
 
 test "a reference that was chosen stays through a DROP and a restart, but only for its day" {
   with_server(() => {
-    lines = car_with_spare + [add_bsae, "REFERENCE bsae EVERY 2", "DROP bsae"]
-    expect send("ann", lines.join("\n")).ends_with("OK 10")
+    lines = floor_car.parts + [floor_car.add_bsae, "REFERENCE bsae EVERY 2", "DROP bsae"]
+    expect send("ann", lines.join("\n")).ends_with("OK 9")
 
     power_loss()
     start([])
-    expect send("bo", add_base) == "OK 11"
+    expect send("bo", floor_car.add_base) == "OK 10"
     expect send("bo", "SHOW sheet").contains("\nleft 134\nreference bsae every:2\n")
-    expect send("bo", "DROP base\nNEWDAY\nRUN x 10\nDROP x\nRUN y 10").ends_with("OK 16")
+    expect send("bo", "DROP base\nNEWDAY\nRUN x 10\nDROP x\nRUN y 10").ends_with("OK 15")
     expect send("bo", "SHOW sheet").contains("\nleft 10\nreference y every:2\n")
   })
 }
@@ -318,7 +319,7 @@ test "a reference that was chosen stays through a DROP and a restart, but only f
 
 test "a new day waits for the closing repeat, even after a restart" {
   with_server(() => {
-    expect send("ann", morning.join("\n")).ends_with("OK 17")
+    expect send("ann", example_car.morning.join("\n")).ends_with("OK 17")
     expect send("ann", "DROP new-wing") == "OK 18"
     expect send("ann", "NEWDAY") == "ERR drift big-flap"
 
@@ -340,7 +341,7 @@ fn rows_in(sheet: Str) -> Text {
 
 test "a pin survives a restart and binds ARRANGE, whose order survives one too" {
   with_server(() => {
-    expect send("ann", typed_day.join("\n")).ends_with("OK 13")
+    expect send("ann", floor_car.typed_day.join("\n")).ends_with("OK 13")
     expect send("ann", "PIN fb-wb") == "OK 14"
 
     power_loss()
@@ -359,7 +360,7 @@ test "a pin survives a restart and binds ARRANGE, whose order survives one too" 
 
 test "SHOW arranged changes nothing, and is what the sheet and its mirror show after ARRANGE" {
   with_server(() => {
-    expect send("ann", typed_day.join("\n")).ends_with("OK 13")
+    expect send("ann", floor_car.typed_day.join("\n")).ends_with("OK 13")
     first = send("engineer", "WATCH sheet")
     preview = send("ann", "SHOW arranged")
     expect preview.starts_with("LINES 10\nleft 204\n")
@@ -377,7 +378,7 @@ test "SHOW arranged changes nothing, and is what the sheet and its mirror show a
 
 test "SHOW arranged follows each change, and counts down during a run" {
   with_server(() => {
-    expect send("ann", typed_day.join("\n")).ends_with("OK 13")
+    expect send("ann", floor_car.typed_day.join("\n")).ends_with("OK 13")
     expect send("ann", "SHOW arranged").contains("\nleft 204\n")
     expect send("bo", "PIN fb-wb\nFITTED floor-a\nFITTED wing-a\nSTART base").ends_with("OK 17")
 
@@ -392,7 +393,7 @@ test "SHOW arranged follows each change, and counts down during a run" {
 
 test "a swap reaches the mirrors in one update, and survives a restart" {
   with_server(() => {
-    expect send("ann", day_with_spare.join("\n")).ends_with("OK 11")
+    expect send("ann", floor_car.day_with_spare.join("\n")).ends_with("OK 11")
     (first, garage) = (send("engineer", "WATCH sheet"), send("mechanic", "WATCH garage"))
     expect send("ann", "SWAP wing-a spare") == "OK 12 base fb back"
     update = receive("engineer")
@@ -413,7 +414,7 @@ test "a swap reaches the mirrors in one update, and survives a restart" {
 
 test "when a swap races the start of the reference run, only one of them is accepted" {
   with_server(() => {
-    expect send("setup", day_with_spare.join("\n")).ends_with("OK 11")
+    expect send("setup", floor_car.day_with_spare.join("\n")).ends_with("OK 11")
     expect send("setup", "FITTED floor-a\nFITTED wing-a") == "OK 12\nOK 13"
     lines = ["START base", "SWAP wing-a spare"]
     replies = simulate(only: [], () => tasks.map(lines, line => send(line, line)))
@@ -431,7 +432,7 @@ test "when a swap races the start of the reference run, only one of them is acce
 
 test "when two ARRANGEs race a pin and a preview, each works from the day as it then is" {
   with_server(() => {
-    expect send("setup", typed_day.join("\n")).ends_with("OK 13")
+    expect send("setup", floor_car.typed_day.join("\n")).ends_with("OK 13")
     lines = ["ARRANGE", "ARRANGE ", "PIN fb-wb", "SHOW arranged"]
     replies = simulate(only: [], () => tasks.map(lines, line => send(line, line)))
     (saved, left) = if replies[2] == "OK 14" { (152, 214) } else { (162, 204) }

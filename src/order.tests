@@ -1,4 +1,5 @@
-import ./helpers { accept, fresh_state, send, typed_day }
+import ./cars/floor_car
+import ./helpers { accept, fresh_state, send }
 import ./state { State }
 
 fn pinned_rows(edit state: State) -> List<Text> {
@@ -7,7 +8,7 @@ fn pinned_rows(edit state: State) -> List<Text> {
 }
 
 test "a pin survives a move, and is lost when its run is dropped or starts" {
-  var state = fresh_state(typed_day)
+  var state = fresh_state(floor_car.typed_day)
   for at, line in ["PIN base", "PIN base", "PIN wb", "PIN wc", "MOVE wb LAST", "DROP wc"] {
     expect send(edit state, line) == "OK {14 + at}"
   }
@@ -23,7 +24,8 @@ test "a pin survives a move, and is lost when its run is dropped or starts" {
 }
 
 test "UNPIN takes off just that pin, and is accepted if there's none" {
-  var state = fresh_state(typed_day + ["PIN wb", "PIN wb", "PIN wc", "MOVE fb-wc BEFORE wb"])
+  var state =
+    fresh_state(floor_car.typed_day + ["PIN wb", "PIN wb", "PIN wc", "MOVE fb-wc BEFORE wb"])
   for revision in 18..20 {
     expect send(edit state, "UNPIN wb") == "OK {revision}"
     expect pinned_rows(edit state) == ["wc"]
@@ -32,7 +34,7 @@ test "UNPIN takes off just that pin, and is accepted if there's none" {
 
 test "PIN and UNPIN refuse a name as DROP does" {
   verb = each("PIN", "UNPIN")
-  var state = fresh_state(typed_day + ["FITTED floor-a", "FITTED wing-a", "START base"])
+  var state = fresh_state(floor_car.typed_day + floor_car.fit_base + ["START base"])
   for name in ["base", "base#1", "nope", "-"] {
     expect send(edit state, "{verb} {name}") == send(edit state, "DROP {name}")
   }

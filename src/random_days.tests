@@ -1,7 +1,8 @@
 // Plays random days against the model, and compares all that a client can see after each turn.
 import sim
 import tasks
-import ./helpers { base_run, car_parts, send }
+import ./cars/flap_car
+import ./helpers { send }
 import ./model { Model }
 import ./state { State }
 
@@ -10,8 +11,8 @@ const run_names: List<Str> = ["base", "a", "b", "c", "d"]
 const slot_names: List<Str> = ["wing", "flap", "floor", "gurney", "fin"]
 
 // A gurney is on a flap, which is on a wing.
-const first_lines: List<Text> =
-  car_parts + ["SLOT gurney ON flap", "PART gurney-a gurney 3", "{base_run} gurney=gurney-a"]
+const first_lines: List<Str> = flap_car.parts
+  + ["SLOT gurney ON flap", "PART gurney-a gurney 3", "{flap_car.add_base} gurney=gurney-a"]
 
 type Game { state: State = State.new(), model: Model = Model {} }
 
