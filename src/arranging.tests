@@ -2,12 +2,11 @@ import ./cars/floor_car
 import ./helpers { accept, fresh_state, send }
 import ./model { Model }
 import ./sample_days { sample_day, SampleDay }
+import ./sheet_reader { sheet_of }
 
 fn waiting_names(state: State) -> List<Text> {
   state.order.waiting.map(id => Text(state.runs.all[id].name))
 }
-
-fn rows(state: State) -> Text { plan.day(state).map(row => row.label(state.runs)).join(" ") }
 
 fn model_of(day: SampleDay) -> Model {
   var model = Model {}
@@ -52,11 +51,11 @@ test "the check refuses an order that breaks any one rule" {
 
 test "the runs on one floor are put together, and a second ARRANGE saves nothing" {
   var state = fresh_state(floor_car.typed_day)
-  expect send(edit state, "SHOW sheet").starts_with("left 366\n")
+  expect sheet_of(state).left == 366
   for reply in ["OK 14 saved:162", "OK 15 saved:0"] {
     expect send(edit state, "ARRANGE") == reply
-    expect rows(state) == "base fb fb-wb fb-wc wc base#1 wb base#2"
-    expect send(edit state, "SHOW sheet").starts_with("left 204\n")
+    expect sheet_of(state).labels() == "base fb fb-wb fb-wc wc base#1 wb base#2"
+    expect sheet_of(state).left == 204
   }
 }
 
@@ -66,7 +65,7 @@ test "mechanics who are halfway through a change are told the same after ARRANGE
   garage = "running -\nnext wc change:3\nfit wing-c wing"
   expect send(edit state, "SHOW garage") == garage
   expect send(edit state, "ARRANGE") == "OK 20 saved:156"
-  expect rows(state) == "base wc fb fb-wb fb-wc base#1 wb base#2"
+  expect sheet_of(state).labels() == "base wc fb fb-wb fb-wc base#1 wb base#2"
   expect send(edit state, "SHOW garage") == garage
 }
 
@@ -83,7 +82,7 @@ test "a run stays after those that it comes from, even through a dropped one" {
     ]
   )
   expect send(edit state, "ARRANGE") == "OK 14 saved:84"
-  expect rows(state) == "base fb wc fb-wb fb-wc base#1 wb base#2"
+  expect sheet_of(state).labels() == "base fb wc fb-wb fb-wc base#1 wb base#2"
 
   accept(edit state, ["DROP fb-wb"])
   expect send(edit state, "ARRANGE") == "OK 16 saved:0"
@@ -91,7 +90,7 @@ test "a run stays after those that it comes from, even through a dropped one" {
   // Now it stands before them, and may go on either side.
   accept(edit state, ["MOVE fb-wc BEFORE fb"])
   expect send(edit state, "ARRANGE") == "OK 18 saved:10"
-  expect rows(state) == "base fb fb-wc wc wb base#1"
+  expect sheet_of(state).waiting() == "base fb fb-wc wc wb base#1"
 }
 
 test "a run with the reference's build saves a repeat, and a tie keeps the earlier run first" {
@@ -100,7 +99,7 @@ test "a run with the reference's build saves a repeat, and a tie keeps the earli
   )
   accept(edit state, ["RUN wb 10 from:base wing=wing-b", "RUN wc 10 from:base wing=wing-c"])
   expect send(edit state, "ARRANGE") == "OK 12 saved:10"
-  expect rows(state) == "base wb wc check"
+  expect sheet_of(state).labels() == "base wb wc check"
 }
 
 fn expect_quickest(day: SampleDay) {
@@ -132,12 +131,12 @@ test "only the first 60 runs are reordered" {
   }
 
   expect send(edit state, "ARRANGE") == "OK 78 saved:2552"
-  expect send(edit state, "SHOW sheet").starts_with("left 1252\n")
+  expect sheet_of(state).left == 1252
   names = waiting_names(state)
   expect Set.of(names[1..31]) == Set.of(List.filled_by(30, at => "r{1 + 2 * at}"))
   expect Set.of(names[31..60]) == Set.of(List.filled_by(29, at => "r{2 + 2 * at}"))
-  expect rows(state).starts_with("base ")
-  expect rows(state).ends_with(" r60 r61 r62 r63 r64 r65 r66 r67 r68 r69 base#1")
+  expect sheet_of(state).labels().starts_with("base ")
+  expect sheet_of(state).labels().ends_with(" r60 r61 r62 r63 r64 r65 r66 r67 r68 r69 base#1")
 }
 
 // Every order that's made by taking a stretch out of `from..to`, and putting it back in there.

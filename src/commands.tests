@@ -3,6 +3,7 @@ import ./cars/example_car
 import ./cars/flap_car
 import ./cars/floor_car
 import ./helpers { accept, expect_replies, fresh_state, send }
+import ./sheet_reader { sheet_of }
 
 // ## The catalog
 
@@ -107,12 +108,6 @@ test "a bad run or edit is told why" {
 
 // ## The order
 
-// The names of the sheet's rows that have this status.
-fn rows(edit state: State, status: Str) -> Text {
-  lines = send(edit state, "SHOW sheet").lines().map(line => copy line)
-  lines.filter_map(line => line.strip_prefix("{status} ")?.cut(' ').0).join(" ")
-}
-
 test "the sheet lists each run with its description" {
   var state = fresh_state(flap_car.three_runs + ["DROP x"])
   expect send(edit state, "SHOW sheet") == """
@@ -137,7 +132,7 @@ test "a run can be moved anywhere, even ahead of its base, and keeps its build" 
     ("MOVE x AFTER base", "base#1 y base x base#2"),
   ] {
     accept(edit state, [line])
-    expect rows(edit state, "waiting") == order
+    expect sheet_of(state).waiting() == order
     expect build_of(edit state, "y") == "wing=wing-b floor=floor-a"
   }
 }
@@ -147,7 +142,7 @@ test "a run can only be placed beside another that's waiting" {
   expect send(edit state, "MOVE y BEFORE x") == "ERR unlisted x isn't another waiting run"
   expect send(edit state, "MOVE y AFTER y") == "ERR unlisted y isn't another waiting run"
   expect send(edit state, "MOVE y AFTER z") == "ERR missing no run z"
-  expect rows(edit state, "waiting") == "base y base#1"
+  expect sheet_of(state).waiting() == "base y base#1"
 }
 
 // ## Fit
@@ -241,7 +236,7 @@ test "a run starts only in its turn, on its own build, and in an idle tunnel" {
   expect send(edit state, "FINISH same") == "ERR turn base is in progress"
 
   accept(edit state, ["FINISH base", "START same"])
-  expect rows(edit state, "done") == "base" and rows(edit state, "running") == "same"
+  expect sheet_of(state).done() == "base" and sheet_of(state).running() == "same"
 }
 
 test "a run that has started keeps its build, and so do the runs that come from it" {
@@ -278,15 +273,15 @@ fn numbered_runs(count: Int) -> List<Text> {
 
 test "the reference car opens and closes the day, and comes round at its interval" {
   var state = fresh_state(flap_car.parts + [flap_car.add_base])
-  expect rows(edit state, "waiting") == "base"
+  expect sheet_of(state).waiting() == "base"
   for line in numbered_runs(5) { accept(edit state, [line]) }
-  expect rows(edit state, "waiting") == "base r1 r2 r3 r4 base#1 r5 base#2"
+  expect sheet_of(state).waiting() == "base r1 r2 r3 r4 base#1 r5 base#2"
   accept(edit state, ["REFERENCE base EVERY 2", "DROP base", "DROP r5"])
-  expect rows(edit state, "waiting") == "base#1 r1 r2 base#2 r3 r4 base#3"
+  expect sheet_of(state).waiting() == "base#1 r1 r2 base#2 r3 r4 base#3"
 
   // A run with the same build does a repeat's job.
   accept(edit state, ["EDIT r2 flap=^"])
-  expect rows(edit state, "waiting") == "base#1 r1 r2 r3 r4 base#2"
+  expect sheet_of(state).waiting() == "base#1 r1 r2 r3 r4 base#2"
   expect send(edit state, "REFERENCE base EVERY 0").starts_with("ERR syntax")
 }
 
@@ -295,18 +290,18 @@ test "runs that have started count toward the next repeat" {
     fresh_state(flap_car.parts + flap_car.fit_base + [flap_car.add_base, "REFERENCE base EVERY 2"])
   for line in numbered_runs(3) { accept(edit state, [line]) }
   accept(edit state, ["START base", "FINISH base", "REMOVED flap-a", "START r1", "MOVE r3 FIRST"])
-  expect rows(edit state, "waiting") == "r3 base#1 r2 base#2"
+  expect sheet_of(state).waiting() == "r3 base#1 r2 base#2"
   accept(edit state, ["FINISH r1", "START r3", "FINISH r3"])
   expect send(edit state, "START r2") == "ERR turn base#1 is next"
   accept(edit state, ["FITTED flap-a", "START base#1"])
-  expect rows(edit state, "waiting") == "r2 base#2"
+  expect sheet_of(state).waiting() == "r2 base#2"
 }
 
 test "an edit to the reference car has it measured afresh, and it has to fit even if it's dropped" {
   var state = fresh_state(flap_car.three_runs + flap_car.fit_base + ["DROP base", "START base#1"])
-  expect rows(edit state, "waiting") == "x y base#2"
+  expect sheet_of(state).waiting() == "x y base#2"
   accept(edit state, ["EDIT base floor=-"])
-  expect rows(edit state, "waiting") == "base#2 x y base#3"
+  expect sheet_of(state).waiting() == "base#2 x y base#3"
   expect send(edit state, "EDIT base wing=-") == "ERR misfit in base, flap-a needs a part in wing"
 }
 
@@ -325,18 +320,15 @@ test "a mistyped first run isn't built or measured once it's dropped" {
     """
 }
 
-// The time left and the reference.
-fn headings(edit state: State) -> Text { send(edit state, "SHOW sheet").lines()[..2].join(", ") }
-
 test "the reference passes to the earliest described run, and stays while a run comes from it" {
   var state = fresh_state(
     floor_car.parts + [floor_car.add_bsae, floor_car.add_base, floor_car.add_fb, "MOVE fb FIRST"]
   )
   expect send(edit state, "DROP bsae") == "OK 11"
-  expect headings(edit state) == "left 132, reference base every:4"
+  expect sheet_of(state).left == 132 and sheet_of(state).reference == "base every:4"
   for (line, reply) in [("DROP base", "OK 12"), ("MOVE bsae LAST", "OK 13")] {
     expect send(edit state, line) == reply
-    expect headings(edit state).ends_with("reference base every:4")
+    expect sheet_of(state).reference == "base every:4"
   }
 
   expect send(edit state, "REFERENCE bsae EVERY 4") == "OK 14 unpaired:fb"
@@ -353,9 +345,9 @@ test "a run keeps the reference through a dropped one, and only DROP and RUN pas
       "DROP base",
     ]
   )
-  expect headings(edit state).ends_with("reference base every:4")
+  expect sheet_of(state).reference == "base every:4"
   accept(edit state, ["EDIT late from:-"])
-  expect headings(edit state).ends_with("reference base every:4")
+  expect sheet_of(state).reference == "base every:4"
   for (line, reference) in [
     ("DROP base", "other"),
     ("DROP other", "late"),
@@ -364,7 +356,7 @@ test "a run keeps the reference through a dropped one, and only DROP and RUN pas
     ("RUN last 5", "fb"),
   ] {
     accept(edit state, [line])
-    expect headings(edit state).ends_with("reference {reference} every:4")
+    expect sheet_of(state).reference == "{reference} every:4"
   }
 }
 
@@ -373,20 +365,20 @@ test "an accepted START settles the reference, and a refused START or REFERENCE 
     + [floor_car.add_bsae, floor_car.add_base, floor_car.add_fb, "MOVE bsae LAST"]
   var state = fresh_state(day + ["FITTED floor-b", "START bsae#1"])
   expect send(edit state, "DROP bsae") == "OK 13"
-  expect headings(edit state).ends_with("reference bsae every:4")
+  expect sheet_of(state).reference == "bsae every:4"
 
   state = fresh_state(day)
   expect send(edit state, "START bsae#1").starts_with("ERR car")
   expect send(edit state, "REFERENCE nope EVERY 2").starts_with("ERR missing")
   accept(edit state, ["DROP bsae"])
-  expect headings(edit state).ends_with("reference base every:4")
+  expect sheet_of(state).reference == "base every:4"
 }
 
 test "older data keeps its reference for the rest of the day, since that may have been chosen" {
   var state = fresh_state(floor_car.parts + [floor_car.add_bsae, floor_car.add_base])
   state.reference = Reference {}  // As it's read, with the default for the field that it lacks.
   accept(edit state, ["DROP bsae", floor_car.add_fb])
-  expect headings(edit state).ends_with("reference bsae every:4")
+  expect sheet_of(state).reference == "bsae every:4"
   accept(edit state, [
     "DROP base",
     "DROP fb",
@@ -395,38 +387,24 @@ test "older data keeps its reference for the rest of the day, since that may hav
     "DROP bsae",
     floor_car.add_base,
   ])
-  expect headings(edit state) == "left 32, reference base every:4"
+  expect sheet_of(state).left == 32 and sheet_of(state).reference == "base every:4"
 }
 
 // ## Comparison pairs
 
-fn pairs_of(edit state: State, label: Str) -> Text {
-  sheet = send(edit state, "SHOW sheet")
-  for line in sheet.lines() {
-    words = line.words().list()
-    if words.get(1) == label and words[0] != "reference" {
-      return words
-        .filter(word => word.starts_with("against:") or word.starts_with("drift:"))
-        .join(" ")
-    }
-  }
-
-  panic("the sheet has no such row")
-}
-
 test "a reorder rewrites the pairs" {
   var state = fresh_state(flap_car.three_runs)
-  expect rows(edit state, "waiting") == "base x y base#1"
-  expect pairs_of(edit state, "x") == "against:base drift:base,base#1"
-  expect pairs_of(edit state, "y") == "against:x drift:base,base#1"
+  expect sheet_of(state).waiting() == "base x y base#1"
+  expect sheet_of(state).pairs("x") == "against:base drift:base,base#1"
+  expect sheet_of(state).pairs("y") == "against:x drift:base,base#1"
 
   accept(edit state, ["MOVE x LAST"])
-  expect pairs_of(edit state, "x") == "against:base#1 drift:base,base#1"
+  expect sheet_of(state).pairs("x") == "against:base#1 drift:base,base#1"
 
   // In "base y base#1 x base#2", two measurements are as near to x.
   accept(edit state, ["REFERENCE base EVERY 1"])
-  expect pairs_of(edit state, "x") == "against:base#1 drift:base#1,base#2"
-  expect pairs_of(edit state, "y") == "against:x drift:base,base#1"
+  expect sheet_of(state).pairs("x") == "against:base#1 drift:base#1,base#2"
+  expect sheet_of(state).pairs("y") == "against:x drift:base,base#1"
 }
 
 test "a run that has started isn't compared with what its base has since become" {
@@ -439,12 +417,12 @@ test "a run that has started isn't compared with what its base has since become"
     "MOVE y AFTER base", "START base", "FINISH base", "REMOVED flap-a", "START y",
   ])
   accept(edit state, ["EDIT x floor=floor-b"])
-  expect pairs_of(edit state, "y") == "against:base drift:base,base#1"
+  expect sheet_of(state).pairs("y") == "against:base drift:base,base#1"
 
   // Nor is its drift judged by a different car.
   accept(edit state, ["REFERENCE x EVERY 4 UNCHECKED"])
-  expect rows(edit state, "waiting") == "x"
-  expect pairs_of(edit state, "y") == "against:base drift:base,-"
+  expect sheet_of(state).waiting() == "x"
+  expect sheet_of(state).pairs("y") == "against:base drift:base,-"
 }
 
 const add_fbw = "RUN fbw 10 from:fb wing=wing-b"
@@ -483,7 +461,7 @@ test "unpaired runs are named in the sheet's order, unless another row has their
   accept(edit state, ["MOVE fb LAST", "RUN twin 10 from:base floor=floor-b"])
   expect send(edit state, "DROP fb") == "OK 16"
   for run in ["fbs", "fbw"] {
-    expect pairs_of(edit state, run).starts_with("against:twin ")
+    expect sheet_of(state).pairs(run).starts_with("against:twin ")
   }
 }
 
@@ -513,7 +491,7 @@ test "a run is owed a check from when it starts until the reference car starts" 
   ])
   expect send(edit state, "REFERENCE new-wing EVERY 4") == "OK 29"
   for run in ["big-flap", "new-wing"] {
-    expect pairs_of(edit state, run).ends_with(" drift:base,base#1")
+    expect sheet_of(state).pairs(run).ends_with(" drift:base,base#1")
   }
 }
 
@@ -546,10 +524,10 @@ test "UNCHECKED lets a new day begin without the check, but not while a run is w
 test "a check that was waived isn't owed under the new reference" {
   var state = fresh_state(example_car.morning)
   expect send(edit state, "REFERENCE big-flap EVERY 4 UNCHECKED") == "OK 18"
-  expect pairs_of(edit state, "big-flap") == "against:base drift:base,-"
-  expect rows(edit state, "waiting") == "new-wing big-flap#1"
+  expect sheet_of(state).pairs("big-flap") == "against:base drift:base,-"
+  expect sheet_of(state).waiting() == "new-wing big-flap#1"
   accept(edit state, ["DROP new-wing"])
-  expect rows(edit state, "waiting") == ""
+  expect sheet_of(state).waiting() == ""
   expect send(edit state, "NEWDAY") == "OK 20"
 }
 
@@ -626,7 +604,7 @@ test "a repeat's build is found only by its whole name, and only during its day"
   var state = fresh_state(
     example_car.morning_on_a_repeat + ["RUN {name} 5", "REFERENCE {name} EVERY 4 UNCHECKED"]
   )
-  expect rows(edit state, "waiting") == "{name}#2 new-wing {name}"
+  expect sheet_of(state).waiting() == "{name}#2 new-wing {name}"
   expect build_of(edit state, "{name}#2") == ""
   expect build_of(edit state, "base#1") == "wing=wing-a flap=flap-a"
   for label in ["base#2", "{name}#1", "other#1", "base#0", "base#01", "base#{"9".repeat(30)}"] {
@@ -642,13 +620,6 @@ test "a repeat's build is found only by its whole name, and only during its day"
 }
 
 // ## Swapping a part
-
-// The sheet's line for a row or a dropped run.
-fn line_for(edit state: State, label: Str) -> Text {
-  sheet = send(edit state, "SHOW sheet")
-  sheet.lines()[2..].first_where(line => line.words().get(1) == label)
-    else panic("the sheet has no such row")
-}
 
 test "a swap reaches every run that has the part, whether it names it or not" {
   var state = fresh_state(floor_car.day_with_spare)
@@ -682,7 +653,7 @@ test "a swap leaves the car to the mechanics, and isn't remembered" {
 test "a swap reaches dropped runs, and keeps pins" {
   var state = fresh_state(floor_car.day_with_spare + ["DROP back", "PIN fb"])
   expect send(edit state, "SWAP wing-a spare UNCHECKED") == "OK 14 base fb back"
-  expect line_for(edit state, "fb").ends_with(" from:base floor=floor-b pinned")
+  expect sheet_of(state).line("fb").ends_with(" from:base floor=floor-b pinned")
   expect send(edit state, "SHOW sheet").ends_with("\ndropped back minutes:10 from:wb wing=spare")
 }
 
@@ -710,7 +681,7 @@ test "a bad swap is told why, and one with nothing to do leaves the sheet as it 
   var state = fresh_state(floor_car.day_with_spare)
   sheet = send(edit state, "SHOW sheet")
   usage = "ERR syntax write SWAP part spare [UNCHECKED]"
-  expect sheet.starts_with("left 150\n")
+  expect sheet_of(state).left == 150
   expect_replies(edit state, [
     ("SWAP wing-a floor-b", "ERR slot floor-b goes in floor"),
     ("SWAP spare floor-b", "ERR slot floor-b goes in floor"),
@@ -740,9 +711,9 @@ test "a part or its spare can be called UNCHECKED" {
 test "a swap can turn a run into the reference car" {
   var state = fresh_state(floor_car.day_with_spare)
   expect send(edit state, "SWAP wing-b wing-a") == "OK 12 wb"
-  expect time_left(edit state) == "left 142"
-  expect line_for(edit state, "wb").ends_with(" from:base wing=wing-a")
-  expect pairs_of(edit state, "fb") == "against:base drift:base,wb"
+  expect sheet_of(state).left == 142
+  expect sheet_of(state).line("wb").ends_with(" from:base wing=wing-a")
+  expect sheet_of(state).pairs("fb") == "against:base drift:base,wb"
 }
 
 // Revision 14.
@@ -779,10 +750,10 @@ test "a started run keeps the broken part, and only runs that have it from there
     ("bare", "base wing=-"),
     ("off", "base wing=spare"),
   ] {
-    expect line_for(edit state, run).ends_with(" from:{description}")
+    expect sheet_of(state).line(run).ends_with(" from:{description}")
   }
 
-  expect pairs_of(edit state, "fb").starts_with("against:base ")
+  expect sheet_of(state).pairs("fb").starts_with("against:base ")
   accept(edit state, ["RUN late 5 from:base"])
   expect build_of(edit state, "late") == "floor=floor-a wing=wing-a"
 }
@@ -824,7 +795,7 @@ test "a reference run in progress holds up a swap too, and that comes before a m
   accept(edit state, ["RUN mended 10 from:base wing=spare", "REFERENCE mended EVERY 4"])
   expect send(edit state, "SWAP wing-a spare") == "ERR misfit in fb, floor-b needs wing-a"
   accept(edit state, ["PART floor-b floor 20", "SWAP wing-a spare"])
-  expect rows(edit state, "waiting") == "mended#1 fb wb back mended"
+  expect sheet_of(state).waiting() == "mended#1 fb wb back mended"
   expect build_of(edit state, "mended#1") == "floor=floor-a wing=spare"
 }
 
@@ -855,14 +826,12 @@ test "while a check is owed, a swap is refused just when it reaches the referenc
 
 // ## Time
 
-fn time_left(edit state: State) -> Text { send(edit state, "SHOW sheet").cut('\n').0 }
-
 test "the time left counts the runs, the repeats and the changes, and so depends on the order" {
   var state = fresh_state(flap_car.three_runs + flap_car.fit_base)
-  expect time_left(edit state) == "left 66"  // 10 + (13 + 12) + (1 + 8) + (12 + 10)
+  expect sheet_of(state).left == 66  // 10 + (13 + 12) + (1 + 8) + (12 + 10)
   expect send(edit state, "SHOW changes y") == "remove flap-a flap"
   accept(edit state, ["REFERENCE base EVERY 1"])
-  expect time_left(edit state) == "left 100"  // 10 + (13 + 12) + (13 + 10) + (12 + 8) + (12 + 10)
+  expect sheet_of(state).left == 100  // 10 + (13 + 12) + (13 + 10) + (12 + 8) + (12 + 10)
   expect send(edit state, "SHOW changes y")
     == "remove flap-a flap\nremove wing-a wing\nfit wing-b wing"
   expect send(edit state, "SHOW changes base#3") == "ERR missing the list has no such run"
@@ -872,9 +841,9 @@ test "a run in progress counts down, and one that overruns takes nothing from th
   var state = fresh_state(
     flap_car.parts + flap_car.fit_base + [flap_car.add_base, "RUN same 5 from:base", "START base"]
   )
-  for (pause, expected) in [(59s, "left 15"), (1s, "left 14"), (9m, "left 5"), (3h, "left 5")] {
+  for (pause, expected) in [(59s, 15), (1s, 14), (9m, 5), (3h, 5)] {
     _ = tasks.sleep(pause)
-    expect time_left(edit state) == expected
+    expect sheet_of(state).left == expected
   }
 
   expect state.tunnel.minutes_left(Clock.now() - 24h) == 10
@@ -952,7 +921,7 @@ test "every short line gets a reply, and leaves a sheet that can be shown" {
       for last in vocabulary + [""] {
         var state = copy before
         reply = send(edit state, "{verb} {first} {rest} {last}")
-        if reply.starts_with("OK") { expect time_left(edit state).starts_with("left ") }
+        if reply.starts_with("OK") { expect sheet_of(state).left >= 0 }
       }
     }
   }

@@ -7,6 +7,7 @@ import server/scenarios {
 import ./cars/example_car
 import ./cars/flap_car
 import ./cars/floor_car
+import ./sheet_reader { sheet_in }
 
 with scenarios
 
@@ -334,11 +335,6 @@ test "a new day waits for the closing repeat, even after a restart" {
 
 // ## Arranging
 
-// The names of the rows in a reply to SHOW.
-fn rows_in(sheet: Str) -> Text {
-  sheet.lines()[3..].map(line => line.words().list()[1]).join(" ")
-}
-
 test "a pin survives a restart and binds ARRANGE, whose order survives one too" {
   with_server(() => {
     expect send("ann", floor_car.typed_day.join("\n")).ends_with("OK 13")
@@ -348,13 +344,13 @@ test "a pin survives a restart and binds ARRANGE, whose order survives one too" 
     start([])
     expect send("bo", "ARRANGE") == "OK 15 saved:152"
     sheet = send("bo", "SHOW sheet")
-    expect rows_in(sheet) == "base wb fb fb-wb fb-wc base#1 wc base#2"
+    expect sheet_in(sheet).labels() == "base wb fb fb-wb fb-wc base#1 wc base#2"
     expect sheet.contains(" from:fb wing=wing-b pinned\nwaiting fb-wc ")
     expect send("bo", "UNPIN fb-wb\nARRANGE") == "OK 16\nOK 17 saved:10"
 
     power_loss()
     start([])
-    expect rows_in(send("cy", "SHOW sheet")) == "base fb fb-wb fb-wc wc base#1 wb base#2"
+    expect sheet_in(send("cy", "SHOW sheet")).labels() == "base fb fb-wb fb-wc wc base#1 wb base#2"
   })
 }
 
@@ -364,8 +360,8 @@ test "SHOW arranged changes nothing, and is what the sheet and its mirror show a
     first = send("engineer", "WATCH sheet")
     preview = send("ann", "SHOW arranged")
     expect preview.starts_with("LINES 10\nleft 204\n")
-    expect rows_in(preview) == "base fb fb-wb fb-wc wc base#1 wb base#2"
-    expect send("ann", "SHOW sheet").contains("\nleft 366\n")
+    expect sheet_in(preview).labels() == "base fb fb-wb fb-wc wc base#1 wb base#2"
+    expect sheet_in(send("ann", "SHOW sheet")).left == 366
     expect receive("engineer") == ""
 
     expect send("ann", "ARRANGE") == "OK 14 saved:162"
@@ -379,13 +375,13 @@ test "SHOW arranged changes nothing, and is what the sheet and its mirror show a
 test "SHOW arranged follows each change, and counts down during a run" {
   with_server(() => {
     expect send("ann", floor_car.typed_day.join("\n")).ends_with("OK 13")
-    expect send("ann", "SHOW arranged").contains("\nleft 204\n")
+    expect sheet_in(send("ann", "SHOW arranged")).left == 204
     expect send("bo", "PIN fb-wb\nFITTED floor-a\nFITTED wing-a\nSTART base").ends_with("OK 17")
 
     // Now fb is first, so the pinned run has it and wb before it, in that order.
-    expect send("ann", "SHOW arranged").contains("\nleft 264\n")
+    expect sheet_in(send("ann", "SHOW arranged")).left == 264
     wait(61s)
-    expect send("ann", "SHOW arranged").contains("\nleft 263\n")
+    expect sheet_in(send("ann", "SHOW arranged")).left == 263
   })
 }
 
@@ -437,11 +433,11 @@ test "when two ARRANGEs race a pin and a preview, each works from the day as it 
     replies = simulate(only: [], () => tasks.map(lines, line => send(line, line)))
     (saved, left) = if replies[2] == "OK 14" { (152, 214) } else { (162, 204) }
     expect replies[..2].map(reply => reply.cut(':').1 else "").sorted() == ["0", "{saved}"]
-    expect send("checker", "SHOW sheet").contains("\nleft {left}\n")
+    expect sheet_in(send("checker", "SHOW sheet")).left == left
 
     // Before either, the preview has no pin.
-    preview = replies[3]
-    expect preview.contains("\nleft {if preview.contains(" pinned") { left } else { 204 }}\n")
+    preview = sheet_in(replies[3])
+    expect preview.left == if preview.pinned() == "" { 204 } else { left }
   })
 }
 

@@ -1,11 +1,6 @@
 import ./cars/floor_car
 import ./helpers { accept, fresh_state, send }
-import ./state { State }
-
-fn pinned_rows(edit state: State) -> List<Text> {
-  sheet = send(edit state, "SHOW sheet")
-  sheet.lines().filter_map(line => Text(try line.strip_suffix(" pinned")?.words().get(1)))
-}
+import ./sheet_reader { sheet_of }
 
 test "a pin survives a move, and is lost when its run is dropped or starts" {
   var state = fresh_state(floor_car.typed_day)
@@ -13,14 +8,14 @@ test "a pin survives a move, and is lost when its run is dropped or starts" {
     expect send(edit state, line) == "OK {14 + at}"
   }
 
-  expect pinned_rows(edit state) == ["base", "wb"]  // The repeats of base aren't marked.
+  expect sheet_of(state).pinned() == "base wb"  // The repeats of base aren't marked.
   expect send(edit state, "PIN wc") == "ERR unlisted wc has been dropped"
   expect send(edit state, "UNPIN wc") == "ERR unlisted wc has been dropped"
   expect send(edit state, "PIN nope") == "ERR missing no run nope"
 
   accept(edit state, ["MOVE wc LAST", "FITTED floor-a", "FITTED wing-a", "START base"])
   expect send(edit state, "PIN base") == "ERR started base has started"
-  expect pinned_rows(edit state) == ["wb"]
+  expect sheet_of(state).pinned() == "wb"
 }
 
 test "UNPIN takes off just that pin, and is accepted if there's none" {
@@ -28,7 +23,7 @@ test "UNPIN takes off just that pin, and is accepted if there's none" {
     fresh_state(floor_car.typed_day + ["PIN wb", "PIN wb", "PIN wc", "MOVE fb-wc BEFORE wb"])
   for revision in 18..20 {
     expect send(edit state, "UNPIN wb") == "OK {revision}"
-    expect pinned_rows(edit state) == ["wc"]
+    expect sheet_of(state).pinned() == "wc"
   }
 }
 
