@@ -106,6 +106,14 @@ test "a bad run or edit is told why" {
   }
 }
 
+test "a slot can be called from or minutes" {
+  var state = fresh_state(floor_car.parts + [floor_car.add_base, "SLOT from", "SLOT minutes"])
+  accept(edit state, ["PART p from 1", "PART q minutes 1", "RUN x 5 from=p minutes=q from:base"])
+  expect send(edit state, "EDIT x minutes=- minutes:7") == "OK 13 x"
+  expect sheet_of(state).line("x")
+    == "waiting x change:1 minutes:7 against:base drift:base,base#1 from:base from=p minutes=-"
+}
+
 // ## The order
 
 test "the sheet lists each run with its description" {
@@ -143,6 +151,17 @@ test "a run can only be placed beside another that's waiting" {
   expect send(edit state, "MOVE y AFTER y") == "ERR unlisted y isn't another waiting run"
   expect send(edit state, "MOVE y AFTER z") == "ERR missing no run z"
   expect sheet_of(state).waiting() == "base y base#1"
+}
+
+test "a dropped run has a build, but no change list" {
+  var state = fresh_state(floor_car.parts + [floor_car.add_base])
+  accept(edit state, ["RUN wb 10 from:base wing=wing-b", "DROP wb"])
+  accept(edit state, floor_car.fit_base + ["START base"])
+  expect_replies(edit state, [
+    ("SHOW build wb", "floor=floor-a\nwing=wing-b"),
+    ("SHOW changes wb", "ERR missing the list has no such run"),
+    ("SHOW changes base", ""),
+  ])
 }
 
 // ## Fit
@@ -372,6 +391,29 @@ test "an accepted START settles the reference, and a refused START or REFERENCE 
   expect send(edit state, "REFERENCE nope EVERY 2").starts_with("ERR missing")
   accept(edit state, ["DROP bsae"])
   expect sheet_of(state).reference == "base every:4"
+}
+
+// kid comes from a dropped run with base's build, so it's compared with base but doesn't need it.
+const day_with_kid: List<Str> = floor_car.parts + [
+  floor_car.add_base,
+  "RUN twin 10 floor=floor-a wing=wing-a",
+  "RUN kid 10 from:twin wing=wing-b",
+  "DROP twin",
+]
+
+test "a DROP can pass the reference on and take a comparison away at once" {
+  var state = fresh_state(day_with_kid)
+  expect sheet_of(state).pairs("kid").starts_with("against:base ")
+  expect send(edit state, "DROP base") == "OK 11 unpaired:kid"
+  expect sheet_of(state).left == 32 and sheet_of(state).reference == "kid every:4"
+}
+
+test "so can a RUN" {
+  var state = fresh_state(day_with_kid + ["DROP kid", "DROP base", "MOVE kid LAST"])
+  expect sheet_of(state).reference == "base every:4"
+  expect sheet_of(state).pairs("kid").starts_with("against:base#1 ")
+  expect send(edit state, "RUN late 5 floor=floor-a") == "OK 14 unpaired:kid"
+  expect sheet_of(state).left == 51 and sheet_of(state).reference == "kid every:4"
 }
 
 test "older data keeps its reference for the rest of the day, since that may have been chosen" {
@@ -887,6 +929,20 @@ test "a part that only a finished repeat had can't be scrapped" {
 }
 
 // ## Any line at all
+
+test "where two refusals apply, the same one is always given" {
+  var state = fresh_state(floor_car.parts + [floor_car.add_base, floor_car.add_fb])
+  accept(edit state, floor_car.fit_base + ["START base"])
+  expect_replies(edit state, [
+    ("RUN fb 10 from:nope", "ERR missing no run nope"),
+    ("MOVE base AFTER nope", "ERR started base has started"),
+    ("EDIT base wing=nope", "ERR missing no part nope"),
+    ("EDIT base from:fb", "ERR started base has started"),
+    ("FITTED nope", "ERR missing no part nope"),
+    ("FITTED wing-b", "ERR busy a run is in progress"),
+    ("START base", "ERR turn fb is next"),
+  ])
+}
 
 const vocabulary: List<Str> = [
   "base", "x", "wing", "flap-a", "wing-b", "base#1", "0", "1441", "99999999999999999999", "-", "é",

@@ -2,7 +2,8 @@
 import runtime
 import tasks
 import server/scenarios {
-  checkpoint, power_loss, send_sigterm, set_disk_fault, start, wait, write_bytes, write_bytes_until,
+  checkpoint, close, power_loss, send_sigterm, set_disk_fault, start, wait, write_bytes,
+  write_bytes_until,
 }
 import ./cars/example_car
 import ./cars/flap_car
@@ -39,6 +40,19 @@ test "a line that isn't a command closes the connection, and the lines after it 
     expect reply.is_closed()
     expect send("ann", "SLOT {"x".repeat(9_000)}") == "ERR syntax the line is too long"
     expect send("bo", "SHOW parts") == "LINES 0"
+  })
+}
+
+test "spacing is free, but a command needs its capitals and the end of its line" {
+  with_server(() => {
+    expect send("ann", (floor_car.parts + [floor_car.add_base]).join("\n")).ends_with("OK 7")
+    expect write_bytes("ann", "  RUN\tx 5\r\n", 1s).bytes() == "OK 8\n"
+
+    expect write_bytes("bo", "DROP x", 1s).bytes().is_empty()
+    close("bo")
+    reply = write_bytes("cy", "drop x\n", 1s)
+    expect reply.bytes() == "ERR unknown not a command\n" and reply.is_closed()
+    expect sheet_in(send("ann", "SHOW sheet")).waiting() == "base x base#1"
   })
 }
 
@@ -121,6 +135,19 @@ test "a reorder rewrites a mechanic's mirror, and the mechanic reports on the sa
     expect send("aero", "FINISH base#1") == "OK 19"
     expect receive("mechanic") == "UPDATE garage 19 3 1\n1 running -\n"
     expect send("mechanic", "REMOVED flap-a") == "OK 20\nUPDATE garage 20 2 1\n2 next y change:0"
+  })
+}
+
+test "a mirror hears of a revision even if none of its lines changes" {
+  with_server(() => {
+    expect send("ann", (floor_car.parts + [floor_car.add_base]).join("\n")).ends_with("OK 7")
+    expect_mirrors("garage", send("mechanic", "WATCH garage"))
+    expect send("ann", "PIN base") == "OK 8"
+    expect receive("mechanic") == "UPDATE garage 8 4 0\n"
+    expect send("ann", "PIN nope") == "ERR missing no run nope"
+    expect receive("mechanic") == ""
+    expect send("ann", "PART wing-a wing 4") == "OK 9"
+    expect receive("mechanic") == "UPDATE garage 9 4 1\n2 next base change:24\n"
   })
 }
 
@@ -313,6 +340,25 @@ test "a reference that was chosen stays through a DROP and a restart, but only f
     expect send("bo", "SHOW sheet").contains("\nleft 134\nreference bsae every:2\n")
     expect send("bo", "DROP base\nNEWDAY\nRUN x 10\nDROP x\nRUN y 10").ends_with("OK 15")
     expect send("bo", "SHOW sheet").contains("\nleft 10\nreference y every:2\n")
+  })
+}
+
+test "a new day's reference is open, through restarts" {
+  with_server(() => {
+    lines = floor_car.parts + [floor_car.add_base, "REFERENCE base EVERY 3", "DROP base", "NEWDAY"]
+    expect send("ann", lines.join("\n")).ends_with("OK 10")
+
+    power_loss()
+    start([])
+    expect send("bo", "REFERENCE base EVERY 1") == "ERR missing no run base"
+    expect send("bo", "SHOW sheet") == "LINES 2\nleft 0\nreference - every:3"
+    expect send("bo", "RUN x 10") == "OK 11"
+
+    power_loss()
+    start([])
+    expect send("cy", "DROP x\nRUN y 5") == "OK 12\nOK 13"
+    sheet = sheet_in(send("cy", "SHOW sheet"))
+    expect sheet.left == 5 and sheet.reference == "y every:3"
   })
 }
 
