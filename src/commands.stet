@@ -11,6 +11,7 @@ import ./pairs { loses_comparison }
 import ./plan
 import ./protocol { Command, FitRules, Place, RunEdit }
 import ./rejection { Rejection }
+import ./reply { Effect, Reply }
 import ./rows { Row }
 import ./runs { Description, is_swapped, keeps_names, keeps_started, Run, RunId, Runs }
 import ./soundness {
@@ -20,14 +21,6 @@ import ./soundness {
 import ./state { Reference, State }
 import ./terms { Minutes, Name }
 import ./tunnel { keeps_record }
-
-// What an accepted command is told: what it did, and which runs lost their comparison by it.
-pub data Reply { summary: Text, unpaired: List<RunId> }
-
-pub fn Reply.line(self, runs: Runs) -> Text {
-  if @unpaired.is_empty() { return @summary }
-  "{@summary} unpaired:{@unpaired.map(id => runs.all[id].name[..]).join(",")}"
-}
 
 // A command that ends with UNCHECKED may give up closing drift checks.
 pub fn run(edit state: State, command: Command, is_unchecked: Bool, now: Moment) -> Reply {
@@ -70,7 +63,9 @@ pub fn run(edit state: State, command: Command, is_unchecked: Bool, now: Moment)
   claim if succeeds and command is :arrange {
     saved = minutes_to_come(old state) - minutes_to_come(state)
     saved >= 0
-      and result.summary == "OK {state.revision}" + " saved:{saved}"
+      and result.revision == state.revision
+      and result.effect is :saved(minutes)
+      and minutes == saved
       and (saved > 0 or state.order.waiting == old state.order.waiting)
   }
 
@@ -219,22 +214,22 @@ pub fn run(edit state: State, command: Command, is_unchecked: Bool, now: Moment)
 
   (reference, owed) = (drift.reference_build(state), drift.owed(state))
   rows_before = plan.day(state)
-  summary = carry_out(edit state, command, now)
+  effect = carry_out(edit state, command, now)
 
   // Only the car that they started under can check these rows. Every other refusal comes first.
   if not is_unchecked and not owed.is_empty() and drift.reference_build(state) != reference {
     fail Rejection(:drift, owed.join(" "))
   }
 
-  Reply { summary, unpaired: pairs.unpaired(rows_before, plan.day(state)) }
+  Reply { revision: state.revision, effect, unpaired: pairs.unpaired(rows_before, plan.day(state)) }
 }
 
-fn carry_out(edit state: State, command: Command, now: Moment) -> Text {
+fn carry_out(edit state: State, command: Command, now: Moment) -> Effect {
   claim if succeeds and lists_agree(old state) { lists_agree(state) }
   claim if succeeds and parts_are_known(old state) { parts_are_known(state) }
 
   state.revision += 1
-  var reply = "OK {state.revision}"
+  var effect = Effect.nothing_to_tell
   match command {
     :slot(name, mount) => put_slot(edit state.catalog, name, mount)
     :part(name, slot, minutes, rules) => put_part(edit state.catalog, name, slot, minutes, rules)
@@ -243,21 +238,15 @@ fn carry_out(edit state: State, command: Command, now: Moment) -> Text {
       add_run(edit state, name, minutes, edits)
       review_reference(edit state)
     }
-    :edit_run(name, minutes, edits) => {
-      for id in edit_run(edit state, name, minutes, edits) {
-        reply.add(" {state.runs.all[id].name}")
-      }
-    }
-    :swap(part, spare) => {
-      for id in swap_part(edit state, part, spare) { reply.add(" {state.runs.all[id].name}") }
-    }
+    :edit_run(name, minutes, edits) => effect = :altered(edit_run(edit state, name, minutes, edits))
+    :swap(part, spare) => effect = :altered(swap_part(edit state, part, spare))
     :move(name, place) => move(edit state, name, place)
     :drop(name) => {
       _ = unlist(edit state, name)
       review_reference(edit state)
     }
     :pin(name, is_pinned) => set_pin(edit state, name, is_pinned)
-    :arrange => reply.add(" saved:{arrange(edit state)}")
+    :arrange => effect = :saved(arrange(edit state))
     :reference(name, interval) => state.reference = Reference {
       run: state.runs.named(name),
       interval,
@@ -270,7 +259,7 @@ fn carry_out(edit state: State, command: Command, now: Moment) -> Text {
   }
 
   check_fits(state)
-  reply
+  effect
 }
 
 // ## UNCHECKED
