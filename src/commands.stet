@@ -10,6 +10,7 @@ import ./order { Order }
 import ./pairs { loses_comparison }
 import ./plan
 import ./protocol { Command, FitRules, Place, RunEdit }
+import ./reference
 import ./rejection { Rejection }
 import ./reply { Effect, Reply }
 import ./rows { Row }
@@ -18,7 +19,7 @@ import ./soundness {
   all_fit, changes_are_known, is_sound, lists_agree, parts_are_known, resolving_adds_no_part,
   run_fits,
 }
-import ./state { Reference, State }
+import ./state { State }
 import ./terms { Minutes, Name }
 import ./tunnel { keeps_record }
 
@@ -31,8 +32,12 @@ pub fn run(edit state: State, command: Command, is_unchecked: Bool, now: Moment)
 
   // DROP may also pass the reference to another run.
   claim if command is :drop(_) {
-    reference = Reference { ..old state.reference, run: state.reference.run }
-    identical(state, State { ..old state, revision: state.revision, order: state.order, reference })
+    identical(state, State {
+      ..old state,
+      revision: state.revision,
+      order: state.order,
+      reference: state.reference,
+    }) and reference.differs_only_in_run(old state.reference, state.reference)
   }
 
   // The run goes just where it's told to, and the others stay in their order.
@@ -87,29 +92,27 @@ pub fn run(edit state: State, command: Command, is_unchecked: Bool, now: Moment)
   }
 
   // **The reference.** One that was chosen, or that a row has started under, only changes by hand.
-  claim if succeeds and command is :reference(_, _) | :start(_) { is_reference_settled(state) }
+  claim if succeeds and command is :reference(_, _) | :start(_) { reference.is_settled(state) }
   claim if succeeds
-      and is_reference_settled(old state)
-      and not (old state).runs.all.is_empty()
+      and reference.is_settled(old state)
       and command is not :reference(_, _) | :new_day {
-    state.reference == old state.reference and is_reference_settled(state)
+    state.reference == old state.reference and reference.is_settled(state)
   }
 
-  // It's open from the day's first RUN until then.
+  // Nothing else settles it.
   claim if succeeds
       and is_sound(old state)
       and command is not :reference(_, _) | :start(_)
-      and (not is_reference_settled(old state)
-        or (command is :add_run(_, _, _) and (old state).runs.all.is_empty())) {
-    not is_reference_settled(state)
+      and not reference.is_settled(old state) {
+    not reference.is_settled(state)
   }
 
   // While it's open, no DROP or RUN leaves the waiting runs with a reference that none of them
   // needs.
   claim if succeeds
       and command is :drop(_) | :add_run(_, _, _)
-      and not is_reference_settled(state) {
-    state.order.waiting.is_empty() or is_needed(state, state.reference.run)
+      and not reference.is_settled(state) {
+    state.order.waiting.is_empty() or reference.is_needed(state)
   }
 
   // **Swapping.** It changes only the runs, and puts the spare just where they had the part.
@@ -212,12 +215,12 @@ pub fn run(edit state: State, command: Command, is_unchecked: Bool, now: Moment)
 
   claim if succeeds and is_sound(old state) { is_sound(state) }
 
-  (reference, owed) = (drift.reference_build(state), drift.owed(state))
+  (reference_car, owed) = (reference.build(state), drift.owed(state))
   rows_before = plan.day(state)
   effect = carry_out(edit state, command, now)
 
   // Only the car that they started under can check these rows. Every other refusal comes first.
-  if not is_unchecked and not owed.is_empty() and drift.reference_build(state) != reference {
+  if not is_unchecked and not owed.is_empty() and reference.build(state) != reference_car {
     fail Rejection(:drift, owed.join(" "))
   }
 
@@ -234,24 +237,14 @@ fn carry_out(edit state: State, command: Command, now: Moment) -> Effect {
     :slot(name, mount) => put_slot(edit state.catalog, name, mount)
     :part(name, slot, minutes, rules) => put_part(edit state.catalog, name, slot, minutes, rules)
     :scrap(name) => scrap(edit state, name)
-    :add_run(name, minutes, edits) => {
-      add_run(edit state, name, minutes, edits)
-      review_reference(edit state)
-    }
+    :add_run(name, minutes, edits) => add_run(edit state, name, minutes, edits)
     :edit_run(name, minutes, edits) => effect = :altered(edit_run(edit state, name, minutes, edits))
     :swap(part, spare) => effect = :altered(swap_part(edit state, part, spare))
     :move(name, place) => move(edit state, name, place)
-    :drop(name) => {
-      _ = unlist(edit state, name)
-      review_reference(edit state)
-    }
+    :drop(name) => drop(edit state, name)
     :pin(name, is_pinned) => set_pin(edit state, name, is_pinned)
     :arrange => effect = :saved(arrange(edit state))
-    :reference(name, interval) => state.reference = Reference {
-      run: state.runs.named(name),
-      interval,
-      is_default: false,
-    }
+    :reference(name, interval) => reference.choose(edit state, state.runs.named(name), interval)
     :report(action, part) => report(edit state, action, part)
     :start(label) => start(edit state, label, now)
     :finish(label) => finish(edit state, label)
@@ -274,7 +267,7 @@ pub fn unchecked_waives_only_drift(state: State, command: Command, now: Moment) 
   proof_only(
     if with_word is :replied(_)
         and drift.is_any_owed(state)
-        and drift.reference_build(unchecked) != drift.reference_build(state) {
+        and reference.build(unchecked) != reference.build(state) {
       without is :refused(Rejection { reason: :drift, .. })
     } else {
       without == with_word and identical(plain, unchecked)
@@ -295,7 +288,7 @@ fn outcome(edit state: State, command: Command, is_unchecked: Bool, now: Moment)
 fn check_fits(state: State) {
   claim succeeds == all_fit(state)
 
-  if not state.runs.all.is_empty() { check_fit(state, state.reference.run) }
+  if reference.id(state) is some(id) { check_fit(state, id) }
   for id in state.order.waiting { check_fit(state, id) }
 }
 
@@ -367,13 +360,13 @@ fn add_run(edit state: State, name: Name, minutes: Minutes, edits: [RunEdit]) {
   claim if succeeds and lists_agree(old state) { lists_agree(state) }
   claim if succeeds and parts_are_known(old state) { parts_are_known(state) }
 
-  if state.runs.all.is_empty() { state.reference.is_default = true }
   blank = Description { minutes, base: none, changes: no_changes }
   id = state.runs.add(name, with_edits(state, blank, edits))
   prove if parts_are_known(old state) { state.catalog.has_parts_of(state.runs.all[id].build) }
 
   // allow(slow-guard): A day has at most 500 runs.
   state.order.insert(state.order.waiting.size, id)
+  reference.follow_new_run(edit state, id)
 }
 
 // Returns the runs whose builds are altered.
@@ -416,7 +409,7 @@ fn swap_part(edit state: State, part_name: Name, spare_name: Name) -> List<RunId
 
   claim if succeeds and parts_are_known(old state) and part_name != spare_name {
     every id, each in state.runs.all {
-      if id == state.reference.run or not each.has_started {
+      if id == reference.id(state) or not each.has_started {
         lacks_part(state.catalog, each.build, part_name)
       }
     }
@@ -430,13 +423,13 @@ fn swap_part(edit state: State, part_name: Name, spare_name: Name) -> List<RunId
   state.catalog.check_slot(spare, slot)
 
   // The repeats are of the reference run, which keeps its build once it has started.
-  if state.runs.all.get(state.reference.run) is some(reference)
-      and reference.has_started
-      and reference.build[slot] == part
+  if reference.run(state) is some(reference_run)
+      and reference_run.has_started
+      and reference_run.build[slot] == part
       and part != spare {
     fail Rejection(
       :started,
-      "{reference.name} has started with {part_name}, so choose a new reference first",
+      "{reference_run.name} has started with {part_name}, so choose a new reference first",
     )
   }
 
@@ -521,6 +514,11 @@ fn unlist(edit state: State, name: Name) -> RunId {
   id
 }
 
+fn drop(edit state: State, name: Name) {
+  _ = unlist(edit state, name)
+  reference.give_way_if_unneeded(edit state)
+}
+
 // This also puts a dropped run back on the list.
 fn move(edit state: State, name: Name, place: Place) {
   claim if succeeds { is_moved(old state, state, name, place) }
@@ -554,31 +552,6 @@ fn set_pin(edit state: State, name: Name, is_pinned: Bool) {
 fn position_of(state: State, name: Name) -> Size {
   state.order.waiting.find(state.runs.named(name))
     else fail Rejection(:unlisted, "{name} isn't another waiting run")
-}
-
-// ## The reference
-
-fn is_reference_settled(state: State) -> Bool {
-  not state.reference.is_default or not state.tunnel.started.is_empty()
-}
-
-// The run is waiting, or one that comes from it is.
-spec fn is_needed(state: State, id: RunId) -> Bool {
-  any waiting in state.order.waiting { state.runs.leads_back_to(waiting, id) }
-}
-
-// A reference that nobody chose may be a mistyped run, and gives way once nothing needs it.
-fn review_reference(edit state: State) {
-  claim if lists_agree(old state) { lists_agree(state) }
-  claim if parts_are_known(old state) { parts_are_known(state) }
-
-  if is_reference_settled(state) { return }
-  reference = state.reference.run
-  if state.order.waiting.any(id => id == reference or state.runs.comes_from(id, reference)) {
-    return
-  }
-
-  state.reference.run = state.order.waiting.min() else return
 }
 
 // ## The tunnel
@@ -624,7 +597,7 @@ spec fn is_next_started(before: State, after: State, label: Str) -> Bool {
         and after.runs.all
           == before.runs.all.with_item_at(row.run, Run { ..started, has_started: true })
     } else {
-      row.run == before.reference.run and after.runs == before.runs and after.order == before.order
+      row.run == reference.id(before) and after.runs == before.runs and after.order == before.order
     }
 }
 
@@ -670,5 +643,4 @@ fn new_day(edit state: State) {
   }
 
   state.runs = Runs.new()
-  state.reference.run = 0
 }

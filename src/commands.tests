@@ -3,6 +3,7 @@ import ./cars/example_car
 import ./cars/flap_car
 import ./cars/floor_car
 import ./helpers { accept, expect_replies, fresh_state, send }
+import ./reference { Reference }
 import ./sheet_reader { sheet_of }
 
 // ## The catalog
@@ -418,7 +419,7 @@ test "so can a RUN" {
 
 test "older data keeps its reference for the rest of the day, since that may have been chosen" {
   var state = fresh_state(floor_car.parts + [floor_car.add_bsae, floor_car.add_base])
-  state.reference = Reference {}  // As it's read, with the default for the field that it lacks.
+  state.reference = Reference.new()  // As it's read, with the default for the field that it lacks.
   accept(edit state, ["DROP bsae", floor_car.add_fb])
   expect sheet_of(state).reference == "bsae every:4"
   accept(edit state, [

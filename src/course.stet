@@ -5,6 +5,7 @@ import ./builds { Build }
 import ./catalog { Catalog }
 import ./change_list { minutes_for, steps_between }
 import ./plan
+import ./reference
 import ./state { State }
 import ./terms { Interval }
 
@@ -35,9 +36,11 @@ pub fn Course.new(state: State, count: Size) -> Course {
   require 1 <= count <= state.order.waiting.size
 
   (catalog, interval) = (state.catalog, state.reference.interval)
-  reference = state.runs.all[state.reference.run]
-  all = state.order.waiting.map(id => stop_at(catalog, state.runs.all[id].build, reference.build))
-  stops = Stops { catalog, all, repeat_minutes: reference.description.minutes }
+  reference_run = reference.run(state) else panic("a day with runs has a reference")
+  all = state.order.waiting.map(
+    id => stop_at(catalog, state.runs.all[id].build, reference_run.build)
+  )
+  stops = Stops { catalog, all, repeat_minutes: reference_run.description.minutes }
 
   later = List.filled_by(all.size - count, at => stops.leg(count + at, count + at + 1))
   Course {
@@ -96,12 +99,12 @@ fn unchecked_after_first_run(state: State) -> Size {
 // A run's build, and the minutes to change it to and from the reference car.
 data Stop { build: Build, is_reference: Bool, to_reference: Int, from_reference: Int }
 
-fn stop_at(catalog: Catalog, build: Build, reference: Build) -> Stop {
+fn stop_at(catalog: Catalog, build: Build, reference_car: Build) -> Stop {
   Stop {
     build,
-    is_reference: build == reference,
-    to_reference: change_minutes(catalog, build, reference),
-    from_reference: change_minutes(catalog, reference, build),
+    is_reference: build == reference_car,
+    to_reference: change_minutes(catalog, build, reference_car),
+    from_reference: change_minutes(catalog, reference_car, build),
   }
 }
 

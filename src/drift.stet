@@ -1,6 +1,6 @@
 // A result is only trusted once the reference car has been measured after it. That measurement is
 // the run's closing drift check.
-import ./builds { Build }
+import ./reference
 import ./rows { Row }
 import ./state { State }
 
@@ -23,23 +23,18 @@ pub spec fn keeps_closing_checks(started: [Row], before: [Row], after: [Row]) ->
 
 pub spec fn is_any_owed(state: State) -> Bool {
   any at, row in state.tunnel.started {
-    row.reference == reference_build(state)
+    row.reference == reference.build(state)
       and row.build != row.reference
       and not has_closing_check(state.tunnel.started, at)
   }
 }
 
-// A day with no runs has no reference car.
-pub fn reference_build(state: State) -> Build? { state.runs.all.get(state.reference.run)?.build }
-
 // Returns the labels of the rows that are owed a check, in the order that they started.
 pub fn owed(state: State) -> List<Text> {
   claim result.is_empty() == not is_any_owed(state)
 
-  reference = reference_build(state) else return []
+  car = reference.build(state) else return []
   started = state.tunnel.started
-  measured = started.find_last_where(row => row.build == reference) else -1
-  started[measured + 1..]
-    .filter(row => row.reference == reference)
-    .map(row => row.label(state.runs))
+  measured = started.find_last_where(row => row.build == car) else -1
+  started[measured + 1..].filter(row => row.reference == car).map(row => row.label(state.runs))
 }

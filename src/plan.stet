@@ -3,6 +3,7 @@ import ./builds { Build }
 import ./change_list { disturbed_slots, follow, minutes_for, Step, steps_between }
 import ./fitting { fits, holds_together }
 import ./pairs { drift_pair }
+import ./reference
 import ./rejection { Rejection }
 import ./repeats { is_covered, row_after, with_repeats }
 import ./rows { Row }
@@ -13,17 +14,16 @@ import ./tunnel { keeps_record }
 
 spec fn is_true_to_its_run(state: State, row: Row) -> Bool {
   run = state.runs.all.get(row.run) else return false
-  reference = state.runs.all.get(state.reference.run) else return false
-  if row.build != run.build or row.reference != reference.build { return false }
+  if row.build != run.build or row.reference != reference.build(state) { return false }
   if row.minutes != run.description.minutes { return false }
-  if row.repeat is not none { return row.run == state.reference.run }
+  if row.repeat is not none { return row.run == reference.id(state) }
   base = run.description.base else return row.baseline is none
   state.runs.all.get(base) is some(earlier) and row.baseline == earlier.build
 }
 
 pub fn day(state: State) -> List<Row> {
   // The rows that have started come first, just as they were recorded.
-  claim if not state.runs.all.is_empty() { state.tunnel.started.is_prefix_of(result) }
+  claim if reference.id(state) is not none { state.tunnel.started.is_prefix_of(result) }
 
   // Wherever a row is in the order, it tests its run's build and is compared with its base's.
   claim every at in state.tunnel.started.size..result.size { is_true_to_its_run(state, result[at]) }
@@ -38,7 +38,7 @@ pub fn day(state: State) -> List<Row> {
   }
 
   // The runs come in the chosen order, and repeats at the chosen interval.
-  claim if not state.runs.all.is_empty() {
+  claim if reference.id(state) is not none {
     to_come = result[state.tunnel.started.size..]
     to_come.filter(row => row.repeat is none).map(row => row.run) == state.order.waiting
   }
@@ -48,20 +48,21 @@ pub fn day(state: State) -> List<Row> {
   }
 
   // The reference car ends the list.
-  claim if result.last() is some(last) { last.build == state.runs.all[state.reference.run].build }
+  claim if result.last() is some(last) { last.build == reference.build(state) }
 
   // Of the waiting runs, only the first has a say in which row is next.
-  claim if not state.runs.all.is_empty() and state.order.waiting.first() is some(first) {
-    (started, reference) = (state.tunnel.started, row_for(state, state.reference.run))
+  claim if reference.id(state) is some(reference_id)
+      and state.order.waiting.first() is some(first) {
+    (started, repeat) = (state.tunnel.started, row_for(state, reference_id, reference_id))
     result.get(started.size)
-      == row_after(started, row_for(state, first), reference, state.reference.interval)
+      == row_after(started, row_for(state, first, reference_id), repeat, state.reference.interval)
   }
 
-  if state.runs.all.is_empty() { return [] }
+  reference_id = reference.id(state) else return []
   with_repeats(
     state.tunnel.started,
-    state.order.waiting.map(id => row_for(state, id)),
-    row_for(state, state.reference.run),
+    state.order.waiting.map(id => row_for(state, id, reference_id)),
+    row_for(state, reference_id, reference_id),
     state.reference.interval,
   )
 }
@@ -91,7 +92,7 @@ pub fn position_of(state: State, rows: [Row], label: Str) -> Size {
 // The build that a row on the sheet has measured, or is going to.
 pub fn build_of(state: State, label: Str) -> Build {
   // Once a row has started, its label finds the build on record.
-  claim if not state.runs.all.is_empty()
+  claim if reference.id(state) is not none
       and state.tunnel.started.first_where(row => row.label(state.runs) == label) is some(row) {
     succeeds and result == row.build
   }
@@ -118,14 +119,14 @@ pub proof fn started_build_stays(before: State, after: State, at: Size, label: S
   prove after.tunnel.started.find_where(row => row.label(after.runs) == label) == first
 }
 
-fn row_for(state: State, id: RunId) -> Row {
+fn row_for(state: State, id: RunId, reference_id: RunId) -> Row {
   run = state.runs.all[id]
   Row {
     run: id,
     minutes: run.description.minutes,
     build: run.build,
     baseline: run.description.base.map(base => state.runs.all[base].build),
-    reference: state.runs.all[state.reference.run].build,
+    reference: state.runs.all[reference_id].build,
   }
 }
 

@@ -3,6 +3,7 @@
 import ./builds { Changes, max_slots }
 import ./catalog { Catalog }
 import ./fitting { fits }
+import ./reference
 import ./rows { Row }
 import ./runs { RunId, Runs }
 import ./state { State }
@@ -17,7 +18,7 @@ pub proof fn new_state_is_sound() { claim is_sound(State.new()) }
 
 // Every run on the list can be built, and so can the reference car.
 pub spec fn all_fit(state: State) -> Bool {
-  (state.runs.all.is_empty() or run_fits(state, state.reference.run))
+  (reference.id(state) is not some(id) or run_fits(state, id))
     and every id in state.order.waiting { run_fits(state, id) }
 }
 
@@ -28,7 +29,7 @@ pub spec fn run_fits(state: State, id: RunId) -> Bool {
 // ## The runs, the order and the record of what has started
 
 pub spec fn lists_agree(state: State) -> Bool {
-  (state.reference.run == 0 or state.reference.run < state.runs.all.size)
+  (reference.id(state) is not some(id) or id < state.runs.all.size)
     and none_has_started(state.runs, state.order.waiting)
     and is_record_of(state.runs, state.tunnel.started)
 }

@@ -3,19 +3,10 @@ import server/saved_state
 import server/store
 import ./catalog { Catalog }
 import ./order { Order }
-import ./runs { keeps_started, RunId, Runs }
+import ./reference { Reference }
+import ./runs { keeps_started, Runs }
 import ./soundness { is_sound }
-import ./terms { Interval }
 import ./tunnel { keeps_record, Tunnel }
-
-// Until someone chooses, the reference begins as the day's first run.
-pub data Reference {
-  run: RunId = 0,
-  interval: Interval = 4,
-
-  // Whether it's known that nobody chose this run. Older data doesn't say, and so keeps its own.
-  is_default: Bool = false,
-}
 
 // Each field is saved whole, since quotas keep it small.
 pub type State {
@@ -23,7 +14,7 @@ pub type State {
   pub catalog: Catalog = Catalog.new(),
   pub runs: Runs = Runs.new(),
   pub order: Order = Order.new(),
-  pub reference: Reference = Reference {},
+  pub reference: Reference = Reference.new(),
   pub tunnel: Tunnel = Tunnel.new(),
 }
 

@@ -6,6 +6,7 @@ import ./change_list { minutes_for, Step }
 import ./pairs
 import ./plan
 import ./protocol { Query, View }
+import ./reference
 import ./rows { Row }
 import ./runs { Description }
 import ./soundness { is_sound }
@@ -67,7 +68,7 @@ fn arranged(state: State) -> State {
 }
 
 fn reference_line(state: State) -> Text {
-  name = state.runs.all.get(state.reference.run)?.name else "-"
+  name = reference.run(state)?.name else "-"
   "reference {name} every:{state.reference.interval}"
 }
 
