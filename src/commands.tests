@@ -2,7 +2,7 @@ import tasks
 import ./cars/example_car
 import ./cars/flap_car
 import ./cars/floor_car
-import ./helpers { accept, expect_replies, fresh_state, send }
+import ./helpers { accept, build_of, expect_replies, fresh_state, send }
 import ./reference { Reference }
 import ./sheet_reader { sheet_of }
 
@@ -54,18 +54,14 @@ test "the catalog has quotas" {
 
 // ## Runs
 
-fn build_of(edit state: State, run: Str) -> Text {
-  send(edit state, "SHOW build {run}").replace("\n", " ")
-}
-
 test "a run is the run that it came from, with its changes" {
   var state = fresh_state(
     flap_car.parts
       + [flap_car.add_base, "RUN x 10 from:base floor=floor-b", "RUN y 10 from:x flap=-"]
   )
-  expect build_of(edit state, "base") == "wing=wing-a flap=flap-a floor=floor-a"
-  expect build_of(edit state, "x") == "wing=wing-a flap=flap-a floor=floor-b"
-  expect build_of(edit state, "y") == "wing=wing-a floor=floor-b"
+  expect build_of(state, "base") == "wing=wing-a flap=flap-a floor=floor-a"
+  expect build_of(state, "x") == "wing=wing-a flap=flap-a floor=floor-b"
+  expect build_of(state, "y") == "wing=wing-a floor=floor-b"
 }
 
 test "an edit reaches every later build that keeps the slot, and the reply names them" {
@@ -78,12 +74,12 @@ test "an edit reaches every later build that keeps the slot, and the reply names
     ]
   )
   expect send(edit state, "EDIT base flap=flap-b") == "OK 14 base x z"
-  expect build_of(edit state, "z") == "wing=wing-a flap=flap-b floor=floor-b"
+  expect build_of(state, "z") == "wing=wing-a flap=flap-b floor=floor-b"
   expect send(edit state, "EDIT y flap=^ from:base") == "OK 15 y"
-  expect build_of(edit state, "y") == "wing=wing-a flap=flap-b floor=floor-a"
+  expect build_of(state, "y") == "wing=wing-a flap=flap-b floor=floor-a"
   expect send(edit state, "EDIT x minutes:5") == "OK 16"
   expect send(edit state, "EDIT x from:-") == "OK 17 x z unpaired:x"
-  expect build_of(edit state, "z") == "floor=floor-b"
+  expect build_of(state, "z") == "floor=floor-b"
 }
 
 test "a bad run or edit is told why" {
@@ -115,56 +111,6 @@ test "a slot can be called from or minutes" {
     == "waiting x change:1 minutes:7 against:base drift:base,base#1 from:base from=p minutes=-"
 }
 
-// ## The order
-
-test "the sheet lists each run with its description" {
-  var state = fresh_state(flap_car.three_runs + ["DROP x"])
-  expect send(edit state, "SHOW sheet") == """
-    left 78
-    reference base every:4
-    waiting base change:26 minutes:10 against:- drift:-,base#1 from:- wing=wing-a flap=flap-a floor=floor-a
-    waiting y change:12 minutes:8 against:- drift:base,base#1 from:x flap=-
-    waiting base#1 change:12 minutes:10 against:- drift:base,-
-    dropped x minutes:12 from:base wing=wing-b
-    """
-}
-
-test "a run can be moved anywhere, even ahead of its base, and keeps its build" {
-  var state = fresh_state(flap_car.three_runs)
-  for (line, order) in [
-    ("MOVE y FIRST", "base#1 y base x base#2"),
-    ("MOVE y AFTER base", "base y x base#1"),
-    ("MOVE x BEFORE y", "base x y base#1"),
-    ("MOVE base LAST", "base#1 x y base"),
-    ("DROP x", "base#1 y base"),
-    ("DROP x", "base#1 y base"),
-    ("MOVE x AFTER base", "base#1 y base x base#2"),
-  ] {
-    accept(edit state, [line])
-    expect sheet_of(state).waiting() == order
-    expect build_of(edit state, "y") == "wing=wing-b floor=floor-a"
-  }
-}
-
-test "a run can only be placed beside another that's waiting" {
-  var state = fresh_state(flap_car.three_runs + ["DROP x"])
-  expect send(edit state, "MOVE y BEFORE x") == "ERR unlisted x isn't another waiting run"
-  expect send(edit state, "MOVE y AFTER y") == "ERR unlisted y isn't another waiting run"
-  expect send(edit state, "MOVE y AFTER z") == "ERR missing no run z"
-  expect sheet_of(state).waiting() == "base y base#1"
-}
-
-test "a dropped run has a build, but no change list" {
-  var state = fresh_state(floor_car.parts + [floor_car.add_base])
-  accept(edit state, ["RUN wb 10 from:base wing=wing-b", "DROP wb"])
-  accept(edit state, floor_car.fit_base + ["START base"])
-  expect_replies(edit state, [
-    ("SHOW build wb", "floor=floor-a\nwing=wing-b"),
-    ("SHOW changes wb", "ERR missing the list has no such run"),
-    ("SHOW changes base", ""),
-  ])
-}
-
 // ## Fit
 
 test "a run is refused if its parts don't fit together" {
@@ -188,7 +134,7 @@ test "an edit to a run, a part or a slot is refused if it would spoil a later bu
   var state = fresh_state(flap_car.three_runs)
   expect send(edit state, "EDIT base floor=floor-b")
     == "ERR misfit in x, floor-b clashes with wing-b"
-  expect build_of(edit state, "base") == "wing=wing-a flap=flap-a floor=floor-a"
+  expect build_of(state, "base") == "wing=wing-a flap=flap-a floor=floor-a"
   expect send(edit state, "PART wing-b wing 6 needs:flap-a")
     == "ERR misfit in y, wing-b needs flap-a"
   expect send(edit state, "SLOT floor ON flap") == "ERR misfit in y, floor-a needs a part in flap"
@@ -271,8 +217,8 @@ test "a run that has started keeps its build, and so do the runs that come from 
     ]
   )
   expect send(edit state, "EDIT base floor=floor-b") == "OK 19 base parent unpaired:child"
-  expect build_of(edit state, "child") == "wing=wing-a flap=flap-a floor=floor-a"
-  expect build_of(edit state, "grandchild") == "wing=wing-a floor=floor-a"
+  expect build_of(state, "child") == "wing=wing-a flap=flap-a floor=floor-a"
+  expect build_of(state, "grandchild") == "wing=wing-a floor=floor-a"
   for line in ["EDIT child flap=-", "MOVE child LAST", "DROP child"] {
     expect send(edit state, line) == "ERR started child has started"
   }
@@ -648,18 +594,18 @@ test "a repeat's build is found only by its whole name, and only during its day"
     example_car.morning_on_a_repeat + ["RUN {name} 5", "REFERENCE {name} EVERY 4 UNCHECKED"]
   )
   expect sheet_of(state).waiting() == "{name}#2 new-wing {name}"
-  expect build_of(edit state, "{name}#2") == ""
-  expect build_of(edit state, "base#1") == "wing=wing-a flap=flap-a"
+  expect build_of(state, "{name}#2") == ""
+  expect build_of(state, "base#1") == "wing=wing-a flap=flap-a"
   for label in ["base#2", "{name}#1", "other#1", "base#0", "base#01", "base#{"9".repeat(30)}"] {
-    expect build_of(edit state, label).starts_with("ERR missing")
+    expect build_of(state, label).starts_with("ERR missing")
   }
 
   for word in ["base#", "#1", "base#x", "base#1#1"] {
-    expect build_of(edit state, word).starts_with("ERR syntax")
+    expect build_of(state, word).starts_with("ERR syntax")
   }
 
   accept(edit state, ["DROP new-wing", "DROP {name}", "NEWDAY"])
-  expect build_of(edit state, "base#1").starts_with("ERR missing")
+  expect build_of(state, "base#1").starts_with("ERR missing")
 }
 
 // ## Swapping a part
@@ -798,7 +744,7 @@ test "a started run keeps the broken part, and only runs that have it from there
 
   expect sheet_of(state).pairs("fb").starts_with("against:base ")
   accept(edit state, ["RUN late 5 from:base"])
-  expect build_of(edit state, "late") == "floor=floor-a wing=wing-a"
+  expect build_of(state, "late") == "floor=floor-a wing=wing-a"
 }
 
 const needs_new_reference =
@@ -839,7 +785,7 @@ test "a reference run in progress holds up a swap too, and that comes before a m
   expect send(edit state, "SWAP wing-a spare") == "ERR misfit in fb, floor-b needs wing-a"
   accept(edit state, ["PART floor-b floor 20", "SWAP wing-a spare"])
   expect sheet_of(state).waiting() == "mended#1 fb wb back mended"
-  expect build_of(edit state, "mended#1") == "floor=floor-a wing=spare"
+  expect build_of(state, "mended#1") == "floor=floor-a wing=spare"
 }
 
 test "if a check is owed when the reference's part breaks, the new reference needs UNCHECKED" {

@@ -36,6 +36,12 @@ pub fn expect_replies(edit state: State, exchanges: [(Str, Str)]) {
   for (line, reply) in exchanges { expect (line, send(edit state, line)) == (line, Text(reply)) }
 }
 
+// The reply to SHOW build, on one line.
+pub fn build_of(state: State, label: Str) -> Text {
+  var draft = copy state
+  send(edit draft, "SHOW build {label}").replace("\n", " ")
+}
+
 // A new server, after just these commands.
 pub fn fresh_state(lines: [Str]) -> State {
   var state = State.new()
