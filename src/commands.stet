@@ -4,7 +4,7 @@
 // This file has what's the same for every command, and commands/ has a part for each subject. A
 // part ends with its claims on `run`. Those stand on a function that only calls `run`, and that
 // nothing calls, since a lemma can't make a call that edits.
-part commands/order
+part commands/catalog, commands/order, commands/runs
 
 import ./arranging { arrange, keeps_the_rules, minutes_to_come }
 import ./builds { Build, max_slots, no_changes, PartId }
@@ -31,11 +31,6 @@ import ./tunnel { keeps_record }
 
 // A command that ends with UNCHECKED may give up closing drift checks.
 pub fn run(edit state: State, command: Command, is_unchecked: Bool, now: Moment) -> Reply {
-  // **New runs.** RUN adds one to the end of the list, with the given name and length.
-  claim if succeeds and command is :add_run(name, minutes, _) {
-    is_added(old state, state, name, minutes)
-  }
-
   // **The reference.** One that was chosen, or that a row has started under, only changes by hand.
   claim if succeeds and command is :reference(_, _) | :start(_) { reference.is_settled(state) }
   claim if succeeds
@@ -80,22 +75,10 @@ pub fn run(edit state: State, command: Command, is_unchecked: Bool, now: Moment)
     }
   }
 
-  // What a run tests changes only by an EDIT or a SWAP.
-  claim if command is not :add_run(_, _, _)
-      | :edit_run(_, _, _)
-      | :swap(_, _)
-      | :start(_)
-      | :new_day {
-    state.runs == old state.runs
-  }
-
   // **Started runs.** No command changes one, or the record of it, until a new day clears both.
   claim if command is not :new_day {
     keeps_started(old state.runs, state.runs) and keeps_record(old state.tunnel, state.tunnel)
   }
-
-  // A repeat is called after a run that may not have started, so no run is ever renamed.
-  claim if succeeds and command is not :new_day { keeps_names(old state.runs, state.runs) }
 
   claim if succeeds and command is :new_day {
     state.runs.all.is_empty() and (old state).order.waiting.is_empty()
@@ -139,13 +122,6 @@ pub fn run(edit state: State, command: Command, is_unchecked: Bool, now: Moment)
 
   // **Fit.** Every run on the list can be built, and so can the reference car.
   claim if succeeds { all_fit(state) }
-
-  // **Parts.** A part keeps its name and its slot until it's scrapped, and no build has it by then.
-  claim if succeeds and command is :scrap(name) {
-    is_scrapped(old state.catalog, state.catalog, name)
-  } else if succeeds {
-    keeps_meanings(old state.catalog, state.catalog)
-  }
 
   // **Mechanics.** Any step that's possible is accepted by its part's name, and is done to the car.
   claim if is_sound(old state) and command is :report(action, name) {
@@ -246,92 +222,6 @@ fn check_fit(state: State, id: RunId) {
   }
 }
 
-// ## The catalog
-
-fn put_slot(edit catalog: Catalog, name: Name, mount: Name?) {
-  catalog.put_slot(Slot { name, mount: mount.map(it => catalog.slot_named(it)) })
-}
-
-fn put_part(edit catalog: Catalog, name: Name, slot: Name, minutes: Minutes, rules: FitRules) {
-  claim keeps_meanings(old catalog, catalog)
-  claim if (old catalog).is_consistent() { catalog.is_consistent() }
-
-  catalog.put_part(Part {
-    name,
-    slot: catalog.slot_named(slot),
-    minutes,
-    needs: rules.needs.map(choices => choices.map(it => catalog.part_named(it))),
-    clashes: rules.clashes.map(it => catalog.part_named(it)),
-  })
-}
-
-spec fn is_scrapped(before: Catalog, after: Catalog, name: Name) -> Bool {
-  after.slots == before.slots and any id, part in before.parts {
-    part.name == name and not after.parts.has(id) and every other: PartId {
-      other == id or after.parts.get(other) == before.parts.get(other)
-    }
-  }
-}
-
-fn scrap(edit state: State, name: Name) {
-  claim if succeeds { is_scrapped(old state.catalog, state.catalog, name) }
-  claim if succeeds and parts_are_known(old state) { parts_are_known(state) }
-
-  id = state.catalog.part_named(name)
-
-  // A row's builds can be older than any run's, if a run was edited after the row started.
-  is_in_a_build = state.tunnel.car.has(id)
-    or state.runs.all.any(each => each.build.has(id))
-    or state.tunnel.started.any(row => row.has_part(id))
-  if is_in_a_build {
-    fail Rejection(:used, "{name} is on the car or in one of the day's builds")
-  }
-
-  state.catalog.remove_part(id)
-}
-
-// ## Runs
-
-spec fn is_added(before: State, after: State, name: Name, minutes: Minutes) -> Bool {
-  added = after.runs.all.last() else return false
-  added.name == name
-    and added.description.minutes == minutes
-    and after.runs.all == before.runs.all + [added]
-    and after.order.waiting == before.order.waiting + [after.runs.all.size - 1]
-}
-
-fn add_run(edit state: State, name: Name, minutes: Minutes, edits: [RunEdit]) {
-  claim if succeeds { is_added(old state, state, name, minutes) }
-  claim if succeeds and lists_agree(old state) { lists_agree(state) }
-  claim if succeeds and parts_are_known(old state) { parts_are_known(state) }
-
-  blank = Description { minutes, base: none, changes: no_changes }
-  id = state.runs.add(name, with_edits(state, blank, edits))
-  prove if parts_are_known(old state) { state.catalog.has_parts_of(state.runs.all[id].build) }
-
-  // allow(slow-guard): A day has at most 500 runs.
-  state.order.insert(state.order.waiting.size, id)
-  reference.follow_new_run(edit state, id)
-}
-
-// Returns the runs whose builds are altered.
-fn edit_run(edit state: State, name: Name, minutes: Minutes?, edits: [RunEdit]) -> List<RunId> {
-  claim if succeeds and lists_agree(old state) { lists_agree(state) }
-  claim if succeeds and parts_are_known(old state) { parts_are_known(state) }
-
-  id = state.runs.named(name)
-  var description = with_edits(state, state.runs.all[id].description, edits)
-  description.minutes = minutes else description.minutes
-  altered = state.runs.revise(id, description)
-  prove if parts_are_known(old state) {
-    every each in state.runs.all { state.catalog.has_parts_of(each.build) }
-  } by {
-    resolving_adds_no_part(state.catalog, state.runs, state.runs.all.size)
-  }
-
-  altered
-}
-
 spec fn is_swapped_by_name(before: State, after: State, part_name: Name, spare_name: Name) -> Bool {
   any part, broken in before.catalog.parts {
     broken.name == part_name and any spare, sound in before.catalog.parts {
@@ -379,29 +269,6 @@ fn swap_part(edit state: State, part_name: Name, spare_name: Name) -> List<RunId
   }
 
   state.runs.swap_part(slot, part, spare)
-}
-
-fn with_edits(state: State, original: Description, edits: [RunEdit]) -> Description {
-  claim if succeeds { result.minutes == original.minutes }
-  claim if succeeds and changes_are_known(state.catalog, original.changes) {
-    changes_are_known(state.catalog, result.changes)
-  }
-
-  var description = original
-  for each in edits {
-    match each {
-      :base(name) => description.base = name.map(it => state.runs.named(it))
-      :keep(slot) => description.changes[state.catalog.slot_named(slot)] = :keep
-      :empty(slot) => description.changes[state.catalog.slot_named(slot)] = :empty
-      :fit(slot_name, part_name) => {
-        (slot, part) = (state.catalog.slot_named(slot_name), state.catalog.part_named(part_name))
-        state.catalog.check_slot(part, slot)
-        description.changes[slot] = :fit(part)
-      }
-    }
-  }
-
-  description
 }
 
 // ## The tunnel

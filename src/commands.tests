@@ -6,111 +6,6 @@ import ./helpers { accept, build_of, expect_replies, fresh_state, send }
 import ./reference { Reference }
 import ./sheet_reader { sheet_of }
 
-// ## The catalog
-
-test "the catalog is shown as it was described" {
-  var state = fresh_state(
-    flap_car.parts + ["PART flap-c flap 0 needs:wing-a|wing-b needs:floor-a clashes:floor-b"]
-  )
-  expect send(edit state, "SHOW parts")
-    == flap_car.parts.join("\n")
-      + "\nPART flap-c flap 0 needs:wing-a|wing-b needs:floor-a clashes:floor-b"
-}
-
-test "a slot or a part that's described again is replaced" {
-  var state = fresh_state(flap_car.parts + ["SLOT flap", "PART wing-a wing 7 needs:flap-b"])
-  expect send(edit state, "SHOW parts")
-    .starts_with("SLOT wing\nSLOT flap\nSLOT floor\nPART wing-a wing 7 needs:flap-b\nPART wing-b")
-}
-
-test "a bad slot or part is told why" {
-  var state = fresh_state(flap_car.parts)
-  for (line, reply) in [
-    ("SLOT", "ERR syntax write SLOT name [ON slot]"),
-    ("SLOT -", "ERR syntax a name is"),
-    ("SLOT a=b", "ERR syntax a name is"),
-    ("SLOT wing ON flap", "ERR order"),
-    ("SLOT wing ON wing", "ERR order"),
-    ("PART x tail 1", "ERR missing no slot tail"),
-    ("PART x wing -1", "ERR syntax minutes"),
-    ("PART x wing 1441", "ERR syntax minutes"),
-    ("PART x wing 1 needs:y", "ERR missing no part y"),
-    ("PART x wing 1 needs:", "ERR syntax a name is"),
-    ("PART x wing 1 likes:floor-a", "ERR syntax write needs:"),
-    ("PART wing-a floor 1", "ERR slot wing-a goes in wing"),
-  ] {
-    expect send(edit state, line).starts_with(reply)
-  }
-}
-
-test "the catalog has quotas" {
-  var state = fresh_state(flap_car.parts)
-  for number in 3..100 { accept(edit state, ["SLOT s{number}"]) }
-  expect send(edit state, "SLOT extra") == "ERR full the car has 100 slots"
-  accept(edit state, ["SLOT s99 ON s98", "PART x wing 1{" clashes:floor-a".repeat(32)}"])
-  expect send(edit state, "PART x wing 1{" clashes:floor-a".repeat(33)}")
-    == "ERR full a part can name 32 others"
-}
-
-// ## Runs
-
-test "a run is the run that it came from, with its changes" {
-  var state = fresh_state(
-    flap_car.parts
-      + [flap_car.add_base, "RUN x 10 from:base floor=floor-b", "RUN y 10 from:x flap=-"]
-  )
-  expect build_of(state, "base") == "wing=wing-a flap=flap-a floor=floor-a"
-  expect build_of(state, "x") == "wing=wing-a flap=flap-a floor=floor-b"
-  expect build_of(state, "y") == "wing=wing-a floor=floor-b"
-}
-
-test "an edit reaches every later build that keeps the slot, and the reply names them" {
-  var state = fresh_state(
-    flap_car.parts + [
-      flap_car.add_base,
-      "RUN x 10 from:base floor=floor-b",
-      "RUN y 10 from:x flap=-",
-      "RUN z 10 from:x",
-    ]
-  )
-  expect send(edit state, "EDIT base flap=flap-b") == "OK 14 base x z"
-  expect build_of(state, "z") == "wing=wing-a flap=flap-b floor=floor-b"
-  expect send(edit state, "EDIT y flap=^ from:base") == "OK 15 y"
-  expect build_of(state, "y") == "wing=wing-a flap=flap-b floor=floor-a"
-  expect send(edit state, "EDIT x minutes:5") == "OK 16"
-  expect send(edit state, "EDIT x from:-") == "OK 17 x z unpaired:x"
-  expect build_of(state, "z") == "floor=floor-b"
-}
-
-test "a bad run or edit is told why" {
-  var state = fresh_state(flap_car.parts + [flap_car.add_base, "RUN x 10 from:base"])
-  for (line, reply) in [
-    ("RUN x 10", "ERR exists"),
-    ("RUN y 10 from:y", "ERR missing no run y"),
-    ("RUN y 10 wing=floor-a", "ERR slot floor-a goes in floor"),
-    ("RUN y 10 wing=wing-a wing=wing-b", "ERR syntax wing= is given twice"),
-    ("RUN y 10 minutes:5", "ERR syntax minutes are given twice"),
-    ("RUN y 10 wing", "ERR syntax write slot=part"),
-    ("RUN y 10 wing:wing-a", "ERR syntax write slot=part"),
-    ("RUN y 10 é=é", "ERR syntax a name is"),
-    ("EDIT x", "ERR syntax write EDIT"),
-    ("EDIT x tail=-", "ERR missing no slot tail"),
-    ("EDIT x from:x", "ERR order"),
-    ("EDIT base from:x", "ERR order"),
-    ("SHOW build y", "ERR missing no run y"),
-  ] {
-    expect send(edit state, line).starts_with(reply)
-  }
-}
-
-test "a slot can be called from or minutes" {
-  var state = fresh_state(floor_car.parts + [floor_car.add_base, "SLOT from", "SLOT minutes"])
-  accept(edit state, ["PART p from 1", "PART q minutes 1", "RUN x 5 from=p minutes=q from:base"])
-  expect send(edit state, "EDIT x minutes=- minutes:7") == "OK 13 x"
-  expect sheet_of(state).line("x")
-    == "waiting x change:1 minutes:7 against:base drift:base,base#1 from:base from=p minutes=-"
-}
-
 // ## Fit
 
 test "a run is refused if its parts don't fit together" {
@@ -852,27 +747,6 @@ test "a new day waits for the list to end, and begins from the car that was left
 
   accept(edit state, ["RUN base 10 wing=wing-a floor=floor-a"])
   expect garage(edit state) == "next base change:1, remove flap-a flap"
-}
-
-test "a part can be scrapped once nothing refers to it" {
-  var state =
-    fresh_state(flap_car.parts + flap_car.fit_base + ["RUN base 10 wing=wing-b", "DROP base"])
-  for part in ["floor-a", "wing-b"] {
-    expect send(edit state, "SCRAP {part}").ends_with("on the car or in one of the day's builds")
-  }
-
-  accept(edit state, ["NEWDAY"])
-  expect send(edit state, "SCRAP wing-b") == "ERR used floor-b names wing-b"
-  accept(edit state, ["SCRAP floor-b", "SCRAP wing-b"])
-  expect send(edit state, "FITTED wing-b") == "ERR missing no part wing-b"
-}
-
-test "a part that only a finished repeat had can't be scrapped" {
-  var state = fresh_state(
-    flap_car.three_runs + flap_car.fit_base + ["DROP base", "START base#1", "FINISH base#1"]
-  )
-  accept(edit state, ["EDIT base floor=-", "REMOVED floor-a"])
-  expect send(edit state, "SCRAP floor-a").starts_with("ERR used")
 }
 
 // ## Any line at all
