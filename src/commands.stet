@@ -4,7 +4,7 @@
 // This file has what's the same for every command, and commands/ has a part for each subject. A
 // part ends with its claims on `run`. Those stand on a function that only calls `run`, and that
 // nothing calls, since a lemma can't make a call that edits.
-part commands/catalog, commands/order, commands/runs, commands/swap
+part commands/catalog, commands/order, commands/reference, commands/runs, commands/swap
 
 import ./arranging { arrange, keeps_the_rules, minutes_to_come }
 import ./builds { Build, max_slots, no_changes, PartId }
@@ -26,35 +26,11 @@ import ./soundness {
   run_fits,
 }
 import ./state { State }
-import ./terms { Minutes, Name }
+import ./terms { Interval, Minutes, Name }
 import ./tunnel { keeps_record }
 
 // A command that ends with UNCHECKED may give up closing drift checks.
 pub fn run(edit state: State, command: Command, is_unchecked: Bool, now: Moment) -> Reply {
-  // **The reference.** One that was chosen, or that a row has started under, only changes by hand.
-  claim if succeeds and command is :reference(_, _) | :start(_) { reference.is_settled(state) }
-  claim if succeeds
-      and reference.is_settled(old state)
-      and command is not :reference(_, _) | :new_day {
-    state.reference == old state.reference and reference.is_settled(state)
-  }
-
-  // Nothing else settles it.
-  claim if succeeds
-      and is_sound(old state)
-      and command is not :reference(_, _) | :start(_)
-      and not reference.is_settled(old state) {
-    not reference.is_settled(state)
-  }
-
-  // While it's open, no DROP or RUN leaves the waiting runs with a reference that none of them
-  // needs.
-  claim if succeeds
-      and command is :drop(_) | :add_run(_, _, _)
-      and not reference.is_settled(state) {
-    state.order.waiting.is_empty() or reference.is_needed(state)
-  }
-
   // **Started runs.** No command changes one, or the record of it, until a new day clears both.
   claim if command is not :new_day {
     keeps_started(old state.runs, state.runs) and keeps_record(old state.tunnel, state.tunnel)
@@ -145,7 +121,7 @@ fn carry_out(edit state: State, command: Command, now: Moment) -> Effect {
     :drop(name) => drop(edit state, name)
     :pin(name, is_pinned) => set_pin(edit state, name, is_pinned)
     :arrange => effect = :saved(arrange(edit state))
-    :reference(name, interval) => reference.choose(edit state, state.runs.named(name), interval)
+    :reference(name, interval) => choose_reference(edit state, name, interval)
     :report(action, part) => report(edit state, action, part)
     :start(label) => start(edit state, label, now)
     :finish(label) => finish(edit state, label)
