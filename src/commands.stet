@@ -4,7 +4,7 @@
 // This file has what's the same for every command, and commands/ has a part for each subject. A
 // part ends with its claims on `run`. Those stand on a function that only calls `run`, and that
 // nothing calls, since a lemma can't make a call that edits.
-part commands/catalog
+part commands/catalog, commands/drift
 part commands/order
 part commands/reference
 part commands/runs
@@ -36,6 +36,9 @@ import ./tunnel { keeps_record }
 
 // A command that ends with UNCHECKED may give up closing drift checks.
 pub fn run(edit state: State, command: Command, is_unchecked: Bool, now: Moment) -> Reply {
+  // **Soundness.** The State's fields go on agreeing with each other.
+  claim if succeeds and is_sound(old state) { is_sound(state) }
+
   // **Started runs.** No command changes one, or the record of it, until a new day clears both.
   claim if command is not :new_day {
     keeps_started(old state.runs, state.runs) and keeps_record(old state.tunnel, state.tunnel)
@@ -45,13 +48,8 @@ pub fn run(edit state: State, command: Command, is_unchecked: Bool, now: Moment)
     state.runs.all.is_empty() and (old state).order.waiting.is_empty()
   }
 
-  // **Drift.** No command takes away the closing check of a run that has started, unless told to.
-  claim if succeeds
-      and not is_unchecked
-      and plan.day(old state) returns before
-      and plan.day(state) returns after {
-    keeps_closing_checks(old state.tunnel.started, before, after)
-  }
+  // **Fit.** Every run on the list can be built, and so can the reference car.
+  claim if succeeds { all_fit(state) }
 
   // **Pairs.** Whatever the command, the reply has just the runs whose comparison it took away.
   claim if succeeds and plan.day(old state) returns before and plan.day(state) returns after {
@@ -59,14 +57,6 @@ pub fn run(edit state: State, command: Command, is_unchecked: Bool, now: Moment)
       result.unpaired.has(id) == loses_comparison(before, after, id)
     }
   }
-
-  // With UNCHECKED, this adds no refusal to the command's own.
-  claim if is_unchecked and fails { carry_out failed }
-
-  // **Fit.** Every run on the list can be built, and so can the reference car.
-  claim if succeeds { all_fit(state) }
-
-  claim if succeeds and is_sound(old state) { is_sound(state) }
 
   (reference_car, owed) = (reference.build(state), drift.owed(state))
   rows_before = plan.day(state)
@@ -106,32 +96,6 @@ fn carry_out(edit state: State, command: Command, now: Moment) -> Effect {
 
   check_fits(state)
   effect
-}
-
-// ## UNCHECKED
-
-// Tries a command with and without the word. Nothing calls this, which is here for its claim.
-pub fn unchecked_waives_only_drift(state: State, command: Command, now: Moment) -> ProofOnly<Bool> {
-  claim result
-
-  var plain = copy state, unchecked = copy state
-  without = outcome(edit plain, command, false, now)
-  with_word = outcome(edit unchecked, command, true, now)
-  proof_only(
-    if with_word is :replied(_)
-        and drift.is_any_owed(state)
-        and reference.build(unchecked) != reference.build(state) {
-      without is :refused(Rejection { reason: :drift, .. })
-    } else {
-      without == with_word and identical(plain, unchecked)
-    }
-  )
-}
-
-type Outcome = replied(Reply) | refused(Rejection)
-
-fn outcome(edit state: State, command: Command, is_unchecked: Bool, now: Moment) -> Outcome {
-  :replied(run(edit state, command, is_unchecked, now) catch e { return :refused(e) })
 }
 
 // ## Fit
