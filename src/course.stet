@@ -14,7 +14,7 @@ import ./terms { Interval }
 pub data Progress {
   last: Size,
   minutes: Int,
-  unchecked: Size,  // How many runs there have been since the reference car was measured.
+  since_reference: Size,  // How many runs there have been since the reference car was measured.
 }
 
 // The way from the end of one run to the start of the next.
@@ -27,7 +27,7 @@ pub type Course {
   // From each run that's being ordered to each other, and lastly to whatever follows them all.
   legs: List<List<Leg>>,
 
-  // The minutes for the rest of the day from there, for each value of `unchecked`.
+  // The minutes for the rest of the day from there, for each value of `since_reference`.
   rest: List<Int>,
 }
 
@@ -44,17 +44,25 @@ pub fn Course.new(state: State, count: Size) -> Course {
 
   later = List.filled_by(all.size - count, at => stops.leg(count + at, count + at + 1))
   Course {
-    start: Progress { last: 0, minutes: 0, unchecked: unchecked_after_first_run(state) },
+    start: Progress {
+      last: 0,
+      minutes: 0,
+      since_reference: since_reference_after_first_run(state),
+    },
     interval,
     legs: List.filled_by(count, from => List.filled_by(count + 1, to => stops.leg(from, to))),
-    rest: List.filled_by(interval + 1, unchecked => minutes_along(later, unchecked, interval)),
+    rest: List.filled_by(
+      interval + 1,
+      since_reference => minutes_along(later, since_reference, interval),
+    ),
   }
 }
 
 // The order with one more run.
 pub fn Course.after(self, progress: Progress, next: Size) -> Progress {
-  (minutes, unchecked) = @legs[progress.last][next].travel(progress.unchecked, @interval)
-  Progress { last: next, minutes: progress.minutes + minutes, unchecked }
+  (minutes, since_reference) =
+    @legs[progress.last][next].travel(progress.since_reference, @interval)
+  Progress { last: next, minutes: progress.minutes + minutes, since_reference }
 }
 
 pub fn Course.after_all(self, progress: Progress, runs: [Size]) -> Progress {
@@ -66,27 +74,27 @@ pub fn Course.after_all(self, progress: Progress, runs: [Size]) -> Progress {
 // The minutes to the end of the day, for an order that has all of its runs.
 pub fn Course.total(self, progress: Progress) -> Int {
   beyond = @after(progress, @legs.size)
-  beyond.minutes + @rest[beyond.unchecked]
+  beyond.minutes + @rest[beyond.since_reference]
 }
 
-// Returns the minutes that the leg takes, and how many runs are unchecked after it.
-fn Leg.travel(self, unchecked: Size, interval: Interval) -> (Int, Size) {
+// Returns the minutes that the leg takes, and `since_reference` after it.
+fn Leg.travel(self, since_reference: Size, interval: Interval) -> (Int, Size) {
   if @is_to_reference { return (@direct, 0) }
-  if unchecked >= interval { (@with_repeat, 1) } else { (@direct, unchecked + 1) }
+  if since_reference >= interval { (@with_repeat, 1) } else { (@direct, since_reference + 1) }
 }
 
-fn minutes_along(legs: [Leg], unchecked_at_first: Size, interval: Interval) -> Int {
-  var total = 0, unchecked = unchecked_at_first
+fn minutes_along(legs: [Leg], at_outset: Size, interval: Interval) -> Int {
+  var total = 0, since_reference = at_outset
   for leg in legs {
-    (minutes, unchecked_after) = leg.travel(unchecked, interval)
+    (minutes, on_arrival) = leg.travel(since_reference, interval)
     total += minutes
-    unchecked = unchecked_after
+    since_reference = on_arrival
   }
 
   total
 }
 
-fn unchecked_after_first_run(state: State) -> Size {
+fn since_reference_after_first_run(state: State) -> Size {
   (rows, next) = (plan.day(state), state.tunnel.started.size)
   first = if rows[next].repeat is none { next } else { next + 1 }
   measured = rows[..first + 1].find_last_where(row => row.build == rows[first].reference)

@@ -10,7 +10,8 @@ pub type Reason =
   | slot      // A part belongs in another slot.
   | misfit    // A run on the list would have parts that don't fit together.
   | car       // That isn't possible on the car as it stands.
-  | started   // The run has started, so it can't be changed.
+  | started   // The run has started, so it can't be changed. For SWAP, the reference run has
+              // started with the broken part, so another has to be chosen first.
   | turn      // It isn't that run's turn.
   | busy      // A run is in progress.
   | used      // It can't be removed, because it's still needed.

@@ -11,8 +11,8 @@ pub spec fn is_covered(rows: [Row], at: Int, reference: Build, interval: Int) ->
   }
 }
 
-// Each row is one of the waiting ones, or else a repeat of the reference car.
-spec fn comes_from(row: Row, waiting: [Row], reference: Row) -> Bool {
+// The row is one of the waiting ones, or else a repeat of the reference car.
+spec fn is_waiting_or_repeat(row: Row, waiting: [Row], reference: Row) -> Bool {
   if row.repeat is none {
     waiting.has(row)
   } else {
@@ -52,7 +52,9 @@ pub fn with_repeats(
   // The past stays as it is, and the waiting runs are all there, unchanged and in their order.
   claim result.size >= started.size and result[..started.size] == started
   claim result[started.size..].filter(row => row.repeat is none) == waiting
-  claim every at in started.size..result.size { comes_from(result[at], waiting, reference) }
+  claim every at in started.size..result.size {
+    is_waiting_or_repeat(result[at], waiting, reference)
+  }
 
   // **Drift.** The reference car is measured shortly before each run to come, and ends the day.
   claim every at in started.size..result.size { is_covered(result, at, reference.build, interval) }
@@ -72,7 +74,10 @@ pub fn with_repeats(
       is_covered(rows, at, reference.build, interval)
     }
 
-    invariant every at in started.size..rows.size { comes_from(rows[at], waiting, reference) }
+    invariant every at in started.size..rows.size {
+      is_waiting_or_repeat(rows[at], waiting, reference)
+    }
+
     invariant wastes_no_repeat(rows, started.size)
     invariant if done == 0 {
       rows == started

@@ -26,7 +26,7 @@ pub fn quickest(course: Course, stays_after: [RunSet]) -> List<Size> {
 }
 
 // All that the rest of an order depends on.
-data Point { placed: RunSet, last: Size, unchecked: Size }
+data Point { placed: RunSet, last: Size, since_reference: Size }
 
 // The run to take next, if any is left, and the least minutes from here to the end of the day.
 data Choice { next: Size?, minutes: Int }
@@ -39,7 +39,7 @@ fn best_choice(
   progress: Progress,
   edit known: Map<Point, Choice>,
 ) -> Choice {
-  point = Point { placed, last: progress.last, unchecked: progress.unchecked }
+  point = Point { placed, last: progress.last, since_reference: progress.since_reference }
   if known.get(point) is some(choice) { return choice }
 
   here = Progress { ..progress, minutes: 0 }
@@ -65,7 +65,7 @@ pub fn by_moving_stretches(course: Course, stays_after: [RunSet]) -> List<Size> 
   loop {
     var has_changed = false
     for from in 1..order.size {
-      Swap { middle, to } = best_swap(course, stays_after, order, from) else continue
+      Exchange { middle, to } = best_exchange(course, stays_after, order, from) else continue
       order = order[..from] + order[middle..to] + order[from..middle] + order[to..]
       has_changed = true
     }
@@ -74,14 +74,14 @@ pub fn by_moving_stretches(course: Course, stays_after: [RunSet]) -> List<Size> 
   }
 }
 
-// To move a stretch, either way, is to swap it with the stretch that it passes. These are
+// To move a stretch, either way, is to exchange it with the stretch that it passes. These are
 // `from..middle` and `middle..to`.
-data Swap { middle: Size, to: Size }
+data Exchange { middle: Size, to: Size }
 
-// The allowed swap that begins at `from` and saves the most, if any saves time.
-fn best_swap(course: Course, stays_after: [RunSet], order: [Size], from: Size) -> Swap? {
+// The allowed exchange that begins at `from` and saves the most, if any saves time.
+fn best_exchange(course: Course, stays_after: [RunSet], order: [Size], from: Size) -> Exchange? {
   before = course.after_all(course.start, order[1..from])
-  var best: Swap? = none, least = course.total(course.after_all(before, order[from..]))
+  var best: Exchange? = none, least = course.total(course.after_all(before, order[from..]))
   var delayed: RunSet = 0
   for middle in from + 1..order.size {
     delayed |= just(order[middle - 1])
@@ -91,10 +91,10 @@ fn best_swap(course: Course, stays_after: [RunSet], order: [Size], from: Size) -
       if (stays_after[run] & delayed) != 0 { break }
       advanced = course.after(advanced, run)
 
-      // A swap can shift every later repeat, so the whole rest of the order has to be timed.
-      swapped = course.after_all(advanced, order[from..middle])
-      minutes = course.total(course.after_all(swapped, order[to..]))
-      if minutes < least { (best, least) = (Swap { middle, to }, minutes) }
+      // An exchange can shift every later repeat, so the whole rest of the order has to be timed.
+      exchanged = course.after_all(advanced, order[from..middle])
+      minutes = course.total(course.after_all(exchanged, order[to..]))
+      if minutes < least { (best, least) = (Exchange { middle, to }, minutes) }
     }
   }
 
