@@ -8,7 +8,9 @@ import system
 import tasks
 import server/listener
 import server/saved_state
-import ./board { Board }
+import ./board/cache { Cache }
+import ./board/loans { Loans }
+import ./board/ticker
 import ./state { database }
 import ./talk
 
@@ -25,7 +27,7 @@ fn run_listener(address: net.Address) {
     port => Console.line("listening on {address.line_with_port(port)}"),
     connection => talk.handle_connection(edit connection),
     talk.send_goodbye,
-    background: board.tick,
+    background: ticker.tick_each_second,
   )
   if not has_listened { tasks.quit(1) }
 }
@@ -34,7 +36,9 @@ fn main() {
   system.private_file_modes()  // so that this machine's other users can't read what it saves
   options = cli.read<Options>("runsheet")
   folder: Path = options.data?.path() else "data"
-  with saved_state.Store = database.open_in(folder), Board = board.Cache.new() {
+  with saved_state.Store = database.open_in(folder),
+      Cache = cache.Snapshots.new(),
+      Loans = loans.Ledger.new() {
     database.upkeep().run(() => run_listener(options.listen))
   }
 }

@@ -6,9 +6,9 @@ import server/listener
 import server/rules
 import server/saved_state
 import ./batches
-import ./board
+import ./board/loans
+import ./board/mirror { Mirror }
 import ./commands
-import ./mirror { Mirror }
 import ./protocol
 import ./rejection { Rejection }
 import ./state { database }
@@ -33,8 +33,8 @@ pub fn handle_connection(edit connection: listener.Connection) {
   }
 
   // The views that run to megabytes come only from the copy that all clients share.
-  claim never uses views.sheet_lines except [board.latest]
-  claim never uses views.catalog_lines except [board.latest]
+  claim never uses views.sheet_lines except [loans.borrow]
+  claim never uses views.catalog_lines except [loans.borrow]
 
   var mirror: Mirror? = none
   loop {
@@ -71,7 +71,7 @@ fn next_line(edit connection: listener.Connection, edit watching: Mirror?) -> Li
   loop {
     if mirror.is_due() { mirror.catch_up(edit connection) }
     connection.mark_idle()
-    return connection.read_line_or(max_line_size, board.changed, () => mirror.is_due())
+    return connection.read_line_or(max_line_size, loans.changed, () => mirror.is_due())
       else continue
   }
 }
@@ -79,7 +79,7 @@ fn next_line(edit connection: listener.Connection, edit watching: Mirror?) -> Li
 fn respond(edit connection: listener.Connection, line: [u8], edit mirror: Mirror?) {
   match protocol.parse(line) {
     :show(view) => {
-      loan = board.latest(view)
+      loan = loans.borrow(view)
       send_lines(edit connection, loan.size, at => loan.line(at))
     }
     :look_up(query) => {
@@ -96,7 +96,7 @@ fn respond(edit connection: listener.Connection, line: [u8], edit mirror: Mirror
         rules.no_caller(),
         (state, tx) => commands.run(edit state, command, is_unchecked, tx.now).line(state.runs),
       )
-      board.changed.wake_all()
+      loans.changed.wake_all()
       connection.send("{reply}\n")
     }
   }
