@@ -5,6 +5,7 @@ import ./order { found_in_place }
 import ./plan
 import ./runs { RunId }
 import ./search { just, RunSet }
+import ./soundness { all_fit }
 import ./state { State }
 
 const max_reordered = 60
@@ -15,6 +16,7 @@ pub fn arrange(edit state: State) -> Int {
   claim identical(state, State { ..old state, order: state.order })
   claim state.order.pinned == old state.order.pinned
   claim keeps_the_rules(old state, state.order.waiting)
+  claim if all_fit(old state) { all_fit(state) }
   claim result == minutes_to_come(old state) - minutes_to_come(state)
   claim if state.order.waiting == old state.order.waiting { result == 0 } else { result >= 1 }
 

@@ -30,6 +30,8 @@ fn place_among_waiting(state: State, name: Name) -> Size {
 }
 
 fn drop(edit state: State, name: Name) {
+  claim if is_sound(old state) and is_waiting(old state, name) { succeeds and all_fit(state) }
+
   _ = unlist(edit state, name)
   reference.give_way_if_unneeded(edit state)
 }
@@ -44,6 +46,9 @@ fn unlist(edit state: State, name: Name) -> RunId {
 }
 
 fn set_pin(edit state: State, name: Name, is_pinned: Bool) {
+  claim if succeeds { is_pin_set(old state, state, name, is_pinned) }
+  claim if is_sound(old state) { succeeds == is_waiting(old state, name) and all_fit(state) }
+
   id = state.runs.named(name)
   state.runs.check_not_started(id)
   if not state.order.waiting.has(id) { fail Rejection(:unlisted, "{name} has been dropped") }
