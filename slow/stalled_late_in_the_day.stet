@@ -1,9 +1,10 @@
 // As test/stalled_clients.stet, but after 900 of the day's rows have been run. That takes over a
 // minute, so the gate leaves it out. README.md says how to run it.
+import ../test/harness
 import ../test/stalling
 
 fn main() {
-  stalling.with_server(port => {
+  harness.with_server(port => {
     stalling.describe_day(port, rows_done: 900)
     stalling.check_small_edits(
       port,

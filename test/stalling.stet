@@ -1,92 +1,14 @@
-// What the scripts on stalled clients share: a server in 128 MiB with a day that fills its quotas,
-// and a crowd that stops reading while the day is edited.
-import exec
+// What the scripts on stalled clients share: a day that fills the quotas, and a crowd that stops
+// reading while the day is edited.
 import net
 import random
-import settings
 import tasks
-import server/listener
-
-const slot_count = 100
-const parts_per_slot = 20
-const run_count = 500
-const crowd_size = 100
-
-fn padded(name: Str) -> Text { name.pad_end(32, '_') }
-fn slot_name(slot: Int) -> Text { padded("s{slot}") }
-fn part_name(slot: Int, version: Int) -> Text { padded("p{slot}-{version}") }
-
-// ## Clients
-
-type Client { socket: net.Conn, connection: listener.Connection }
-
-fn Client.new(port: net.Port) -> Client {
-  socket = net.connect("127.0.0.1", port)
-  connection = listener.wrap_outgoing(socket.id(), 30s)
-  Client { socket, connection }
-}
-
-fn Client.read_line(edit self) -> Text { @connection.read_line(1 << 16).utf8_lossy() }
-
-fn number(word: Str) -> Int {
-  word.to_int() else panic("expected a number, but got {word}")
-}
-
-// Sends a command that has to be accepted, and returns the revision.
-fn Client.command(edit self, line: Str) -> Int {
-  @connection.send("{line}\n")
-  reply = @read_line() catch e { panic("{line.first_bytes(60)} got no reply: {e}") }
-  ["OK", revision, ..] = reply.words().list() else panic("{line.first_bytes(60)} got {reply}")
-  number(revision)
-}
-
-fn Client.show(edit self, view: Str) -> List<Text> {
-  @connection.send("SHOW {view}\n")
-  var lines = List<Text>()
-  for _ in 0..number(@read_line().trim_prefix("LINES ")) { lines.push(@read_line()) }
-  lines
-}
-
-// Applies the next update to a copy of the view, and returns its revision.
-fn Client.read_update(edit self, edit lines: List<Text>) -> Int {
-  header = @read_line()
-  ["UPDATE", _, revision, size, count] = header.words().list() else panic("no update: {header}")
-  lines.truncate(number(size))
-  lines.grow_to(number(size), "")
-  for _ in 0..number(count) {
-    line = @read_line()
-    (position, text) = line.cut(' ')
-    lines[number(position) - 1] = text else panic("no text")
-  }
-
-  number(revision)
-}
-
-// A client that sends this and never reads.
-fn stalled(port: net.Port, request: Str) -> Client {
-  var client = Client(port)
-  client.connection.send("{request}\n")
-  client
+import ./harness {
+  build_with, Client, client_asking, crowd_size, part_name, parts_per_slot, run_count, slot_count,
+  slot_name,
 }
 
 // ## The day
-
-// Runs the work against a new server, which has to stop cleanly afterward.
-pub fn with_server<E>(work: fn(net.Port) fails E) {
-  program = Env.get("PROGRAM") else panic("PROGRAM isn't set")
-  port = settings.port("PORT") else panic("PORT isn't set")
-  command = exec.any_program(program, ["--listen", "127.0.0.1:{port}"])
-  start = exec.Start {
-    output: :pipe,
-    error: :inherit,
-    settings: [exec.EnvVar { name: "STET_MEMORY", value: "134217728" }],
-  }
-
-  :started(server) = exec.start(command, start) else panic("the server didn't start")
-  if Exec.stream(server, :output)?.next() is none { panic("the server didn't start") }
-  work(port)
-  if exec.stop(server, :term, 10s) is not :exited(0) { panic("the server didn't stop cleanly") }
-}
 
 fn part_line(slot: Int, version: Int) -> Text {
   "PART {part_name(slot, version)} {slot_name(slot)} 1"
@@ -96,22 +18,17 @@ fn part_line(slot: Int, version: Int) -> Text {
 pub fn describe_day(port: net.Port, rows_done: Int) {
   var client = Client(port)
   for slot in 0..slot_count {
-    _ = client.command("SLOT {slot_name(slot)}")
-    _ = client.command(part_line(slot, 0))
+    client.command("SLOT {slot_name(slot)}")
+    client.command(part_line(slot, 0))
   }
 
-  _ = client.command(part_line(slot_count - 1, 1))
+  client.command(part_line(slot_count - 1, 1))
   for run in 0..run_count {
-    var line = "RUN r{run} 10"
-    for slot in 0..slot_count {
-      version = if run > 0 and slot == slot_count - 1 { 1 } else { 0 }
-      line.add(" {slot_name(slot)}={part_name(slot, version)}")
-    }
-
-    _ = client.command(line)
+    changes = build_with(slot => if run > 0 and slot == slot_count - 1 { 1 } else { 0 })
+    client.command("RUN r{run} 10{changes}")
   }
 
-  _ = client.command("REFERENCE r0 EVERY 1")
+  client.command("REFERENCE r0 EVERY 1")
   for _ in 0..rows_done { run_next_row(edit client) }
 
   // The rules come last, and those of the runs' own parts last of all, since they slow each
@@ -119,7 +36,7 @@ pub fn describe_day(port: net.Port, rows_done: Int) {
   for version in reverse 0..parts_per_slot {
     for slot in 0..slot_count {
       rules: Text = if slot == 0 { "" } else { " needs:{part_name(0, 0)}".repeat(32) }
-      _ = client.command(part_line(slot, version) + rules)
+      client.command(part_line(slot, version) + rules)
     }
   }
 }
@@ -128,12 +45,12 @@ fn run_next_row(edit client: Client) {
   garage = client.show("garage")
   for step in garage[2..] {
     words = step.words().list()
-    _ = client.command("{if words[0] == "fit" { "FITTED" } else { "REMOVED" }} {words[1]}")
+    client.command("{if words[0] == "fit" { "FITTED" } else { "REMOVED" }} {words[1]}")
   }
 
   row = garage[1].words().list()[1]
-  _ = client.command("START {row}")
-  _ = client.command("FINISH {row}")
+  client.command("START {row}")
+  client.command("FINISH {row}")
 }
 
 // ## Stalling
@@ -148,7 +65,7 @@ fn check_crowd<E: Copy>(
   last_commands: [Text],
 ) {
   var mirror = Client(port), mirrored = List<Text>()
-  last_revision = mirror.command("WATCH sheet") + commands.size + last_commands.size
+  last_revision = mirror.watch("sheet") + commands.size + last_commands.size
   (_, crowd) = tasks.all(
     () => {
       var revision = 0
@@ -159,14 +76,14 @@ fn check_crowd<E: Copy>(
     () => {
       var editor = Client(port), clients = List<Client>()
       for at, line in commands {
-        _ = editor.command(line)
+        editor.command(line)
         clients.push(stall(at))
         _ = tasks.sleep(30ms)  // So that it stalls at this revision.
       }
 
       for line in last_commands {
         var client = Client(port)
-        _ = client.command(line)
+        client.command(line)
         if not client.show("garage")[1].starts_with("next ") { panic("the garage is wrong") }
       }
 
@@ -186,7 +103,7 @@ pub fn check_small_edits(port: net.Port, requests: [Str], reports: [Str]) {
     ["EDIT r499 minutes:7", "MOVE r498 LAST"] + reports.map(report => "{report} {part_name(0, 0)}")
   for request in requests {
     Console.print(request)
-    check_crowd(port, edits, _ => stalled(port, request), last_commands)
+    check_crowd(port, edits, _ => client_asking(port, request), last_commands)
   }
 }
 
@@ -224,7 +141,7 @@ pub fn check_any_crowd(port: net.Port, seed: Int) {
   check_crowd(
     port,
     commands,
-    at => stalled(port, stalling_requests.get(ways[at]) else return lapsed_mirror(port)),
+    at => client_asking(port, stalling_requests.get(ways[at]) else return lapsed_mirror(port)),
     ["DROP r499", "MOVE r499 LAST", "REFERENCE r0 EVERY 2"],
   )
 }
@@ -232,7 +149,7 @@ pub fn check_any_crowd(port: net.Port, seed: Int) {
 // A mirror that reads its first update, and no other.
 fn lapsed_mirror(port: net.Port) -> Client {
   var client = Client(port), lines = List<Text>()
-  _ = client.command("WATCH sheet")
+  _ = client.watch("sheet")
   _ = client.read_update(edit lines)
   client
 }
