@@ -28,8 +28,6 @@ There are none.
 - A part can't be scrapped while a started row has it in its own build, its base's or its reference car's.
 - A mechanic may report any step that's physically possible, even one that's off the change list or makes parts clash. The car can't be changed during a run.
 - The time left rounds the run in progress up to a minute. A run that overruns counts as 0, and a part change counts in full until it's reported.
-- The reference is repeated after every 4 runs until REFERENCE gives another interval, which carries over to a new day. Any run with its build counts as a measurement of it, and saves a repeat.
-- If the build that a run came from isn't on the list, the run has no comparison, and none is inserted.
 - A DROP of a run that's already dropped is accepted, and can pass the reference on like any other.
 - A check that was waived is owed again if the reference car goes back to that build during the day. Otherwise nothing holds it: if a waiting run happens to have the old car's build, it shows in the drift pair, but can be dropped or edited like any other.
 - No row is kept for the reference car. If another run takes the last of a day's 2,000, the closing repeat stays on the sheet but its START gets `ERR full`, and only `UNCHECKED` ends the day.

@@ -567,3 +567,33 @@ test "a run that has started is still frozen after a power failure, and so is th
     expect send("checker", "FITTED flap-a") == "ERR busy a run is in progress"
   })
 }
+
+// ## README.md
+
+const readme: Str = embed "../README.md"
+
+// In an indented block, `>` marks a request, and the lines up to the next are its whole answer. A
+// block with no such marks is all commands, which have to be accepted.
+fn play_block(block: Str) {
+  text = block.lines().map(line => line.trim()).join("\n")
+  if not text.starts_with("> ") {
+    for line in text.lines() { expect send("reader", line).starts_with("OK ") }
+    return
+  }
+
+  for exchange in text.trim_prefix("> ").split_text("\n> ") {
+    (request, answer) = exchange.cut('\n')
+    expect send("reader", request) == answer
+  }
+}
+
+test "README.md's examples run as shown" {
+  examples = readme.split_text("On a fresh server").list()[1..]
+  expect examples.size == 3
+  example = examples[each(0..3)]
+  with_server(() => {
+    for paragraph in example.split_text("\n\n") {
+      if paragraph.starts_with("    ") { play_block(paragraph) }
+    }
+  })
+}
