@@ -1,5 +1,5 @@
 // The reference is the run whose car is measured again through the day, so that drift can be seen.
-// Only this module reads or writes which run that is. A day goes through three stages:
+// Other modules have to ask this one which run that is. A day goes through three stages:
 // 1. With no runs, it has no reference.
 // 2. Its first run becomes the reference, which is open. Nobody chose that run, and it may be
 //    mistyped, so it gives way after any DROP or RUN that leaves no waiting run in need of it.

@@ -49,6 +49,7 @@ pub fn build_with(version_for: fn(Int) -> Int) -> Text {
 
 pub const crowd_size = 100
 
+// The connection only lasts as long as the socket is held.
 pub type Client { socket: net.Conn, connection: listener.Connection }
 
 pub fn Client.new(port: net.Port) -> Client {

@@ -1,5 +1,4 @@
-// REFERENCE, and the claims on which commands change the reference. src/reference.stet has
-// the rule.
+// REFERENCE, and the claims that every command keeps to the rule in src/reference.stet.
 part of commands
 
 fn choose_reference(edit state: State, name: Name, interval: Interval) {
